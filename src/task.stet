@@ -1,0 +1,67 @@
+// A task, and the edits that can be made to one.
+
+// A task has a temporary id, written as t7, until the server has given it a real one, such as 42.
+pub type Id = real(Number) | temporary(Number)
+pub type Number = Int where it >= 0
+
+pub Id is Shown {
+  fn text(self) -> Text {
+    match self {
+      :real(number) => "{number}"
+      :temporary(number) => "t{number}"
+    }
+  }
+}
+
+pub Id is FromText {
+  misfit = "must be a task's id, such as 42 or t7"
+
+  fn read(text: Str) -> Id? {
+    digits = text.trim_prefix("t")
+    number = try Number.of(try digits.parse_digits(10))
+    if text.starts_with("t") { :temporary(number) } else { :real(number) }
+  }
+}
+
+pub type Place = top | under(Id)
+pub data Task { title: Text, place: Place = :top, is_done: Bool = false }
+
+// New values for some of a task's fields. It leaves the others alone.
+pub data Edit { title: Text? = none, place: Place? = none, is_done: Bool? = none }
+
+pub fn Edit.is_empty(self) -> Bool { self == Edit {} }
+
+pub fn Task.edited(self, change: Edit) -> Task {
+  claim result.title == (change.title else @title)
+  claim result.place == (change.place else @place)
+  claim result.is_done == (change.is_done else @is_done)
+
+  Task {
+    title: change.title else @title,
+    place: change.place else @place,
+    is_done: change.is_done else @is_done,
+  }
+}
+
+// Folds two edits into one.
+pub fn Edit.then(self, later: Edit) -> Edit {
+  claim every task: Task { task.edited(result) == task.edited(self).edited(later) }
+
+  Edit {
+    title: later.title else @title,
+    place: later.place else @place,
+    is_done: later.is_done else @is_done,
+  }
+}
+
+// Returns the smallest edit that turns this task into `wanted`.
+pub fn Task.edit_toward(self, wanted: Task) -> Edit {
+  claim @edited(result) == wanted
+  claim result.title != @title and result.place != @place and result.is_done != @is_done
+
+  Edit {
+    title: if wanted.title == @title { none } else { wanted.title },
+    place: if wanted.place == @place { none } else { wanted.place },
+    is_done: if wanted.is_done == @is_done { none } else { wanted.is_done },
+  }
+}
