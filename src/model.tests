@@ -1,0 +1,147 @@
+// A slow and obvious task list, which takes each change as it was made. The tests compare the
+// outbox with it, and use it as the server.
+//
+// Ids differ from one list to another, so a task is recognized by its name, which is the part of
+// its title before the colon.
+import ./outbox { Outbox }
+import ./task { Edit, Id, Place }
+import ./tree { Tree }
+
+pub data Item { id: task.Number, title: Text, parent: task.Number? = none, is_done: Bool = false }
+pub data Model { items: List<Item> = [], last_id: task.Number = 0 }
+
+pub fn Model.has(self, id: Int) -> Bool { @items.any(item => item.id == id) }
+
+// Returns the task and all that's under it.
+pub fn Model.family(self, id: Int) -> List<Int> {
+  [id] + @items.filter(item => item.parent == id).flat_map(child => @family(child.id))
+}
+
+pub fn Model.create(edit self, title: Str, parent: task.Number?, is_done: Bool = false) -> Bool {
+  if parent is some(id) and not @has(id) { return false }
+  @last_id += 1
+  @items.push(Item { id: @last_id, title, parent, is_done })
+  true
+}
+
+pub fn Model.move(edit self, id: Int, parent: task.Number?) -> Bool {
+  if parent is some(target) and (not @has(target) or @family(id).has(target)) { return false }
+  @update(id, (edit item) => item.parent = parent)
+}
+
+pub fn Model.update(edit self, id: Int, change: fn(edit Item)) -> Bool {
+  edit item = @items.first_where(other => other.id == id) else return false
+  change(edit item)
+  true
+}
+
+pub fn Model.delete(edit self, id: Int) -> Bool {
+  existed = @has(id)
+  family = @family(id)
+  @items.retain(item => not family.has(item.id))
+  existed
+}
+
+pub fn Model.lines(self, parent: Int? = none, indent: Str = "") -> List<Text> {
+  @items.filter(item => item.parent == parent).flat_map(item => {
+    ["{indent}{item.title} {item.is_done}"] + @lines(item.id, "{indent}>")
+  })
+}
+
+// Returns the same lines for one of the program's lists.
+pub fn lines(tasks: Tree) -> List<Text> {
+  tree.outline(tasks).map(row => {
+    "{">".repeat(row.depth)}{tasks[row.id].title} {tasks[row.id].is_done}"
+  })
+}
+
+// ## Generated changes
+
+pub type Pick = Int where 0 <= it <= 7
+pub type Word = a | b | bad
+
+pub type Step =
+  | add(Word, parent: Pick?)
+  | rename(Pick, Word)
+  | move(Pick, parent: Pick?)
+  | mark(Pick, Bool)
+  | delete(Pick)
+
+pub type Change =
+  | add(title: Text, parent: Text?)
+  | rename(name: Text, title: Text)
+  | move(name: Text, parent: Text?)
+  | mark(name: Text, is_done: Bool)
+  | delete(name: Text)
+
+pub fn name_in(title: Str) -> Text { title.cut(':').0 }
+
+fn Model.name_at(self, pick: Pick?) -> Text? {
+  if @items.is_empty() { return none }
+  name_in(@items[(try pick) % @items.size].title)
+}
+
+// Aims a step at tasks in this list. The names of new tasks begin with `author`.
+pub fn Model.aim(self, step: Step, author: Str = "n") -> Change? {
+  match step {
+    :add(word, parent) => :add("{author}{@last_id + 1}:{word}", @name_at(parent))
+    :rename(pick, word) => :rename(try @name_at(pick), "{try @name_at(pick)}:{word}")
+    :move(pick, parent) => :move(try @name_at(pick), @name_at(parent))
+    :mark(pick, is_done) => :mark(try @name_at(pick), is_done)
+    :delete(pick) => :delete(try @name_at(pick))
+  }
+}
+
+// No task has the id 0, so a change to one that's missing is refused.
+pub fn Model.id_of(self, name: Str) -> task.Number {
+  @items.first_where(item => name_in(item.title) == name)?.id else 0
+}
+
+// Returns false if the change is refused.
+pub fn Model.apply(edit self, change: Change) -> Bool {
+  match change {
+    :add(title, parent) => @create(title, parent.map(name => @id_of(name)))
+    :rename(name, title) => @update(@id_of(name), (edit item) => item.title = title)
+    :move(name, parent) => @move(@id_of(name), parent.map(other => @id_of(other)))
+    :mark(name, is_done) => @update(@id_of(name), (edit item) => item.is_done = is_done)
+    :delete(name) => @delete(@id_of(name))
+  }
+}
+
+pub fn id_in(tasks: Tree, name: Str) -> Id {
+  tasks.keys().first_where(id => name_in(tasks[id].title) == name) else :real(0)
+}
+
+fn place_in(tasks: Tree, parent: Text?) -> Place {
+  if parent is some(name) { :under(id_in(tasks, name)) } else { :top }
+}
+
+// Makes the same change in an outbox. Returns false if it's refused.
+pub fn queue(edit box: Outbox, change: Change) -> Bool {
+  shown = box.shown()
+  match change {
+    :add(title, parent) => _ = box.add(title, place_in(shown, parent))
+    :rename(name, title) => box.change(id_in(shown, name), Edit { title })
+    :move(name, parent) => box.change(id_in(shown, name), Edit { place: place_in(shown, parent) })
+    :mark(name, is_done) => box.change(id_in(shown, name), Edit { is_done })
+    :delete(name) => box.delete(id_in(shown, name))
+  } catch _ {
+    return false
+  }
+
+  true
+}
+
+// Makes each change in both, and checks that they go on agreeing. Returns the changes.
+pub fn take_steps(edit box: Outbox, edit list: Model, steps: [Step]) -> List<Change> {
+  var changes = List<Change>()
+  for step in steps {
+    change = list.aim(step) else continue
+    is_taken = list.apply(change)
+    expect queue(edit box, change) == is_taken
+    expect lines(box.shown()) == list.lines()
+    if is_taken { changes.push(change) }
+  }
+
+  changes
+}

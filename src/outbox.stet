@@ -1,0 +1,121 @@
+// The server's list as it was last seen, and the changes that are queued on top of it.
+//
+// Changes are folded as they're queued, so the queue has at most one addition or one edit for each
+// task. A delete only hides a task and what's under it. Their other changes are kept until the
+// delete lands, since the server may reject it.
+import ./task { Edit, Id, Number, Place, Task }
+import ./tree { Tree }
+
+pub type Outbox {
+  pub readonly known: Tree = Map(),
+  pub readonly added: Tree = Map(),  // These have temporary ids, and take their edits directly.
+  pub readonly edits: Map<Id, Edit> = Map(),
+  pub readonly deleted: Set<Id> = Set(),
+  last_temporary: Number = 0,
+}
+
+pub fn Outbox.new() -> Outbox { Outbox {} }
+
+pub type Refusal = no_such_task(Id) | inside_itself(Id)
+
+pub Refusal is Shown {
+  fn text(self) -> Text {
+    match self {
+      :no_such_task(id) => "there's no task {id}"
+      :inside_itself(id) => "task {id} can't go inside itself"
+    }
+  }
+}
+
+// Returns a task as its queued changes leave it, whether or not a delete hides it.
+pub fn Outbox.wanted(self, id: Id) -> Task? {
+  if @added.get(id) is some(new) { return new }
+  (try @known.get(id)).edited(@edits.get(id) else Edit {})
+}
+
+// Returns every task as it's wanted, including those that a delete hides.
+pub fn Outbox.draft(self) -> Tree {
+  Map.of(@known.keys() + @added.keys(), id => (id, @wanted(id) else panic("it's known or added")))
+}
+
+// Returns the list as it will look once the queued changes land.
+pub fn Outbox.shown(self) -> Tree { tree.without(@draft(), @deleted) }
+
+pub fn Outbox.add(edit self, title: Str, place: Place) -> Id {
+  check_place(@shown(), place)
+  id = @next_temporary_id()
+  @added[id] = Task { title, place }
+  id
+}
+
+pub fn Outbox.change(edit self, id: Id, change: Edit) {
+  shown = @shown()
+  check_exists(shown, id)
+  if change.place is some(place) {
+    check_place(shown, place)
+    if tree.is_inside(shown, place, id) { fail Refusal.inside_itself(id) }
+  }
+
+  @fold_in(id, change)
+}
+
+// Deletes a task and all that's under it.
+pub fn Outbox.delete(edit self, id: Id) {
+  check_exists(@shown(), id)
+  @deleted.add(id)
+  @prune(@draft(), gone: Set())
+}
+
+fn check_exists(shown: Tree, id: Id) {
+  if not shown.has(id) { fail Refusal.no_such_task(id) }
+}
+
+fn check_place(shown: Tree, place: Place) {
+  if place is :under(parent) { check_exists(shown, parent) }
+}
+
+fn Outbox.next_temporary_id(edit self) -> Id {
+  @last_temporary += 1
+  :temporary(@last_temporary)
+}
+
+fn Outbox.fold_in(edit self, id: Id, change: Edit) {
+  if edit @added.get(id) is some(new) {
+    new = new.edited(change)
+  } else {
+    @edits[id] = (@edits.get(id) else Edit {}).then(change)
+  }
+}
+
+// Returns the place that a task's queued addition or move gives it.
+fn Outbox.queued_place(self, id: Id) -> Place? { @added.get(id)?.place else @edits.get(id)?.place }
+
+// What a task that's been forgotten leaves to the tasks that were under it.
+data Legacy { place: Place, is_deleted: Bool }
+
+// Forgets the tasks in `gone`, which the server no longer has, and the new tasks that are deleted,
+// which it never needs to see. A task that was to go under one of them takes over its place, and
+// its delete. `draft` is from before they went.
+fn Outbox.prune(edit self, draft: Tree, gone: Set<Id>) {
+  var forgotten = Map<Place, Legacy>()
+  for row in tree.outline(draft) {
+    id = row.id
+    place = draft[id].place
+    if forgotten.get(place) is some(legacy) and (gone.has(id) or @queued_place(id) is not none) {
+      @fold_in(id, Edit { place: legacy.place })
+      if legacy.is_deleted { @deleted.add(id) }
+    }
+
+    if gone.has(id) or (@added.has(id) and @deleted.has(id)) {
+      legacy = Legacy { place: @queued_place(id) else place, is_deleted: @deleted.has(id) }
+      forgotten[:under(id)] = legacy
+      @forget(id)
+    }
+  }
+}
+
+fn Outbox.forget(edit self, id: Id) {
+  @added.swap_remove(id)
+  @edits.swap_remove(id)
+  @deleted.swap_remove(id)
+}
