@@ -3,6 +3,7 @@
 // Changes are folded as they're queued, so the queue has at most one addition or one edit for each
 // task. A delete only hides a task and what's under it. Their other changes are kept until the
 // delete lands, since the server may reject it.
+import json { Json }
 import ./task { Edit, Id, Number, Place, Task }
 import ./tree { Tree }
 
@@ -14,12 +15,23 @@ pub type Outbox {
   last_temporary: Number = 0,
 }
 
+pub Outbox is Json { is_saved = true }
+
 pub fn Outbox.new() -> Outbox { Outbox {} }
+
+// Whether both lists are proper trees, and each queued change is about a task in them.
+pub fn Outbox.is_sound(self) -> Bool {
+  tree.is_sound(@known)
+    and tree.is_sound(@draft())
+    and @added.all((id, _) => id is :temporary(_))
+    and @edits.all((id, _) => @known.has(id))
+    and @deleted.all(id => @known.has(id))
+}
 
 pub type Refusal = no_such_task(Id) | inside_itself(Id)
 
 pub Refusal is Shown {
-  fn text(self) -> Text {
+  fn text(self) -> LogLine {
     match self {
       :no_such_task(id) => "there's no task {id}"
       :inside_itself(id) => "task {id} can't go inside itself"
