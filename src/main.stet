@@ -18,6 +18,7 @@ type Command =
   | done(id: Id)                  // complete a task
   | reopen(id: Id)                // mark a task as not done
   | delete(id: Id)                // delete a task and its subtasks
+  | queue                         // show the calls that a sync would make
 
 type Title = Text where not unicode.trim(it).is_empty(), "can't be blank"
 
@@ -50,6 +51,7 @@ fn run(command: Command) -> u8 {
     :done(id) => change(id, Edit { is_done: true })
     :reopen(id) => change(id, Edit { is_done: false })
     :delete(id) => storage.update((edit box) => box.delete(id))
+    :queue => print_lines(report.queue(storage.peek()))
   }
 
   0

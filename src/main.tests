@@ -42,6 +42,18 @@ test "the list shows the changes before they're sent" {
   })
 }
 
+test "the queue has the folded changes, parents first" {
+  with_tool(() => {
+    expect ok("add Junk; done t1; delete t1; queue") == "Nothing to send.\n"
+    expect ok("add Sox; add Trip; rename t2 Socks; move t2 --under t3; done t2; queue") == """
+      2 calls to send:
+        t3: add "Trip"
+        t2: add "Socks" under t3, completed
+
+      """
+  })
+}
+
 test "a change that makes no sense is refused" {
   with_tool(() => {
     before = ok("add Trip; add Pack --under t1; list")

@@ -4,7 +4,8 @@
 // Ids differ from one list to another, so a task is recognized by its name, which is the part of
 // its title before the colon.
 import ./outbox { Outbox }
-import ./task { Edit, Id, Place }
+import ./plan
+import ./task { Call, Edit, Id, Place }
 import ./tree { Tree }
 
 pub data Item { id: task.Number, title: Text, parent: task.Number? = none, is_done: Bool = false }
@@ -144,4 +145,71 @@ pub fn take_steps(edit box: Outbox, edit list: Model, steps: [Step]) -> List<Cha
   }
 
   changes
+}
+
+// ## The model as a server
+
+fn number_of(id: Id) -> task.Number {
+  :real(number) = id else panic("a temporary id was sent")
+  number
+}
+
+fn parent_at(place: Place) -> task.Number? {
+  if place is :under(id) { number_of(id) } else { none }
+}
+
+// Carries out a call. Returns false, and changes nothing, if the call doesn't fit the list.
+pub fn Model.serve(edit self, call: Call) -> Bool {
+  match call {
+    :create(_, new) => @create(new.title, parent_at(new.place), new.is_done)
+    :update(id, change) => {
+      if change.place is some(place) and not @move(number_of(id), parent_at(place)) { return false }
+      @update(number_of(id), (edit item) => {
+        if change.title is some(title) { item.title = title }
+        if change.is_done is some(is_done) { item.is_done = is_done }
+      })
+    }
+    :delete(id) => @delete(number_of(id))
+  }
+}
+
+// Makes a call as a sync does, and expects the server to accept it.
+pub fn deliver(edit box: Outbox, edit server: Model, planned: Call) {
+  call = box.with_real_ids(planned)
+  expect server.serve(call)
+  box.land(call)
+  if call is :create(id, _) { box.swap_id(id, :real(server.last_id)) }
+}
+
+// Returns an outbox with nothing queued, and a server that has the same tasks.
+pub fn synced(steps: [Step]) -> (Outbox, Model) {
+  var box = Outbox(), list = Model {}, server = Model {}
+  _ = take_steps(edit box, edit list, steps)
+  for call in plan.make(box).calls { deliver(edit box, edit server, call) }
+
+  server.last_id = list.last_id  // This keeps a name from being used again.
+  (box, server)
+}
+
+// Five tasks, as 1 > 2 > 3 and 4 > 5.
+pub const five_tasks: List<Step> = [
+  :add(:a, none),
+  :add(:a, 0),
+  :add(:a, 1),
+  :add(:a, none),
+  :add(:a, 3),
+]
+
+// Every step that changes the shape of a list with this many tasks.
+pub fn reshaping_steps(size: Int) -> List<Step> {
+  var steps: List<Step> = [:add(:a, none)]
+  picks = List.filled_by(size, at => Pick(at))
+  for pick in picks {
+    steps += [:add(:a, pick), :delete(pick), :move(pick, none)]
+    for parent in picks {
+      if parent != pick { steps.push(:move(pick, parent)) }
+    }
+  }
+
+  steps
 }

@@ -3,8 +3,10 @@
 // Changes are folded as they're queued, so the queue has at most one addition or one edit for each
 // task. A delete only hides a task and what's under it. Their other changes are kept until the
 // delete lands, since the server may reject it.
+part landing
+
 import json { Json }
-import ./task { Edit, Id, Number, Place, Task }
+import ./task { Call, Edit, Id, Number, Place, Task }
 import ./tree { Tree }
 
 pub type Outbox {
@@ -13,16 +15,22 @@ pub type Outbox {
   pub readonly edits: Map<Id, Edit> = Map(),
   pub readonly deleted: Set<Id> = Set(),
   last_temporary: Number = 0,
+  real_ids: Map<Id, Id> = Map(),  // for the temporary ids that have been swapped
 }
 
 pub Outbox is Json { is_saved = true }
 
 pub fn Outbox.new() -> Outbox { Outbox {} }
 
+pub fn Outbox.is_empty(self) -> Bool {
+  @added.is_empty() and @edits.is_empty() and @deleted.is_empty()
+}
+
 // Whether both lists are proper trees, and each queued change is about a task in them.
 pub fn Outbox.is_sound(self) -> Bool {
   tree.is_sound(@known)
     and tree.is_sound(@draft())
+    and @known.all((id, _) => id is :real(_))
     and @added.all((id, _) => id is :temporary(_))
     and @edits.all((id, _) => @known.has(id))
     and @deleted.all(id => @known.has(id))
@@ -42,7 +50,7 @@ pub Refusal is Shown {
 // Returns a task as its queued changes leave it, whether or not a delete hides it.
 pub fn Outbox.wanted(self, id: Id) -> Task? {
   if @added.get(id) is some(new) { return new }
-  (try @known.get(id)).edited(@edits.get(id) else Edit {})
+  (try @known.get(id)).edited(@queued_edit(id))
 }
 
 // Returns every task as it's wanted, including those that a delete hides.
@@ -95,12 +103,20 @@ fn Outbox.fold_in(edit self, id: Id, change: Edit) {
   if edit @added.get(id) is some(new) {
     new = new.edited(change)
   } else {
-    @edits[id] = (@edits.get(id) else Edit {}).then(change)
+    @set_edit(id, @queued_edit(id).then(change))
   }
 }
 
+pub fn Outbox.queued_edit(self, id: Id) -> Edit { @edits.get(id) else Edit {} }
+
+fn Outbox.set_edit(edit self, id: Id, change: Edit) {
+  if change.is_empty() { @edits.swap_remove(id) } else { @edits[id] = change }
+}
+
 // Returns the place that a task's queued addition or move gives it.
-fn Outbox.queued_place(self, id: Id) -> Place? { @added.get(id)?.place else @edits.get(id)?.place }
+pub fn Outbox.queued_place(self, id: Id) -> Place? {
+  @added.get(id)?.place else @edits.get(id)?.place
+}
 
 // What a task that's been forgotten leaves to the tasks that were under it.
 data Legacy { place: Place, is_deleted: Bool }

@@ -1,16 +1,52 @@
 // The words in which tasks and changes are shown.
 import printf
 import ./outbox { Outbox }
+import ./plan
+import ./task { Call, Edit, Place }
 import ./tree
+
+fn quoted(title: Str) -> Text { "\"{printf.replace_control_chars(title)}\"" }
+
+fn describe_place(place: Place) -> Text {
+  if place is :under(parent) { "under {parent}" } else { "to the top level" }
+}
+
+fn describe_edit(change: Edit) -> Text {
+  var parts = List<Text>()
+  if change.title is some(title) { parts.push("rename to {quoted(title)}") }
+  if change.place is some(place) { parts.push("move {describe_place(place)}") }
+  if change.is_done is some(is_done) {
+    parts.push(if is_done { "complete" } else { "reopen" })
+  }
+
+  parts.join(", ")
+}
+
+pub fn describe(call: Call) -> Text {
+  match call {
+    :create(id, new) => {
+      place = if new.place is :top { "" } else { " {describe_place(new.place)}" }
+      "{id}: add {quoted(new.title)}{place}{if new.is_done { ", completed" } else { "" }}"
+    }
+    :update(id, change) => "{id}: {describe_edit(change)}"
+    :delete(id) => "{id}: delete"
+  }
+}
+
+pub fn queue(box: Outbox) -> List<Text> {
+  calls = plan.make(box).calls
+  if calls.is_empty() { return ["Nothing to send."] }
+  ["{calls.size.with_noun("call", "calls")} to send:"] + calls.map(call => "  {describe(call)}")
+}
 
 pub fn task_list(box: Outbox) -> List<Text> {
   shown = box.shown()
   if shown.is_empty() { return ["No tasks."] }
 
   tree.outline(shown).map(row => {
-    task = shown[row.id]
-    check_box = if task.is_done { "[x]" } else { "[ ]" }
+    item = shown[row.id]
+    check_box = if item.is_done { "[x]" } else { "[ ]" }
     note = if box.added.has(row.id) or box.edits.has(row.id) { "  (queued)" } else { "" }
-    "{"  ".repeat(row.depth)}{check_box} {row.id} {printf.replace_control_chars(task.title)}{note}"
+    "{"  ".repeat(row.depth)}{check_box} {row.id} {printf.replace_control_chars(item.title)}{note}"
   })
 }

@@ -65,3 +65,19 @@ pub fn Task.edit_toward(self, wanted: Task) -> Edit {
     is_done: if wanted.is_done == @is_done { none } else { wanted.is_done },
   }
 }
+
+// Returns what's left of this edit once `done` has been made.
+pub fn Edit.without(self, done: Edit) -> Edit {
+  claim every task: Task {
+    task.edited(done).edited(result) == task.edited(done).edited(self)
+  }
+
+  Edit {
+    title: if @title == done.title { none } else { @title },
+    place: if @place == done.place { none } else { @place },
+    is_done: if @is_done == done.is_done { none } else { @is_done },
+  }
+}
+
+// One request to the server. A delete also removes all that's under the task there.
+pub type Call = create(Id, Task) | update(Id, Edit) | delete(Id)

@@ -51,3 +51,7 @@ pub fn is_inside(tree: Tree, place: Place, ancestor: Id) -> Bool {
 
   false
 }
+
+pub fn has_place(tree: Tree, place: Place) -> Bool {
+  if place is :under(parent) { tree.has(parent) } else { true }
+}

@@ -1,0 +1,68 @@
+// What happens to the queue as the server accepts calls.
+part of outbox
+
+// Takes out of the queue what the server has accepted. The user may have changed the task again
+// since the call was sent, and those changes stay.
+pub fn Outbox.land(edit self, call: Call) {
+  match call {
+    :create(id, sent) => {
+      @known[id] = sent
+      if @added.swap_remove(id) is some(wanted) {
+        @set_edit(id, sent.edit_toward(wanted))
+      } else {
+        @deleted.add(id)
+      }
+    }
+    :update(id, sent) => {
+      @known[id] = @known[id].edited(sent)
+      @set_edit(id, @queued_edit(id).without(sent))
+    }
+    :delete(id) => @land_deletes(Set.of([id]))
+  }
+}
+
+pub fn Outbox.land_deletes(edit self, ids: Set<Id>) { @replace_known(tree.without(@known, ids)) }
+
+fn Outbox.replace_known(edit self, take tasks: Tree) {
+  draft = @draft()
+  gone = Set.of(@known.keys().filter(id => not tasks.has(id)))
+  @known = tasks
+  @prune(draft, gone)
+}
+
+// Takes out of the queue the edits that ask for what the server has already.
+pub fn Outbox.discard_needless_edits(edit self) {
+  for id in @edits.keys() {
+    @set_edit(id, @known[id].edit_toward(@known[id].edited(@queued_edit(id))))
+  }
+}
+
+// Gives a task another id, wherever it's mentioned.
+pub fn Outbox.swap_id(edit self, from: Id, to: Id) {
+  if @known.swap_remove(from) is some(held) { @known[to] = held }
+  if @edits.swap_remove(from) is some(change) { @edits[to] = change }
+  if @deleted.swap_remove(from) { @deleted.add(to) }
+  for id in @added.keys() + @edits.keys() {
+    if @queued_place(id) == Place.under(from) { @fold_in(id, Edit { place: :under(to) }) }
+  }
+
+  @real_ids[from] = to
+}
+
+// Returns the id that a task has now, given one that it has had.
+pub fn Outbox.current_id(self, id: Id) -> Id { @real_ids.get(id) else id }
+
+pub fn Outbox.current_place(self, place: Place) -> Place {
+  if place is :under(parent) { :under(@current_id(parent)) } else { :top }
+}
+
+// Brings up to date a call that was planned before its parent had a real id.
+pub fn Outbox.with_real_ids(self, call: Call) -> Call {
+  match call {
+    :create(id, new) => :create(id, Task { ..new, place: @current_place(new.place) })
+    :update(id, change) => {
+      :update(id, Edit { ..change, place: change.place.map(place => @current_place(place)) })
+    }
+    :delete(_) => call
+  }
+}
