@@ -52,7 +52,11 @@ pub fn Outbox.swap_id(edit self, from: Id, to: Id) {
 // Returns the id that a task has now, given one that it has had.
 pub fn Outbox.current_id(self, id: Id) -> Id { @real_ids.get(id) else id }
 
-pub fn Outbox.current_place(self, place: Place) -> Place {
+fn Outbox.current_edit(self, change: Edit) -> Edit {
+  Edit { ..change, place: change.place.map(place => @current_place(place)) }
+}
+
+fn Outbox.current_place(self, place: Place) -> Place {
   if place is :under(parent) { :under(@current_id(parent)) } else { :top }
 }
 
@@ -60,9 +64,7 @@ pub fn Outbox.current_place(self, place: Place) -> Place {
 pub fn Outbox.with_real_ids(self, call: Call) -> Call {
   match call {
     :create(id, new) => :create(id, Task { ..new, place: @current_place(new.place) })
-    :update(id, change) => {
-      :update(id, Edit { ..change, place: change.place.map(place => @current_place(place)) })
-    }
+    :update(id, change) => :update(id, @current_edit(change))
     :delete(_) => call
   }
 }

@@ -1,12 +1,16 @@
 // outbox COMMAND
 //
 // A task list that works offline. Its data is in OUTBOX_DIR, or else in ~/.local/share/outbox.
+// OUTBOX_URL is the server's address, and OUTBOX_TOKEN is its token, if it needs one.
 import cli
+import client
 import io
 import settings
 import unicode
+import ./api
 import ./report
 import ./storage
+import ./sync
 import ./task { Edit, Id, Place }
 
 // A task list that queues your changes until the server can be reached.
@@ -19,6 +23,7 @@ type Command =
   | reopen(id: Id)                // mark a task as not done
   | delete(id: Id)                // delete a task and its subtasks
   | queue                         // show the calls that a sync would make
+  | sync                          // send the queued changes to the server
 
 type Title = Text where not unicode.trim(it).is_empty(), "can't be blank"
 
@@ -52,6 +57,10 @@ fn run(command: Command) -> u8 {
     :reopen(id) => change(id, Edit { is_done: false })
     :delete(id) => storage.update((edit box) => box.delete(id))
     :queue => print_lines(report.queue(storage.peek()))
+    :sync => {
+      _ = sync.run()
+      Console.print("Nothing is left to send.")
+    }
   }
 
   0
@@ -59,7 +68,17 @@ fn run(command: Command) -> u8 {
 
 fn main() -> u8 {
   command = cli.read<Command>("outbox") catch e { return cli.report(e) }
-  run(command) catch e {
-    io.report(if e is settings.Invalid(_) { 2 } else { 1 }, "outbox: {e}")
+
+  // The pool is quiet because a missing connection is normal here, and is reported once, below.
+  with Http = client.new_pool(quiet: true) {
+    run(command) catch e {
+      code: u8 = match e {
+        settings.Invalid(_) => 2
+        api.NoAnswer(_) => 3
+        else => 1
+      }
+
+      io.report(code, "outbox: {e}")
+    }
   }
 }

@@ -1,12 +1,17 @@
-// These tests run the real main on a simulated machine.
+// These tests run the real main on a simulated machine, against a fake server.
+import tasks
 import server/scenarios {
-  CommandResult, check_all_or_nothing, check_concurrent, read_file, run_command, write_file,
+  Behavior, CommandResult, Peers, checkpoint, peer_address, set_peer, set_peer_behavior,
+  check_all_or_nothing, check_concurrent, read_file, run_command, write_file,
 }
+import ./fake_server { FakeServer }
 
 with scenarios
+with Peers = FakeServer {}
 
 fn with_tool(scene: fn()) {
-  scenarios.run(main, autostart: false, settings: ["OUTBOX_DIR=data"], scene)
+  variables: [Str] = ["OUTBOX_DIR=data", "OUTBOX_URL={peer_address("server")}"]
+  scenarios.run(main, autostart: false, settings: variables, scene)
 }
 
 // Runs commands that have to succeed, and returns what the last one printed.
@@ -96,5 +101,103 @@ test "whatever fails, a change is saved whole or not at all" {
   with_tool(() => {
     _ = ok("add Trip; add Pack --under t1")
     check_all_or_nothing("delete t1", reads: ["list"])
+  })
+}
+
+// ## Syncing
+
+test "a sync sends parents first, and swaps the temporary ids" {
+  with_tool(() => {
+    expect ok("add Socks; add Trip; move t1 --under t2; done t1; sync") == """
+      Sent t2: add "Trip" (now 1)
+      Sent t1: add "Socks" under 1, completed (now 2)
+      Nothing is left to send.
+
+      """
+    expect ok("list") == "[ ] 1 Trip\n  [x] 2 Socks\n"
+
+    _ = ok("add Hat --under t2; rename t1 Boots; move 2; delete t2; sync")
+    expect Peers.take_writes() == [
+      `POST tasks {"title":"Trip","parent":null,"done":false}`,
+      `POST tasks {"title":"Socks","parent":1,"done":true}`,
+      `PATCH tasks 2 {"title":"Boots","parent":null}`,
+      `DELETE tasks 1`,
+    ]
+  })
+}
+
+test "a task that's added and deleted offline causes no calls, even if a sync was tried" {
+  with_tool(() => {
+    set_peer("server", :down)
+    _ = ok("add Junk; add More --under t1; done t2")
+    expect run_command("sync").exit_code == 3
+
+    set_peer("server", :ok)
+    since = checkpoint()
+    expect ok("delete t1; sync") == "Nothing is left to send.\n"
+    expect since.outgoing_calls("").is_empty()
+  })
+}
+
+test "a task whose reply was lost is created once, and takes later changes" {
+  (command, expected) = each(("done t1", ["Trip true"]), ("list", ["Trip false"]))
+  with_tool(() => {
+    Peers.lose_replies(true)
+    _ = ok("add Trip")
+    expect run_command("sync").exit_code == 3
+    expect ok("queue") == "Sent with no answer, and to be sent again:\n  t1: add \"Trip\"\n"
+
+    Peers.lose_replies(false)
+    _ = ok("{command}; sync")
+    expect Peers.list.lines() == expected.map(line => "{line}")
+  })
+}
+
+test "a task whose reply was lost can still be deleted" {
+  with_tool(() => {
+    Peers.lose_replies(true)
+    _ = ok("add Trip")
+    expect run_command("sync").exit_code == 3
+
+    set_peer("server", :down)
+    expect run_command("sync").exit_code == 3
+
+    set_peer("server", :ok)
+    Peers.lose_replies(false)
+    expect ok("delete t1; sync; list") == "No tasks.\n" and Peers.list.items.is_empty()
+  })
+}
+
+test "a sign-in page isn't taken for the server's answer" {
+  command = each("add Hat", "done 1", "delete 1")
+  with_tool(() => {
+    _ = ok("add Trip; sync; {command}")
+    set_peer_behavior("server", Behavior { response: :status(200), body: "<html>Sign in</html>" })
+    expect run_command("sync").exit_code == 3
+    expect ok("queue") != "Nothing to send.\n"
+  })
+}
+
+test "whatever fails during a sync, each change lands once" {
+  with_tool(() => {
+    _ = ok("add Old; add Socks --under t1; sync; add Trip; move 2 --under t3; delete 1")
+    _ = simulate(() => run_command("sync"))
+    _ = ok("rename t3 Tour; done 2; sync")
+    scenarios.wait(1m)  // A call may still be on its way.
+    expect Peers.list.lines() == ["Tour false", ">Socks true"] and Peers.list.last_id == 3
+    expect ok("list") == "[ ] 3 Tour\n  [x] 2 Socks\n"
+  })
+}
+
+test "two syncs and a new task at once lose nothing and repeat nothing" {
+  with_tool(() => {
+    _ = ok("add Trip; add Pack --under t1")
+    set_peer("server", :flaky(30))
+    commands = ["sync", "sync", "add Socks --under t2"]
+    _ = simulate(only: [], () => tasks.map_index(3, at => run_command(commands[at])))
+
+    set_peer("server", :ok)
+    _ = ok("sync")
+    expect Peers.list.lines() == ["Trip false", ">Pack false", ">>Socks false"]
   })
 }

@@ -6,7 +6,7 @@
 part landing
 
 import json { Json }
-import ./task { Call, Edit, Id, Number, Place, Task }
+import ./task { Attempt, Call, Edit, Id, Number, Place, Task }
 import ./tree { Tree }
 
 pub type Outbox {
@@ -14,6 +14,7 @@ pub type Outbox {
   pub readonly added: Tree = Map(),  // These have temporary ids, and take their edits directly.
   pub readonly edits: Map<Id, Edit> = Map(),
   pub readonly deleted: Set<Id> = Set(),
+  pub unanswered: Attempt? = none,  // a call that may have reached the server
   last_temporary: Number = 0,
   real_ids: Map<Id, Id> = Map(),  // for the temporary ids that have been swapped
 }
@@ -23,7 +24,7 @@ pub Outbox is Json { is_saved = true }
 pub fn Outbox.new() -> Outbox { Outbox {} }
 
 pub fn Outbox.is_empty(self) -> Bool {
-  @added.is_empty() and @edits.is_empty() and @deleted.is_empty()
+  @added.is_empty() and @edits.is_empty() and @deleted.is_empty() and @unanswered is none
 }
 
 // Whether both lists are proper trees, and each queued change is about a task in them.
@@ -61,14 +62,19 @@ pub fn Outbox.draft(self) -> Tree {
 // Returns the list as it will look once the queued changes land.
 pub fn Outbox.shown(self) -> Tree { tree.without(@draft(), @deleted) }
 
-pub fn Outbox.add(edit self, title: Str, place: Place) -> Id {
+// ## The user's changes, which may name a task by a temporary id that has since been swapped
+
+pub fn Outbox.add(edit self, title: Str, named_place: Place) -> Id {
+  place = @current_place(named_place)
   check_place(@shown(), place)
   id = @next_temporary_id()
   @added[id] = Task { title, place }
   id
 }
 
-pub fn Outbox.change(edit self, id: Id, change: Edit) {
+pub fn Outbox.change(edit self, named: Id, named_change: Edit) {
+  id = @current_id(named)
+  change = @current_edit(named_change)
   shown = @shown()
   check_exists(shown, id)
   if change.place is some(place) {
@@ -80,7 +86,8 @@ pub fn Outbox.change(edit self, id: Id, change: Edit) {
 }
 
 // Deletes a task and all that's under it.
-pub fn Outbox.delete(edit self, id: Id) {
+pub fn Outbox.delete(edit self, named: Id) {
+  id = @current_id(named)
   check_exists(@shown(), id)
   @deleted.add(id)
   @prune(@draft(), gone: Set())

@@ -2,7 +2,7 @@
 import printf
 import ./outbox { Outbox }
 import ./plan
-import ./task { Call, Edit, Place }
+import ./task { Call, Edit, Id, Place }
 import ./tree
 
 fn quoted(title: Str) -> Text { "\"{printf.replace_control_chars(title)}\"" }
@@ -33,10 +33,24 @@ pub fn describe(call: Call) -> Text {
   }
 }
 
-pub fn queue(box: Outbox) -> List<Text> {
+pub fn sent(call: Call, id: Id) -> Text {
+  "Sent {describe(call)}{if call.task() == id { "" } else { " (now {id})" }}"
+}
+
+fn section(heading: Str, lines: [Text]) -> List<Text> {
+  if lines.is_empty() { [] } else { ["{heading}:"] + lines.map(line => "  {line}") }
+}
+
+pub fn queue(take box: Outbox) -> List<Text> {
+  var lines = List<Text>()
+  if box.unanswered is some(attempt) {
+    lines += section("Sent with no answer, and to be sent again", [describe(attempt.call)])
+    box.land(attempt.call)
+  }
+
   calls = plan.make(box).calls
-  if calls.is_empty() { return ["Nothing to send."] }
-  ["{calls.size.with_noun("call", "calls")} to send:"] + calls.map(call => "  {describe(call)}")
+  lines += section("{calls.size.with_noun("call", "calls")} to send", calls.map(describe))
+  if lines.is_empty() { ["Nothing to send."] } else { lines }
 }
 
 pub fn task_list(box: Outbox) -> List<Text> {

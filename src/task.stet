@@ -81,3 +81,12 @@ pub fn Edit.without(self, done: Edit) -> Edit {
 
 // One request to the server. A delete also removes all that's under the task there.
 pub type Call = create(Id, Task) | update(Id, Edit) | delete(Id)
+
+pub fn Call.task(self) -> Id {
+  match self {
+    :create(id, _) | :update(id, _) | :delete(id) => id
+  }
+}
+
+// A call, with the key by which the server recognizes it if it's sent again.
+pub data Attempt { call: Call, key: Text }

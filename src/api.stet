@@ -1,0 +1,78 @@
+// The task server's HTTP API, which README.md describes.
+import json { Json }
+import settings
+import system
+import web
+import ./task { Attempt, Call, Id, Number, Place }
+
+pub type Server { client: web.Client }
+
+pub fn configured_server() -> Server {
+  url = settings.url("OUTBOX_URL") else fail settings.invalid("OUTBOX_URL", "it isn't set")
+  auth = if settings.has("OUTBOX_TOKEN") { web.bearer_from_env("OUTBOX_TOKEN", url) } else { none }
+  Server { client: web.Client { site: web.site(url), auth, retry: web.Retry { max_attempts: 3 } } }
+}
+
+// `id` is the real id of the task that the call was about.
+pub type Answer = accepted(id: Id) | missing(NoAnswer)
+
+// The server couldn't be reached, or didn't say yes or no.
+pub data NoAnswer { why: Text, may_have_landed: Bool = false }
+
+pub NoAnswer is Shown {
+  fn text(self) -> LogLine {
+    "no answer from the server, so the rest stays queued: {system.unquoted_line(@why)}"
+  }
+}
+
+// The body of a POST or a PATCH. A parent of null means the top level.
+data Fields is Json { title: Text? = none, parent: Number?? = none, done: Bool? = none }
+data Receipt is Json { id: Number }
+
+fn number_of(id: Id) -> Number {
+  :real(number) = id else panic("temporary ids are swapped before a call is sent")
+  number
+}
+
+fn parent_at(place: Place) -> Number? {
+  if place is :under(id) { number_of(id) } else { none }
+}
+
+pub fn Server.send(self, attempt: Attempt) -> Answer {
+  request = web.Request { headers: [("idempotency-key", attempt.key)], truncate_body: true }
+  outcome = match attempt.call {
+    :create(_, new) => {
+      fields = Fields { title: new.title, parent: some(parent_at(new.place)), done: new.is_done }
+      body = json.encode(fields)
+      @client.send("/tasks", web.Request { ..request, method: "POST", body: :json(body) })
+    }
+    :update(id, change) => {
+      parent = change.place.map(place => parent_at(place))
+      body = json.encode(Fields { title: change.title, parent, done: change.is_done })
+      patch = web.Request { ..request, method: "PATCH", body: :json(body) }
+      @client.send("/tasks/{number_of(id)}", patch)
+    }
+    :delete(id) =>
+      @client.send("/tasks/{number_of(id)}", web.Request { ..request, method: "DELETE" })
+  }
+
+  if outcome is :response(response) and answer_in(response, attempt.call) is some(answer) {
+    return answer
+  }
+
+  :missing(NoAnswer { why: why_unanswered(outcome), may_have_landed: not outcome.shows_not_done() })
+}
+
+// A 200 isn't enough by itself, since the sign-in page of a train's Wi-Fi has one too.
+fn answer_in(response: web.Response, call: Call) -> Answer? {
+  if call is :delete(id) and response.status is 204 | 404 | 410 { return :accepted(id) }
+  if not response.ok() { return none }
+
+  id = Id.real((try json.try_decode<Receipt>(try response.body.utf8())).id)
+  if call is :create(_, _) or call.task() == id { :accepted(id) } else { none }
+}
+
+fn why_unanswered(outcome: web.SendResult) -> Text {
+  :response(response) = outcome else return outcome.describe()
+  if response.ok() { "its reply can't be understood" } else { "status {response.status}" }
+}

@@ -1,0 +1,53 @@
+// A task server that follows the API in README.md.
+import json { Json }
+import server/scenarios { FakeResponse, PeerRequest, Peers }
+import ./model { Model }
+import ./task { Call, Edit, Id, Number, Place, Task }
+
+pub shared type FakeServer {
+  pub list: Model = Model {},
+  pub writes: List<Text> = [],  // each write that it has acted on, as its method, path and body
+  pub answers: Map<Text, FakeResponse> = Map(),  // by idempotency key
+  pub loses_replies: Bool = false,
+}
+
+data Body is Json { title: Text? = none, parent: Number?? = none, done: Bool? = none }
+
+pub FakeServer is Peers {
+  fn respond(edit self, request: PeerRequest) -> FakeResponse {
+    key = request.header("idempotency-key") else panic("a write has no key")
+    if not @answers.has(key) {
+      @writes.push("{request.route.join(" ")} {request.body}".trim())
+      @answers[key] = @write(call_in(request))
+    }
+
+    if @loses_replies { FakeResponse { status: 0 } } else { @answers[key] }
+  }
+}
+
+fn call_in(request: PeerRequest) -> Call {
+  id = Id.real(request.route.get(2).map(path => Number(path.to_int() else panic("bad id"))) else 0)
+  if request.route[0] == "DELETE" { return :delete(id) }
+
+  body = json.decode_strict<Body>(request.body) catch e { panic("bad body: {e}") }
+  place =
+    body.parent.map(parent => if parent is some(n) { Place.under(:real(n)) } else { Place.top })
+  change = Edit { title: body.title, place, is_done: body.done }
+  if request.route[0] == "PATCH" {
+    :update(id, change)
+  } else {
+    :create(id, Task { title: "" }.edited(change))
+  }
+}
+
+fn FakeServer.write(edit self, call: Call) -> FakeResponse {
+  if not @list.serve(call) { return FakeResponse { status: 404 } }
+  match call {
+    :create(_, _) => FakeResponse { status: 201, body: "\{\"id\":{@list.last_id}\}" }
+    :update(id, _) => FakeResponse { body: "\{\"id\":{id}\}" }
+    :delete(_) => FakeResponse { status: 204 }
+  }
+}
+
+pub fn FakeServer.lose_replies(edit self, loses: Bool) { @loses_replies = loses }
+pub fn FakeServer.take_writes(edit self) -> List<Text> { replace(edit @writes, []) }
