@@ -14,7 +14,7 @@ pub fn configured_server() -> Server {
 }
 
 // `id` is the real id of the task that the call was about.
-pub type Answer = accepted(id: Id) | missing(NoAnswer)
+pub type Answer = accepted(id: Id) | rejected(reason: Text) | missing(NoAnswer)
 
 // The server couldn't be reached, or didn't say yes or no.
 pub data NoAnswer { why: Text, may_have_landed: Bool = false }
@@ -27,6 +27,7 @@ pub NoAnswer is Shown {
 
 // The body of a POST or a PATCH. A parent of null means the top level.
 data Fields is Json { title: Text? = none, parent: Number?? = none, done: Bool? = none }
+data Complaint is Json { error: Text }
 data Receipt is Json { id: Number }
 
 fn number_of(id: Id) -> Number {
@@ -66,10 +67,24 @@ pub fn Server.send(self, attempt: Attempt) -> Answer {
 // A 200 isn't enough by itself, since the sign-in page of a train's Wi-Fi has one too.
 fn answer_in(response: web.Response, call: Call) -> Answer? {
   if call is :delete(id) and response.status is 204 | 404 | 410 { return :accepted(id) }
+  if is_rejection(response) { return :rejected(reason_in(response)) }
   if not response.ok() { return none }
 
   id = Id.real((try json.try_decode<Receipt>(try response.body.utf8())).id)
   if call is :create(_, _) or call.task() == id { :accepted(id) } else { none }
+}
+
+// The statuses that are left out are about the connection or the moment, and not the change.
+fn is_rejection(response: web.Response) -> Bool {
+  400 <= response.status <= 499
+    and response.status is not 401 | 407 | 408 | 425 | 429
+    and response.header("retry-after") is none
+    and response.shows_not_done()
+}
+
+fn reason_in(response: web.Response) -> Text {
+  complaint = json.try_decode<Complaint>(response.lossy_text())
+  "status {response.status}{complaint.map(said => ": {said.error}") else ""}"
 }
 
 fn why_unanswered(outcome: web.SendResult) -> Text {

@@ -41,6 +41,10 @@ fn call_in(request: PeerRequest) -> Call {
 }
 
 fn FakeServer.write(edit self, call: Call) -> FakeResponse {
+  if @list.objects_to(call) {
+    return FakeResponse { status: 422, body: `{"error":"not allowed"}` }
+  }
+
   if not @list.serve(call) { return FakeResponse { status: 404 } }
   match call {
     :create(_, _) => FakeResponse { status: 201, body: "\{\"id\":{@list.last_id}\}" }
@@ -51,3 +55,4 @@ fn FakeServer.write(edit self, call: Call) -> FakeResponse {
 
 pub fn FakeServer.lose_replies(edit self, loses: Bool) { @loses_replies = loses }
 pub fn FakeServer.take_writes(edit self) -> List<Text> { replace(edit @writes, []) }
+pub fn FakeServer.pin(edit self, names: [Text]) { @list.pinned = names }

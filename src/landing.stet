@@ -14,6 +14,7 @@ pub fn Outbox.land(edit self, call: Call) {
       }
     }
     :update(id, sent) => {
+      if sent.place is not none { @unpark_deletes_above(id) }
       @known[id] = @known[id].edited(sent)
       @set_edit(id, @queued_edit(id).without(sent))
     }
@@ -30,10 +31,13 @@ fn Outbox.replace_known(edit self, take tasks: Tree) {
   @prune(draft, gone)
 }
 
-// Takes out of the queue the edits that ask for what the server has already.
+// Takes out of the queue the edits that ask for what the server has already. A rejected one
+// stays until the user has dealt with it.
 pub fn Outbox.discard_needless_edits(edit self) {
   for id in @edits.keys() {
-    @set_edit(id, @known[id].edit_toward(@known[id].edited(@queued_edit(id))))
+    change = @unrejected_edit(id)
+    needed = @known[id].edit_toward(@known[id].edited(change))
+    @set_edit(id, @queued_edit(id).without(change.without(needed)))
   }
 }
 

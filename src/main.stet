@@ -8,6 +8,7 @@ import io
 import settings
 import unicode
 import ./api
+import ./plan
 import ./report
 import ./storage
 import ./sync
@@ -22,7 +23,7 @@ type Command =
   | done(id: Id)                  // complete a task
   | reopen(id: Id)                // mark a task as not done
   | delete(id: Id)                // delete a task and its subtasks
-  | queue                         // show the calls that a sync would make
+  | queue                         // show the calls that a sync would make, and what is parked
   | sync                          // send the queued changes to the server
 
 type Title = Text where not unicode.trim(it).is_empty(), "can't be blank"
@@ -58,7 +59,9 @@ fn run(command: Command) -> u8 {
     :delete(id) => storage.update((edit box) => box.delete(id))
     :queue => print_lines(report.queue(storage.peek()))
     :sync => {
-      _ = sync.run()
+      parked = plan.make(sync.run()).parked()
+      print_lines(report.parked_section(parked))
+      if not parked.is_empty() { return 4 }
       Console.print("Nothing is left to send.")
     }
   }

@@ -201,3 +201,86 @@ test "two syncs and a new task at once lose nothing and repeat nothing" {
     expect Peers.list.lines() == ["Trip false", ">Pack false", ">>Socks false"]
   })
 }
+
+// ## Rejections
+
+test "a rejected task is parked with what depends on it, until it's fixed" {
+  with_tool(() => {
+    _ = ok("add Socks; sync; add Trip:bad; add Hat --under t2; move 1 --under t3; done 1; add Milk")
+    expect run_command("sync") == CommandResult {
+      exit_code: 4,
+      stdout: """
+        Sent 1: complete
+        Sent t4: add "Milk" (now 2)
+        Parked:
+          t2: add "Trip:bad"  (rejected: status 422: not allowed)
+          t3: add "Hat" under t2  (waits for t2 to be added)
+          1: move under t3  (waits for t3 to be added)
+
+        """,
+    }
+
+    expect ok("list") == """
+      [ ] 2 Milk
+      [ ] t2 Trip:bad  (parked)
+        [ ] t3 Hat  (parked)
+          [x] 1 Socks  (parked)
+      3 changes are parked. See `outbox queue`.
+
+      """
+
+    _ = Peers.take_writes()
+    expect run_command("sync").exit_code == 4 and Peers.take_writes().is_empty()
+
+    _ = ok("rename t2 Trip; sync")
+    expect Peers.list.lines() == ["Milk false", "Trip false", ">Hat false", ">>Socks true"]
+  })
+}
+
+test "a rejected field doesn't hold up the others in its call" {
+  with_tool(() => {
+    _ = ok("add Trip; add Socks; sync; rename 2 Socks:bad; move 2 --under 1; done 2")
+    expect run_command("sync").exit_code == 4
+    expect Peers.list.lines() == ["Trip false", ">Socks true"]
+    expect ok("queue")
+      == "Parked:\n  2: rename to \"Socks:bad\"  (rejected: status 422: not allowed)\n"
+  })
+}
+
+test "a delete waits for a subtask whose move was rejected" {
+  with_tool(() => {
+    Peers.pin(["Socks"])
+    _ = ok("add Trip; add Socks --under t1; sync; move 2; delete 1")
+    expect run_command("sync").stdout == """
+      Parked:
+        2: move to the top level  (rejected: status 422: not allowed)
+        1: delete  (waits for a subtask to be moved out of it)
+
+      """
+  })
+}
+
+test "a status that isn't about the change parks nothing" {
+  status = each(302, 401, 408, 429, 500, 503)
+  with_tool(() => {
+    set_peer("server", :status(status))
+    _ = ok("add Trip")
+    expect run_command("sync").exit_code == 3
+
+    set_peer("server", :ok)
+    _ = ok("sync")
+    expect Peers.list.lines() == ["Trip false"]
+  })
+}
+
+test "a fix that's made before the rejection arrives is sent" {
+  (bad, fix) = each(("add Hat:bad", "rename t2 Hat"), ("rename 1 Trip:bad", "rename 1 Tour"))
+  with_tool(() => {
+    _ = ok("add Trip; sync; {bad}")
+    Peers.lose_replies(true)
+    expect run_command("sync").exit_code == 3
+
+    Peers.lose_replies(false)
+    expect ok("{fix}; sync; queue") == "Nothing to send.\n"
+  })
+}

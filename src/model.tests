@@ -9,7 +9,12 @@ import ./task { Call, Edit, Id, Place }
 import ./tree { Tree }
 
 pub data Item { id: task.Number, title: Text, parent: task.Number? = none, is_done: Bool = false }
-pub data Model { items: List<Item> = [], last_id: task.Number = 0 }
+
+pub data Model {
+  items: List<Item> = [],
+  last_id: task.Number = 0,
+  pinned: List<Text> = [],  // the names of the tasks that it won't move, mark or delete
+}
 
 pub fn Model.has(self, id: Int) -> Bool { @items.any(item => item.id == id) }
 
@@ -54,6 +59,16 @@ pub fn lines(tasks: Tree) -> List<Text> {
   tree.outline(tasks).map(row => {
     "{">".repeat(row.depth)}{tasks[row.id].title} {tasks[row.id].is_done}"
   })
+}
+
+// Describes a list apart from the order of siblings. A task that was rejected is created late, so
+// it ends up after siblings that were added later.
+pub fn facts(tasks: Tree) -> List<Text> {
+  tasks
+    .map((_, item) => {
+      "{item.title} {item.is_done} {if item.place is :under(id) { tasks[id].title } else { "" }}"
+    })
+    .sorted()
 }
 
 // ## Generated changes
@@ -173,6 +188,21 @@ pub fn Model.serve(edit self, call: Call) -> Bool {
   }
 }
 
+pub fn Model.is_pinned(self, id: Int) -> Bool { @pinned.any(name => @id_of(name) == id) }
+pub fn is_bad(title: Str) -> Bool { title.ends_with(":bad") }
+
+// Whether a strict server rejects a call.
+pub fn Model.objects_to(self, call: Call) -> Bool {
+  match call {
+    :create(_, new) => is_bad(new.title)
+    :update(id, change) => {
+      is_bad(change.title else "")
+        or (@is_pinned(number_of(id)) and (change.place is not none or change.is_done is not none))
+    }
+    :delete(id) => @family(number_of(id)).any(member => @is_pinned(member))
+  }
+}
+
 // Makes a call as a sync does, and expects the server to accept it.
 pub fn deliver(edit box: Outbox, edit server: Model, planned: Call) {
   call = box.with_real_ids(planned)
@@ -212,4 +242,15 @@ pub fn reshaping_steps(size: Int) -> List<Step> {
   }
 
   steps
+}
+
+// Sends all that can be sent. No call may change what the user is shown.
+pub fn drain(edit box: Outbox, edit server: Model, is_strict: Bool = true) {
+  shown = facts(box.shown())
+  plan.drain(edit box, (edit current, call) => {
+    is_rejected = is_strict and server.objects_to(call)
+    if is_rejected { current.reject(call, "no") } else { deliver(edit current, edit server, call) }
+    expect current.is_sound() and facts(current.shown()) == shown
+    not is_rejected
+  })
 }

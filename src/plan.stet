@@ -1,50 +1,140 @@
-// Works out the fewest calls that bring the server's list to the one that's shown.
+// Works out the fewest calls that bring the server's list to the one that's shown, or as near to it
+// as the rejections allow.
 import ./outbox { Outbox }
-import ./task { Call, Id }
+import ./task { Call, Edit, Id, Place }
 import ./tree { Tree }
 
-// `outcome` is the outbox once the server has accepted every call, with no ids swapped.
+// `outcome` is the outbox once the server has accepted every call, with no ids swapped. So what's
+// still queued in it is what's parked.
 pub data Plan { calls: List<Call> = [], outcome: Outbox }
 
-// Deletes come last, so that a task which is leaving a deleted one is out of it by then.
 pub fn make(box: Outbox) -> Plan {
   shown = box.shown()
   var plan = Plan { outcome: box }
-  plan.outcome.discard_needless_edits()
-  plan.add_writes(shown)
-  plan.add_deletes(shown)
-  plan
+
+  // One round is enough, unless a rejection has left a task in the way of one that's above it.
+  loop {
+    planned = plan.calls.size
+    plan.add_round(shown)
+    if plan.calls.size == planned { return plan }
+  }
+}
+
+// Deletes come last, so that a task which is leaving a deleted one is out of it by then. If it
+// can't leave, the delete is held, and the changes that it would have made needless are sent.
+fn Plan.add_round(edit self, shown: Tree) {
+  @outcome.discard_needless_edits()
+  draft = @outcome.draft()
+  var deletes = @outcome.deleted.filter(id => not @outcome.is_rejected(id, :deletion))
+  loop {
+    kept = tree.without(draft, deletes)
+    @add_writes(kept, shown)
+
+    known = @outcome.known
+    staying = known.keys().filter(id => kept.has(id))
+    spared = tree.ancestors(known, staying).union(Set.of(staying))
+    if not deletes.has_any(spared) { return @add_deletes(spared) }
+    deletes.remove_all(spared)
+  }
 }
 
 // Goes from the top down. So a task's parent exists and is in its final place before the task is
 // put under it, and no move can make a loop on the way.
-fn Plan.add_writes(edit self, kept: Tree) {
+fn Plan.add_writes(edit self, kept: Tree, shown: Tree) {
   for row in tree.outline(kept) {
+    if @outcome.added.has(row.id) and not shown.has(row.id) { continue }  // added and then deleted
     call = write_for(@outcome, row.id) else continue
     @outcome.land(call)
     @calls.push(call)
   }
 }
 
+// Returns the call that carries all that can be sent now for one task.
 fn write_for(box: Outbox, id: Id) -> Call? {
-  if box.added.get(id) is some(new) { return :create(id, new) }
-  :update(id, try box.edits.get(id))
+  if box.added.get(id) is some(new) {
+    is_ready = not box.is_rejected(id, :addition) and tree.has_place(box.known, new.place)
+    return if is_ready { :create(id, new) } else { none }
+  }
+
+  var change = box.unrejected_edit(id)
+  if change.place is some(place) and not can_move(box.known, id, place) { change.place = none }
+  if change.is_empty() { none } else { :update(id, change) }
+}
+
+fn can_move(known: Tree, id: Id, place: Place) -> Bool {
+  tree.has_place(known, place) and not tree.is_inside(known, place, id)
 }
 
 // A delete takes all that's under the task on the server, so only the topmost ones need calls. A
 // task that was moved under a deleted one is still elsewhere there, and needs its own.
-fn Plan.add_deletes(edit self, kept: Tree) {
-  known = @outcome.known
-  unwanted = Set.of(known.keys().filter(id => not kept.has(id)))
-  survivors = tree.without(known, unwanted)
-  topmost = tree.outline(known).map(row => row.id).filter(id => {
-    unwanted.has(id) and tree.has_place(survivors, known[id].place)
+fn Plan.add_deletes(edit self, spared: Set<Id>) {
+  box = @outcome
+  targets = Set.of(box.known.keys().filter(id => {
+    not spared.has(id)
+      and not box.is_rejected(id, :deletion)
+      and (box.deleted.has(id) or box.queued_place(id) is not none)
+  }))
+
+  survivors = tree.without(box.known, targets)
+  topmost = tree.outline(box.known).map(row => row.id).filter(id => {
+    targets.has(id) and tree.has_place(survivors, box.known[id].place)
   })
 
   // The deletes that the user asked for go before those that only follow from them.
-  for id in topmost.sorted_by(each_id => not @outcome.deleted.has(each_id)) {
-    @calls.push(:delete(id))
+  for id in topmost.sorted_by(target => not box.deleted.has(target)) { @calls.push(:delete(id)) }
+  @outcome.land_deletes(targets)
+}
+
+// Sends calls until only parked changes are left. `send` records the server's answer in the outbox,
+// and returns whether the call was accepted.
+pub fn drain<E>(edit box: Outbox, send: fn(edit Outbox, Call) -> Bool fails E) {
+  loop {
+    box.discard_needless_edits()
+    calls = make(box).calls
+    if calls.is_empty() { return }
+
+    for planned in calls {
+      call = box.with_real_ids(planned)
+      if send(edit box, call) { continue }
+
+      // One bad field mustn't hold up the others that were folded in with it.
+      if call is :update(id, change) and change.split().size > 1 {
+        for field in change.split() { _ = send(edit box, :update(id, field)) }
+      }
+
+      break  // The rest of the plan may depend on this call.
+    }
+  }
+}
+
+pub type Holdup = rejected(reason: Text) | needs_parent(Id) | contains(Id) | has_subtasks
+pub data Parked { change: Call, holdup: Holdup }
+
+// Returns the changes that the plan leaves behind, and why, with the rejected ones first.
+pub fn Plan.parked(self) -> List<Parked> {
+  box = @outcome
+  shown = box.shown()
+  var changes = List<Call>()
+  for row in tree.outline(box.draft()) {
+    id = row.id
+    if box.added.has(id) and shown.has(id) { changes.push(:create(id, box.added[id])) }
+    for field in box.queued_edit(id).split() { changes.push(:update(id, field)) }
+    if box.deleted.has(id) { changes.push(:delete(id)) }
   }
 
-  @outcome.land_deletes(unwanted)
+  changes
+    .map(change => Parked { change, holdup: holdup_of(box, change) })
+    .sorted_by(held => held.holdup is not :rejected(_))
+}
+
+fn holdup_of(box: Outbox, change: Call) -> Holdup {
+  id = change.task()
+  if box.rejections.get((id, outbox.parts_of(change)[0])) is some(reason) {
+    return :rejected(reason)
+  }
+
+  if change is :delete(_) { return :has_subtasks }
+
+  some(:under(parent)) = box.queued_place(id) else panic("nothing else makes a change wait")
+  if box.added.has(parent) { :needs_parent(parent) } else { :contains(parent) }
 }

@@ -1,7 +1,7 @@
 // The words in which tasks and changes are shown.
 import printf
 import ./outbox { Outbox }
-import ./plan
+import ./plan { Holdup, Parked }
 import ./task { Call, Edit, Id, Place }
 import ./tree
 
@@ -48,19 +48,49 @@ pub fn queue(take box: Outbox) -> List<Text> {
     box.land(attempt.call)
   }
 
-  calls = plan.make(box).calls
+  planned = plan.make(box)
+  calls = planned.calls
   lines += section("{calls.size.with_noun("call", "calls")} to send", calls.map(describe))
+  lines += parked_section(planned.parked())
   if lines.is_empty() { ["Nothing to send."] } else { lines }
 }
 
-pub fn task_list(box: Outbox) -> List<Text> {
-  shown = box.shown()
-  if shown.is_empty() { return ["No tasks."] }
+fn describe_holdup(holdup: Holdup) -> Text {
+  match holdup {
+    :rejected(reason) => "rejected: {printf.replace_control_chars(reason)}"
+    :needs_parent(parent) => "waits for {parent} to be added"
+    :contains(parent) => "waits for {parent} to be moved out of it"
+    :has_subtasks => "waits for a subtask to be moved out of it"
+  }
+}
 
-  tree.outline(shown).map(row => {
+pub fn parked_section(parked: [Parked]) -> List<Text> {
+  section("Parked", parked.map(held => "{describe(held.change)}  ({describe_holdup(held.holdup)})"))
+}
+
+pub fn task_list(box: Outbox) -> List<Text> {
+  parked = plan.make(box).parked()
+  parked_tasks = Set.of(parked.map(held => held.change.task()))
+  shown = box.shown()
+  var lines = tree.outline(shown).map(row => {
     item = shown[row.id]
     check_box = if item.is_done { "[x]" } else { "[ ]" }
-    note = if box.added.has(row.id) or box.edits.has(row.id) { "  (queued)" } else { "" }
+    is_queued = box.added.has(row.id) or box.edits.has(row.id)
+    note = if parked_tasks.has(row.id) {
+      "  (parked)"
+    } else if is_queued {
+      "  (queued)"
+    } else {
+      ""
+    }
+
     "{"  ".repeat(row.depth)}{check_box} {row.id} {printf.replace_control_chars(item.title)}{note}"
   })
+
+  if lines.is_empty() { lines.push("No tasks.") }
+  if not parked.is_empty() {
+    lines.push("{parked.size.with_noun("change is", "changes are")} parked. See `outbox queue`.")
+  }
+
+  lines
 }

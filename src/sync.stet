@@ -7,65 +7,66 @@ import ./report
 import ./storage { Storage }
 import ./task { Attempt, Call }
 
-type Session { server: Server, storage: Storage, box: Outbox }
+type Session { server: Server, storage: Storage }
 
 fn Session.open() -> Session {
-  server = api.configured_server()
-  held = storage.open()
-  box = held.load()
-  Session { server, storage: held, box }
+  Session { server: api.configured_server(), storage: storage.open() }
 }
 
 // Returns the outbox as the sync leaves it.
 pub fn run() -> Outbox {
-  var session = Session.open()
-  session.repeat_unanswered()
-  session.box.discard_needless_edits()
-  for call in plan.make(session.box).calls { session.send(call) }
-
-  session.storage.save(session.box)
-  session.box
+  session = Session.open()
+  var box = session.storage.load()
+  session.repeat_unanswered(edit box)
+  plan.drain(edit box, (edit current, call) => session.send(edit current, call))
+  session.storage.save(box)
+  box
 }
 
 // A call that got no answer may have landed. The server knows it by its key, so it's safe to ask
 // again, and nothing else can be planned until the answer is known.
-fn Session.repeat_unanswered(edit self) {
-  attempt = @box.unanswered else return
-  @carry_out(attempt)
-  @storage.save(@box)
+fn Session.repeat_unanswered(self, edit box: Outbox) {
+  attempt = box.unanswered else return
+  _ = @carry_out(edit box, attempt)
+  @storage.save(box)
 }
 
-fn Session.send(edit self, call: Call) {
-  attempt = Attempt { call: @box.with_real_ids(call), key: "{uuid.v4(Random.bytes(16))}" }
-  @carry_out(attempt) catch NoAnswer(missing) {
+fn Session.send(self, edit box: Outbox, call: Call) -> Bool {
+  @carry_out(edit box, Attempt {
+    call,
+    key: "{uuid.v4(Random.bytes(16))}",
+  }) catch NoAnswer(missing) {
     // If the server never acted on it, the change can still be folded away.
     if not missing.may_have_landed {
-      @box.unanswered = none
-      @storage.save(@box)
+      box.unanswered = none
+      @storage.save(box)
     }
 
     fail missing
   }
 }
 
-// The save also records the answer to the call before this one.
-fn Session.carry_out(edit self, attempt: Attempt) {
-  @box.unanswered = attempt
-  @storage.save(@box)
+// Returns whether the call was accepted. The save also records the answer to the call before it.
+fn Session.carry_out(self, edit box: Outbox, attempt: Attempt) -> Bool {
+  box.unanswered = attempt
+  @storage.save(box)
 
   call = attempt.call
-  match @server.send(attempt) {
+  answer = @server.send(attempt)
+  match answer {
     :accepted(id) => {
-      if call is :create(_, _) and @box.known.has(id) {
+      if call is :create(_, _) and box.known.has(id) {
         fail NoAnswer { why: "it gave a new task the id of task {id}", may_have_landed: true }
       }
 
-      @box.land(call)
-      if call is :create(temporary, _) { @box.swap_id(temporary, id) }
+      box.land(call)
+      if call is :create(temporary, _) { box.swap_id(temporary, id) }
       Console.print(report.sent(call, id))
     }
+    :rejected(reason) => box.reject(call, reason)
     :missing(missing) => fail missing
   }
 
-  @box.unanswered = none
+  box.unanswered = none
+  answer is :accepted(_)
 }

@@ -79,6 +79,13 @@ pub fn Edit.without(self, done: Edit) -> Edit {
   }
 }
 
+// Returns an edit for each of its fields.
+pub fn Edit.split(self) -> List<Edit> {
+  [Edit { title: @title }, Edit { place: @place }, Edit { is_done: @is_done }].filter(
+    field => not field.is_empty()
+  )
+}
+
 // One request to the server. A delete also removes all that's under the task there.
 pub type Call = create(Id, Task) | update(Id, Edit) | delete(Id)
 

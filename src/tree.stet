@@ -55,3 +55,14 @@ pub fn is_inside(tree: Tree, place: Place, ancestor: Id) -> Bool {
 pub fn has_place(tree: Tree, place: Place) -> Bool {
   if place is :under(parent) { tree.has(parent) } else { true }
 }
+
+// Returns every task that has one of `ids` under it, at any depth.
+pub fn ancestors(tree: Tree, ids: [Id]) -> Set<Id> {
+  var found = Set<Id>()
+  for id in ids {
+    var place = tree[id].place
+    while place is :under(parent) and found.add(parent) { place = tree[parent].place }
+  }
+
+  found
+}

@@ -1,0 +1,62 @@
+// What happens to the queue when the server rejects a call. Only the rejection is saved. What
+// waits for it is whatever the plan can't send.
+part of outbox
+
+// The pieces of a task's queued changes that can be rejected separately.
+pub type Part = addition | title | place | status | deletion
+
+// Returns the parts that a call carries.
+pub fn parts_of(call: Call) -> List<Part> {
+  match call {
+    :create(_, _) => [:addition]
+    :update(_, change) => {
+      var parts = List<Part>()
+      if change.title is not none { parts.push(:title) }
+      if change.place is not none { parts.push(:place) }
+      if change.is_done is not none { parts.push(:status) }
+      parts
+    }
+    :delete(_) => [:deletion]
+  }
+}
+
+pub fn Outbox.is_rejected(self, id: Id, piece: Part) -> Bool { @rejections.has((id, piece)) }
+
+// Returns a task's queued edit, without the fields that were rejected.
+pub fn Outbox.unrejected_edit(self, id: Id) -> Edit {
+  change = @queued_edit(id)
+  Edit {
+    title: if @is_rejected(id, :title) { none } else { change.title },
+    place: if @is_rejected(id, :place) { none } else { change.place },
+    is_done: if @is_rejected(id, :status) { none } else { change.is_done },
+  }
+}
+
+// Parks the change that a call carried, unless the user has replaced it since the call was sent.
+// If the call had several fields there's no telling which was at fault, so none is parked.
+pub fn Outbox.reject(edit self, call: Call, reason: Str) {
+  [piece] = parts_of(call) else return
+  is_still_wanted = match call {
+    :create(id, sent) => @added.get(id) == sent
+    :update(id, sent) => sent.without(@queued_edit(id)).is_empty()
+    :delete(_) => true
+  }
+
+  if not is_still_wanted { return }
+  if call is :delete(id) { @deleted.add(id) }  // It may only have followed from another delete.
+  @rejections[(call.task(), piece)] = reason
+}
+
+// A change to what was rejected is taken as its fix.
+fn Outbox.unpark_fixed(edit self, id: Id, fix: Edit) {
+  @rejections.swap_remove((id, :addition))
+  for piece in parts_of(:update(id, fix)) { @rejections.swap_remove((id, piece)) }
+}
+
+// A delete may have been rejected for the sake of a task inside it, which is now leaving.
+fn Outbox.unpark_deletes_above(edit self, leaving: Id) {
+  place = @known[leaving].place
+  @rejections.retain(((id, piece), _) => {
+    not (piece is :deletion and tree.is_inside(@known, place, id))
+  })
+}
