@@ -25,6 +25,8 @@ type Command =
   | delete(id: Id)                // delete a task and its subtasks
   | queue                         // show the calls that a sync would make, and what is parked
   | sync                          // send the queued changes to the server
+  | retry(id: Id)                 // let the next sync send a task's rejected changes again
+  | drop(id: Id)                  // give up a task's parked changes, and those that depend on them
 
 type Title = Text where not unicode.trim(it).is_empty(), "can't be blank"
 
@@ -63,6 +65,17 @@ fn run(command: Command) -> u8 {
       print_lines(report.parked_section(parked))
       if not parked.is_empty() { return 4 }
       Console.print("Nothing is left to send.")
+    }
+    :retry(id) => storage.update((edit box) => box.retry(id))
+    :drop(id) => {
+      (was_in_doubt, dropped) = storage.update((edit box) => {
+        (box.unanswered is not none, plan.drop_parked(edit box, id))
+      })
+
+      print_lines(dropped.map(call => "Dropped {report.describe(call)}"))
+      if was_in_doubt {
+        Console.print("The server may have acted on the first of these already.")
+      }
     }
   }
 

@@ -284,3 +284,67 @@ test "a fix that's made before the rejection arrives is sent" {
     expect ok("{fix}; sync; queue") == "Nothing to send.\n"
   })
 }
+
+// ## Retrying and dropping
+
+test "a rejected change can be sent again" {
+  with_tool(() => {
+    Peers.pin(["Trip"])
+    _ = ok("add Trip; sync; done 1")
+    expect run_command("retry 1") == refusal("no change to task 1 has been rejected")
+    expect run_command("drop 1") == refusal("no change to task 1 is parked")
+    expect run_command("sync").exit_code == 4
+
+    Peers.pin([])
+    _ = ok("retry 1; sync")
+    expect Peers.list.lines() == ["Trip true"]
+  })
+}
+
+test "dropping a change drops what depends on it, and nothing else" {
+  with_tool(() => {
+    _ = ok("add Old; add Socks --under t1; sync")
+    _ = ok("add Trip:bad; add Hat --under t3; move 2 --under t3; delete 1")
+    expect run_command("sync").exit_code == 4
+    expect ok("done 2; add Milk; drop t3") == """
+      Dropped t3: add "Trip:bad"
+      Dropped 2: move under t3
+      Dropped t4: add "Hat" under t3
+      Dropped 1: delete
+
+      """
+    expect ok("sync; list") == "[ ] 1 Old\n  [x] 2 Socks\n[ ] 3 Milk\n"
+  })
+}
+
+test "a waiting change can be dropped by itself" {
+  with_tool(() => {
+    _ = ok("add Socks; sync; add Trip:bad; move 1 --under t2")
+    expect run_command("sync").exit_code == 4
+    expect ok("drop 1") == "Dropped 1: move under t2\n"
+    expect ok("rename t2 Trip; sync; list") == "[ ] 1 Socks\n[ ] 2 Trip\n"
+  })
+}
+
+test "dropping a rejected delete brings back what it hid" {
+  with_tool(() => {
+    Peers.pin(["Trip"])
+    _ = ok("add Trip; sync; add Socks --under 1; delete 1")
+    expect run_command("sync").exit_code == 4 and Peers.list.last_id == 1
+    expect ok("list") == "No tasks.\n1 change is parked. See `outbox queue`.\n"
+    expect ok("drop 1; sync; list") == "[ ] 1 Trip\n  [ ] 2 Socks\n"
+  })
+}
+
+test "a call that's never answered can be dropped" {
+  with_tool(() => {
+    set_peer("server", :status(500))
+    _ = ok("add Trip; add Milk")
+    expect run_command("sync").exit_code == 3
+    expect run_command("drop t2") == refusal("a call for task t1 has had no answer, so sync first")
+
+    set_peer("server", :ok)
+    expect ok("drop t1").ends_with("The server may have acted on the first of these already.\n")
+    expect ok("sync; list") == "[ ] 1 Milk\n"
+  })
+}

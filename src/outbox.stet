@@ -3,7 +3,7 @@
 // Changes are folded as they're queued, so the queue has at most one addition or one edit for each
 // task. A delete only hides a task and what's under it. Their other changes are kept until the
 // delete lands, since the server may reject it.
-part landing, parking
+part landing, parking, resolving
 
 import json { Json }
 import ./task { Attempt, Call, Edit, Id, Number, Place, Task }
@@ -38,13 +38,21 @@ pub fn Outbox.is_sound(self) -> Bool {
     and @deleted.all(id => @known.has(id))
 }
 
-pub type Refusal = no_such_task(Id) | inside_itself(Id)
+pub type Refusal =
+  | no_such_task(Id)
+  | inside_itself(Id)
+  | nothing_rejected(Id)
+  | nothing_parked(Id)
+  | call_unanswered(Id)
 
 pub Refusal is Shown {
   fn text(self) -> LogLine {
     match self {
       :no_such_task(id) => "there's no task {id}"
       :inside_itself(id) => "task {id} can't go inside itself"
+      :nothing_rejected(id) => "no change to task {id} has been rejected"
+      :nothing_parked(id) => "no change to task {id} is parked"
+      :call_unanswered(id) => "a call for task {id} has had no answer, so sync first"
     }
   }
 }

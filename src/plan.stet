@@ -1,6 +1,6 @@
 // Works out the fewest calls that bring the server's list to the one that's shown, or as near to it
 // as the rejections allow.
-import ./outbox { Outbox }
+import ./outbox { Outbox, Refusal }
 import ./task { Call, Edit, Id, Place }
 import ./tree { Tree }
 
@@ -137,4 +137,24 @@ fn holdup_of(box: Outbox, change: Call) -> Holdup {
 
   some(:under(parent)) = box.queued_place(id) else panic("nothing else makes a change wait")
   if box.added.has(parent) { :needs_parent(parent) } else { :contains(parent) }
+}
+
+// Drops a task's rejected changes, or if it has none, those that are waiting. Returns them, and
+// what was dropped with them.
+pub fn drop_parked(edit box: Outbox, named: Id) -> List<Call> {
+  id = box.current_id(named)
+
+  // A call in doubt may be among the dependents, so nothing else is dropped meanwhile. The call
+  // itself can be, or a server that always fails on it would stop the queue for good.
+  if copy box.unanswered?.call is some(call) {
+    if call.task() != id { fail Refusal.call_unanswered(call.task()) }
+    box.unanswered = none
+    return box.drop([call])
+  }
+
+  parked = make(box).parked().filter(held => held.change.task() == id)
+  if parked.is_empty() { fail Refusal.nothing_parked(id) }
+
+  rejected = parked.filter(held => held.holdup is :rejected(_))
+  box.drop((if rejected.is_empty() { parked } else { rejected }).map(held => held.change))
 }

@@ -126,6 +126,29 @@ fn check_rejections(take box: Outbox, take server: Model, steps: [Step]) {
   parked = make(box).parked()
   expect parked.is_empty() == box.is_empty()
   expect parked.is_empty() or parked.any(held => held.holdup is :rejected(_))
+
+  check_retrying(box, server)
+  check_dropping(box, server)
+}
+
+// Nothing that was parked has been lost.
+fn check_retrying(take box: Outbox, take server: Model) {
+  for id in Set.of(box.rejections.keys().map(key => key.0)) { box.retry(id) }
+  model.drain(edit box, edit server, is_strict: false)
+  expect box.is_empty() and model.lines(box.shown()) == server.lines()
+}
+
+// Dropping the rejected changes clears all that waits, and takes no saved task out of the list.
+fn check_dropping(take box: Outbox, take server: Model) {
+  while make(box).parked().first() is some(held) {
+    expect held.holdup is :rejected(_)
+    saved = box.shown().keys().filter(id => id is :real(_))
+    _ = drop_parked(edit box, held.change.task())
+    expect box.is_sound() and Set.of(box.shown().keys()).has_all(Set.of(saved))
+    model.drain(edit box, edit server)
+  }
+
+  expect box.is_empty() and model.lines(box.shown()) == server.lines()
 }
 
 test "a rejection holds up only what depends on it" (pinned: List<Pick>, steps: List<Step>) {
