@@ -3,7 +3,8 @@ import json { Json }
 import settings
 import system
 import web
-import ./task { Attempt, Call, Id, Number, Place }
+import ./task { Attempt, Call, Id, Number, Place, Task }
+import ./tree { Tree }
 
 pub type Server { client: web.Client }
 
@@ -23,6 +24,28 @@ pub NoAnswer is Shown {
   fn text(self) -> LogLine {
     "no answer from the server, so the rest stays queued: {system.unquoted_line(@why)}"
   }
+}
+
+data Listed is Json { id: Number, title: Text, parent: Number? = none, done: Bool }
+data Listing is Json { tasks: List<Listed> }
+
+pub fn Server.fetch(self) -> Tree {
+  outcome = @client.send("/tasks", web.Request { max_body: system.no_limit })
+  if outcome is :response(response) and response.ok() and tasks_in(response) is some(tasks) {
+    return tasks
+  }
+
+  fail NoAnswer { why: why_unanswered(outcome) }
+}
+
+fn tasks_in(response: web.Response) -> Tree? {
+  listing = try json.try_decode<Listing>(try response.body.utf8())
+  tasks = Map.of(listing.tasks, listed => {
+    place: Place = if listed.parent is some(parent) { :under(:real(parent)) } else { :top }
+    (Id.real(listed.id), Task { title: listed.title, place, is_done: listed.done })
+  })
+
+  if tasks.size == listing.tasks.size and tree.is_sound(tasks) { tasks } else { none }
 }
 
 // The body of a POST or a PATCH. A parent of null means the top level.

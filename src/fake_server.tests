@@ -9,12 +9,21 @@ pub shared type FakeServer {
   pub writes: List<Text> = [],  // each write that it has acted on, as its method, path and body
   pub answers: Map<Text, FakeResponse> = Map(),  // by idempotency key
   pub loses_replies: Bool = false,
+  pub interception: FakeResponse? = none,  // what writes get instead of being carried out
 }
 
+data Listed is Json { id: Number, title: Text, parent: Number?, done: Bool }
+data Listing is Json { tasks: List<Listed> }
 data Body is Json { title: Text? = none, parent: Number?? = none, done: Bool? = none }
 
 pub FakeServer is Peers {
   fn respond(edit self, request: PeerRequest) -> FakeResponse {
+    if request.route == ["GET", "tasks"] {
+      return FakeResponse { body: json.encode(Listing { tasks: @list.items.map(listed) }) }
+    }
+
+    if @interception is some(response) { return response }
+
     key = request.header("idempotency-key") else panic("a write has no key")
     if not @answers.has(key) {
       @writes.push("{request.route.join(" ")} {request.body}".trim())
@@ -23,6 +32,10 @@ pub FakeServer is Peers {
 
     if @loses_replies { FakeResponse { status: 0 } } else { @answers[key] }
   }
+}
+
+fn listed(item: model.Item) -> Listed {
+  Listed { id: item.id, title: item.title, parent: item.parent, done: item.is_done }
 }
 
 fn call_in(request: PeerRequest) -> Call {
@@ -56,3 +69,7 @@ fn FakeServer.write(edit self, call: Call) -> FakeResponse {
 pub fn FakeServer.lose_replies(edit self, loses: Bool) { @loses_replies = loses }
 pub fn FakeServer.take_writes(edit self) -> List<Text> { replace(edit @writes, []) }
 pub fn FakeServer.pin(edit self, names: [Text]) { @list.pinned = names }
+pub fn FakeServer.intercept(edit self, response: FakeResponse?) { @interception = response }
+
+// Makes a change as another user of the server.
+pub fn FakeServer.meddle(edit self, change: model.Change) { expect @list.apply(change) }

@@ -46,11 +46,14 @@ pub fn Outbox.swap_id(edit self, from: Id, to: Id) {
   if @known.swap_remove(from) is some(held) { @known[to] = held }
   if @edits.swap_remove(from) is some(change) { @edits[to] = change }
   if @deleted.swap_remove(from) { @deleted.add(to) }
+  @redirect_places(from, to)
+  @real_ids[from] = to
+}
+
+fn Outbox.redirect_places(edit self, from: Id, to: Id) {
   for id in @added.keys() + @edits.keys() {
     if @queued_place(id) == Place.under(from) { @fold_in(id, Edit { place: :under(to) }) }
   }
-
-  @real_ids[from] = to
 }
 
 // Returns the id that a task has now, given one that it has had.

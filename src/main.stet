@@ -24,6 +24,7 @@ type Command =
   | reopen(id: Id)                // mark a task as not done
   | delete(id: Id)                // delete a task and its subtasks
   | queue                         // show the calls that a sync would make, and what is parked
+  | pull                          // fetch the server's list, and show it with the queued changes
   | sync                          // send the queued changes to the server
   | retry(id: Id)                 // let the next sync send a task's rejected changes again
   | drop(id: Id)                  // give up a task's parked changes, and those that depend on them
@@ -60,6 +61,7 @@ fn run(command: Command) -> u8 {
     :reopen(id) => change(id, Edit { is_done: false })
     :delete(id) => storage.update((edit box) => box.delete(id))
     :queue => print_lines(report.queue(storage.peek()))
+    :pull => print_lines(report.task_list(sync.pull()))
     :sync => {
       parked = plan.make(sync.run()).parked()
       print_lines(report.parked_section(parked))

@@ -1,8 +1,8 @@
 // These tests run the real main on a simulated machine, against a fake server.
 import tasks
 import server/scenarios {
-  Behavior, CommandResult, Peers, checkpoint, peer_address, set_peer, set_peer_behavior,
-  check_all_or_nothing, check_concurrent, read_file, run_command, write_file,
+  Behavior, CommandResult, FakeResponse, Peers, checkpoint, peer_address, set_peer,
+  set_peer_behavior, check_all_or_nothing, check_concurrent, read_file, run_command, write_file,
 }
 import ./fake_server { FakeServer }
 
@@ -127,8 +127,10 @@ test "a sync sends parents first, and swaps the temporary ids" {
 }
 
 test "a task that's added and deleted offline causes no calls, even if a sync was tried" {
+  connection = each(scenarios.PeerResponse.down, :ok)
   with_tool(() => {
-    set_peer("server", :down)
+    set_peer("server", connection)
+    Peers.intercept(FakeResponse { status: 401 })
     _ = ok("add Junk; add More --under t1; done t2")
     expect run_command("sync").exit_code == 3
 
@@ -172,7 +174,7 @@ test "a sign-in page isn't taken for the server's answer" {
   command = each("add Hat", "done 1", "delete 1")
   with_tool(() => {
     _ = ok("add Trip; sync; {command}")
-    set_peer_behavior("server", Behavior { response: :status(200), body: "<html>Sign in</html>" })
+    Peers.intercept(FakeResponse { body: "<html>Sign in</html>" })
     expect run_command("sync").exit_code == 3
     expect ok("queue") != "Nothing to send.\n"
   })
@@ -263,11 +265,11 @@ test "a delete waits for a subtask whose move was rejected" {
 test "a status that isn't about the change parks nothing" {
   status = each(302, 401, 408, 429, 500, 503)
   with_tool(() => {
-    set_peer("server", :status(status))
+    Peers.intercept(FakeResponse { status })
     _ = ok("add Trip")
     expect run_command("sync").exit_code == 3
 
-    set_peer("server", :ok)
+    Peers.intercept(none)
     _ = ok("sync")
     expect Peers.list.lines() == ["Trip false"]
   })
@@ -338,13 +340,81 @@ test "dropping a rejected delete brings back what it hid" {
 
 test "a call that's never answered can be dropped" {
   with_tool(() => {
-    set_peer("server", :status(500))
+    Peers.intercept(FakeResponse { status: 500 })
     _ = ok("add Trip; add Milk")
     expect run_command("sync").exit_code == 3
     expect run_command("drop t2") == refusal("a call for task t1 has had no answer, so sync first")
 
-    set_peer("server", :ok)
+    Peers.intercept(none)
     expect ok("drop t1").ends_with("The server may have acted on the first of these already.\n")
     expect ok("sync; list") == "[ ] 1 Milk\n"
+  })
+}
+
+// ## Other people's changes
+
+test "a pull shows the queued changes on top of the server's list" {
+  with_tool(() => {
+    _ = ok("add Trip; sync; done 1")
+    Peers.meddle(:add("Socks", "Trip"))
+    Peers.meddle(:rename("Trip", "Tour"))
+    expect ok("pull") == "[x] 1 Tour  (queued)\n  [ ] 2 Socks\n"
+  })
+}
+
+test "changes that cancel out are still sent if the server has moved on" {
+  with_tool(() => {
+    _ = ok("add Trip; sync; done 1; reopen 1")
+    Peers.meddle(:mark("Trip", true))
+    expect ok("sync") == "Sent 1: reopen\nNothing is left to send.\n"
+  })
+}
+
+test "work on a task that someone deleted is parked, and can be added again" {
+  with_tool(() => {
+    _ = ok("add Trip; sync; rename 1 Tour; add Socks --under 1")
+    Peers.meddle(:delete("Trip"))
+    expect run_command("sync").stdout == """
+      Parked:
+        t3: add "Tour"  (conflict: it was task 1, which someone has deleted)
+        t2: add "Socks" under t3  (waits for t3 to be added)
+
+      """
+    expect ok("retry t3; sync; list") == "[ ] 2 Tour\n  [ ] 3 Socks\n"
+  })
+}
+
+test "a move that would now make a loop is parked" {
+  with_tool(() => {
+    _ = ok("add Trip; add Socks; sync; move 2 --under 1")
+    Peers.meddle(:move("Trip", "Socks"))
+    expect run_command("sync").stdout.contains("the parent that you chose is now inside it")
+    expect ok("drop 2; list") == "[ ] 2 Socks\n  [ ] 1 Trip\n"
+  })
+}
+
+test "a delete is parked if someone has put one of my tasks under it" {
+  with_tool(() => {
+    _ = ok("add Old; add Socks; sync; delete 1")
+    Peers.meddle(:move("Socks", "Old"))
+    expect run_command("sync").stdout.contains("it now holds a task that you hadn't deleted")
+    expect Peers.list.items.size == 2
+    expect ok("retry 1; sync; list") == "No tasks.\n"
+  })
+}
+
+test "a list that can't be right is refused" {
+  body = each(
+    "<html>Sign in</html>",
+    `{}`,
+    `{"tasks":[{"id":1,"title":"Loop","parent":1,"done":false}]}`,
+    `{"tasks":[{"id":1,"title":"Orphan","parent":9,"done":false}]}`,
+    `{"tasks":[{"id":1,"title":"A","done":false},{"id":1,"title":"B","done":false}]}`,
+  )
+  with_tool(() => {
+    _ = ok("add Trip; sync")
+    set_peer_behavior("server", Behavior { body })
+    expect run_command("pull").exit_code == 3
+    expect ok("list") == "[ ] 1 Trip\n"
   })
 }

@@ -254,3 +254,11 @@ pub fn drain(edit box: Outbox, edit server: Model, is_strict: Bool = true) {
     not is_rejected
   })
 }
+
+// Returns the list as a fetch would.
+pub fn Model.fetch(self) -> Tree {
+  Map.of(@items, item => {
+    place: Place = if item.parent is some(parent) { :under(:real(parent)) } else { :top }
+    (Id.real(item.id), task.Task { title: item.title, place, is_done: item.is_done })
+  })
+}

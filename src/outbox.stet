@@ -3,7 +3,7 @@
 // Changes are folded as they're queued, so the queue has at most one addition or one edit for each
 // task. A delete only hides a task and what's under it. Their other changes are kept until the
 // delete lands, since the server may reject it.
-part landing, parking, resolving
+part landing, parking, refreshing, resolving
 
 import json { Json }
 import ./task { Attempt, Call, Edit, Id, Number, Place, Task }
@@ -14,7 +14,7 @@ pub type Outbox {
   pub readonly added: Tree = Map(),  // These have temporary ids, and take their edits directly.
   pub readonly edits: Map<Id, Edit> = Map(),
   pub readonly deleted: Set<Id> = Set(),
-  pub readonly rejections: Map<(Id, Part), Text> = Map(),  // with the reason for each
+  pub readonly rejections: Map<(Id, Part), Rejection> = Map(),
   pub unanswered: Attempt? = none,  // a call that may have reached the server
   last_temporary: Number = 0,
   real_ids: Map<Id, Id> = Map(),  // for the temporary ids that have been swapped

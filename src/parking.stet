@@ -5,6 +5,13 @@ part of outbox
 // The pieces of a task's queued changes that can be rejected separately.
 pub type Part = addition | title | place | status | deletion
 
+// All but the first are conflicts with other people's changes, which are found without a call.
+pub type Rejection =
+  | by_server(reason: Text)
+  | deleted_elsewhere(was: Id)
+  | would_loop
+  | holds_kept_task
+
 // Returns the parts that a call carries.
 pub fn parts_of(call: Call) -> List<Part> {
   match call {
@@ -44,7 +51,7 @@ pub fn Outbox.reject(edit self, call: Call, reason: Str) {
 
   if not is_still_wanted { return }
   if call is :delete(id) { @deleted.add(id) }  // It may only have followed from another delete.
-  @rejections[(call.task(), piece)] = reason
+  @rejections[(call.task(), piece)] = :by_server(reason)
 }
 
 // A change to what was rejected is taken as its fix.
@@ -53,10 +60,10 @@ fn Outbox.unpark_fixed(edit self, id: Id, fix: Edit) {
   for piece in parts_of(:update(id, fix)) { @rejections.swap_remove((id, piece)) }
 }
 
-// A delete may have been rejected for the sake of a task inside it, which is now leaving.
+// The server may have rejected a delete for the sake of a task inside it, which is now leaving.
 fn Outbox.unpark_deletes_above(edit self, leaving: Id) {
   place = @known[leaving].place
-  @rejections.retain(((id, piece), _) => {
-    not (piece is :deletion and tree.is_inside(@known, place, id))
+  @rejections.retain(((id, piece), rejection) => {
+    not (piece is :deletion and rejection is :by_server(_) and tree.is_inside(@known, place, id))
   })
 }

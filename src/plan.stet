@@ -1,6 +1,6 @@
 // Works out the fewest calls that bring the server's list to the one that's shown, or as near to it
 // as the rejections allow.
-import ./outbox { Outbox, Refusal }
+import ./outbox { Outbox, Refusal, Rejection }
 import ./task { Call, Edit, Id, Place }
 import ./tree { Tree }
 
@@ -107,7 +107,7 @@ pub fn drain<E>(edit box: Outbox, send: fn(edit Outbox, Call) -> Bool fails E) {
   }
 }
 
-pub type Holdup = rejected(reason: Text) | needs_parent(Id) | contains(Id) | has_subtasks
+pub type Holdup = rejected(Rejection) | needs_parent(Id) | contains(Id) | has_subtasks
 pub data Parked { change: Call, holdup: Holdup }
 
 // Returns the changes that the plan leaves behind, and why, with the rejected ones first.

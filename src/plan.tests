@@ -180,3 +180,83 @@ test "a delete doesn't wait for a task that's only under it in the list" {
   server.pinned = ["n2"]
   check_rejections(box, server, [:move(1, none), :move(0, 2), :delete(0), :delete(1)])
 }
+
+// ## Other people's changes
+
+fn meddle(edit server: Model, steps: [Step]) {
+  for step in steps {
+    _ = server.apply(server.aim(step, author: "other") else continue)
+  }
+}
+
+test "on a server that has moved on, the plan still does what every change would" (
+  theirs: List<Step>,
+  ours: List<Step>,
+) {
+  var (box, server) = model.synced(model.five_tasks)
+  var list = copy server
+  changes = model.take_steps(edit box, edit list, ours)
+
+  // Where a move meets a delete or another move, the outcome depends on their order.
+  meddle(edit server, theirs.filter(step => step is :add(_, _) | :rename(_, _) | :mark(_, _)))
+  var expected = copy server
+  for change in changes { expect expected.apply(change) }
+
+  box.refresh(server.fetch())
+  model.drain(edit box, edit server, is_strict: false)
+  expect box.is_empty() and server.lines() == expected.lines()
+}
+
+// Whatever others do, no task that's shown is deleted by us, and everything parked can be cleared.
+fn check_conflicts(
+  edit box: Outbox,
+  edit server: Model,
+  theirs: [Step],
+  ours: [Step],
+  round: Int = 0,
+) {
+  for at, step in ours {
+    titles = Model { items: box.shown().map((_, shown) => Item { id: 0, title: shown.title }) }
+    _ = model.queue(edit box, titles.aim(step, author: "{round}-{at}-") else continue)
+  }
+
+  meddle(edit server, theirs)
+  kept = box.shown().keys().filter(id => server.fetch().has(id))
+  box.refresh(server.fetch())
+  expect box.is_sound()
+
+  model.drain(edit box, edit server)
+  expect box.known == server.fetch() and kept.all(id => box.known.has(id))
+  check_retrying(box, server)
+  check_dropping(box, server)
+}
+
+test "conflicts are parked, over several syncs" (
+  pinned: Pick,
+  rounds: [(List<Step>, List<Step>); 3],
+) {
+  var (box, server) = model.synced(model.five_tasks)
+  server.pinned = ["n{pinned}"]
+  for round, (theirs, ours) in rounds {
+    check_conflicts(edit box, edit server, theirs, ours, round)
+  }
+}
+
+test "so they are for every step of theirs against two of ours" {
+  set_time_limit(120s)
+  (synced_box, synced_server) = model.synced([:add(:a, none), :add(:a, 0), :add(:a, none)])
+  steps = model.reshaping_steps(4)
+  for theirs in model.reshaping_steps(3) {
+    for first in steps {
+      for second in steps {
+        var box = copy synced_box, server = copy synced_server
+        check_conflicts(edit box, edit server, [theirs], [first, second])
+      }
+    }
+  }
+}
+
+test "a delete that's parked for one task isn't released when another leaves" {
+  var (box, server) = model.synced([:add(:a, none), :add(:a, 0), :add(:a, none)])
+  check_conflicts(edit box, edit server, [:move(0, 2)], [:move(1, none), :delete(2)])
+}

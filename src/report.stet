@@ -57,7 +57,10 @@ pub fn queue(take box: Outbox) -> List<Text> {
 
 fn describe_holdup(holdup: Holdup) -> Text {
   match holdup {
-    :rejected(reason) => "rejected: {printf.replace_control_chars(reason)}"
+    :rejected(:by_server(reason)) => "rejected: {printf.replace_control_chars(reason)}"
+    :rejected(:deleted_elsewhere(was)) => "conflict: it was task {was}, which someone has deleted"
+    :rejected(:would_loop) => "conflict: the parent that you chose is now inside it"
+    :rejected(:holds_kept_task) => "conflict: it now holds a task that you hadn't deleted"
     :needs_parent(parent) => "waits for {parent} to be added"
     :contains(parent) => "waits for {parent} to be moved out of it"
     :has_subtasks => "waits for a subtask to be moved out of it"

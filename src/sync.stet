@@ -13,14 +13,31 @@ fn Session.open() -> Session {
   Session { server: api.configured_server(), storage: storage.open() }
 }
 
-// Returns the outbox as the sync leaves it.
+// Returns the outbox as the sync leaves it. The plan is made from the server's list as it is now,
+// since a change can only be left out if the server has no need of it.
 pub fn run() -> Outbox {
   session = Session.open()
   var box = session.storage.load()
-  session.repeat_unanswered(edit box)
+  if box.is_empty() { return box }
+
+  session.catch_up(edit box)
   plan.drain(edit box, (edit current, call) => session.send(edit current, call))
   session.storage.save(box)
   box
+}
+
+// Returns the outbox on top of the server's latest list.
+pub fn pull() -> Outbox {
+  session = Session.open()
+  var box = session.storage.load()
+  session.catch_up(edit box)
+  session.storage.save(box)
+  box
+}
+
+fn Session.catch_up(self, edit box: Outbox) {
+  @repeat_unanswered(edit box)
+  box.refresh(@server.fetch())
 }
 
 // A call that got no answer may have landed. The server knows it by its key, so it's safe to ask

@@ -1,0 +1,39 @@
+// What happens to the queue when other people have changed the server's list. A change that no
+// longer fits is parked, as if the server had rejected it.
+part of outbox
+
+pub fn Outbox.refresh(edit self, take fetched: Tree) {
+  require @unanswered is none
+
+  @rescue_tasks_missing_from(fetched)
+  was_shown = @shown().keys()
+  @replace_known(fetched)
+  @real_ids.retain((_, id) => @known.has(id))
+
+  // A task at the top level can't be in a loop, and no delete can hide it.
+  while @looping_move(@draft()) is some(id) {
+    @fold_in(id, Edit { place: :top })
+    @rejections[(id, :place)] = :would_loop
+  }
+
+  for id in @deletes_above(@draft(), was_shown) { @rejections[(id, :deletion)] = :holds_kept_task }
+}
+
+// If someone has deleted a task that the user edited or put others under, it comes back as a parked
+// new task. Retrying it adds it again, and dropping it agrees with the delete.
+fn Outbox.rescue_tasks_missing_from(edit self, fetched: Tree) {
+  shown = @shown()
+  places_in_use = Set.of(shown.keys().filter_map(id => @queued_place(id)))
+  var stand_ins = List<(Id, Id)>()
+  for id, wanted in shown {
+    is_missing = @known.has(id) and not fetched.has(id)
+    if is_missing and (@edits.has(id) or places_in_use.has(:under(id))) {
+      stand_in = @next_temporary_id()
+      @added[stand_in] = wanted
+      @rejections[(stand_in, :addition)] = :deleted_elsewhere(id)
+      stand_ins.push((id, stand_in))
+    }
+  }
+
+  for (id, stand_in) in stand_ins { @redirect_places(id, stand_in) }
+}
