@@ -1,0 +1,59 @@
+#!/usr/bin/env python3
+# Tries the built program against a real socket: a ride with no connection, and then a long list.
+import os
+import subprocess
+import sys
+import threading
+import time
+
+sys.dont_write_bytecode = True
+import task_server
+
+TOKEN = "placeholder-token"
+
+
+def outbox(*arguments, code=0, token=TOKEN):
+    settings = {"OUTBOX_DIR": "data", "OUTBOX_URL": os.environ["URL"], "OUTBOX_TOKEN": token}
+    command = [os.environ["PROGRAM"], *map(str, arguments)]
+    run = subprocess.run(command, env={**os.environ, **settings}, capture_output=True, text=True)
+    assert run.returncode == code, run
+    return run.stdout.strip()
+
+
+trip = outbox("add", "Trip")
+outbox("done", outbox("add", "Pack", "--under", trip))
+outbox("delete", outbox("add", "Junk"))
+essay = outbox("add", "x" * 41)
+outbox("add", "Outline", "--under", essay)
+outbox("sync", code=3)
+
+server = task_server.Server(int(os.environ["PORT"]), TOKEN)
+threading.Thread(target=server.serve_forever, daemon=True).start()
+outbox("sync", code=3, token="wrong")
+server.calls.clear()
+assert "the title is too long" in outbox("sync", code=4)
+assert server.calls == ["GET /tasks"] + ["POST /tasks"] * 3, server.calls
+
+outbox("rename", essay, "Essay ✓")
+outbox("sync")
+assert outbox("pull") == "[ ] 1 Trip\n  [x] 2 Pack\n[ ] 3 Essay ✓\n  [ ] 4 Outline"
+
+# 5,000 tasks, with ten subtasks to a parent, and 200 changes to them.
+for number in range(5, 5001):
+    server.write("POST", None, {"title": f"Task {number}", "parent": number // 10 or None, "done": False})
+assert len(outbox("pull").splitlines()) == 5000
+
+started = time.monotonic()
+for number in range(1000, 1050):
+    outbox("add", "New", "--under", number)
+    outbox("done", number + 1000)
+    outbox("move", number + 2000, "--under", number)
+    outbox("delete", number + 3000)
+queued = time.monotonic()
+before = outbox("list").count("\n")
+
+server.calls.clear()
+outbox("sync")
+assert len(server.calls) == 1 + 200 and len(server.tasks) == before + 1 == 5000
+assert outbox("list") == outbox("pull")
+print(f"200 changes took {queued - started:.1f} s to queue, {time.monotonic() - queued:.1f} s to sync")
