@@ -4,6 +4,15 @@ part of outbox
 // Takes out of the queue what the server has accepted. The user may have changed the task again
 // since the call was sent, and those changes stay.
 pub fn Outbox.land(edit self, call: Call) {
+  // Nothing that's queued is lost or altered when an edit or a new task lands.
+  claim if call is :update(id, sent) and sent.without((old self).queued_edit(id)).is_empty() {
+    every other: Id { @wanted(other) == (old self).wanted(other) }
+  }
+
+  claim if call is :create(id, _) and (old @added).has(id) {
+    every other: Id { @wanted(other) == (old self).wanted(other) }
+  }
+
   match call {
     :create(id, sent) => {
       @known[id] = sent
@@ -34,7 +43,11 @@ fn Outbox.replace_known(edit self, take tasks: Tree) {
 // Takes out of the queue the edits that ask for what the server has already. A rejected one
 // stays until the user has dealt with it.
 pub fn Outbox.discard_needless_edits(edit self) {
+  claim every other: Id { @wanted(other) == (old self).wanted(other) }
+
   for id in @edits.keys() {
+    invariant every other: Id { @wanted(other) == (old self).wanted(other) }
+
     change = @unrejected_edit(id)
     needed = @known[id].edit_toward(@known[id].edited(change))
     @set_edit(id, @queued_edit(id).without(change.without(needed)))

@@ -14,6 +14,13 @@ import ./storage
 import ./sync
 import ./task { Edit, Id, Place }
 
+// No change is sent until it has been saved with its key, so it can be repeated after any crash.
+claim before api.Server.send(_, attempt) {
+  last storage.Storage.save(_, box) returned _ and box.unanswered == attempt
+}
+
+claim never uses network except [api.Server.send, api.Server.fetch]
+
 // A task list that queues your changes until the server can be reached.
 type Command =
   | list                          // show the list as it will be once the changes land

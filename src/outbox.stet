@@ -82,6 +82,18 @@ pub fn Outbox.add(edit self, title: Str, named_place: Place) -> Id {
 }
 
 pub fn Outbox.change(edit self, named: Id, named_change: Edit) {
+  // Folding an edit into the queue has the same effect as making it after all the earlier ones.
+  spec target = (old @current_id(named))
+  claim if succeeds and (old self).wanted(target) is some(was) {
+    @wanted(target) == was.edited((old self).current_edit(named_change))
+  }
+
+  claim every other: Id {
+    other == target or @wanted(other) == (old self).wanted(other)
+  }
+
+  claim if fails { identical(self, old self) }
+
   id = @current_id(named)
   change = @current_edit(named_change)
   shown = @shown()

@@ -14,6 +14,12 @@ pub type Rejection =
 
 // Returns the parts that a call carries.
 pub fn parts_of(call: Call) -> List<Part> {
+  claim result.has(:addition) == (call is :create(_, _))
+  claim result.has(:title) == (call is :update(_, Edit { title: some(_), .. }))
+  claim result.has(:place) == (call is :update(_, Edit { place: some(_), .. }))
+  claim result.has(:status) == (call is :update(_, Edit { is_done: some(_), .. }))
+  claim result.has(:deletion) == (call is :delete(_))
+
   match call {
     :create(_, _) => [:addition]
     :update(_, change) => {
@@ -42,7 +48,16 @@ pub fn Outbox.unrejected_edit(self, id: Id) -> Edit {
 // Parks the change that a call carried, unless the user has replaced it since the call was sent.
 // If the call had several fields there's no telling which was at fault, so none is parked.
 pub fn Outbox.reject(edit self, call: Call, reason: Str) {
-  [piece] = parts_of(call) else return
+  // A rejection loses no change, and marks only the one that the call carried.
+  claim every other: Id { @wanted(other) == (old self).wanted(other) }
+  claim @deleted.has_all(old @deleted)
+  claim every other: Id, piece: Part {
+    if @is_rejected(other, piece) != (old self).is_rejected(other, piece) {
+      other == call.task() and parts_of(call) == [piece]
+    }
+  }
+
+  [carried] = parts_of(call) else return
   is_still_wanted = match call {
     :create(id, sent) => @added.get(id) == sent
     :update(id, sent) => sent.without(@queued_edit(id)).is_empty()
@@ -51,7 +66,7 @@ pub fn Outbox.reject(edit self, call: Call, reason: Str) {
 
   if not is_still_wanted { return }
   if call is :delete(id) { @deleted.add(id) }  // It may only have followed from another delete.
-  @rejections[(call.task(), piece)] = :by_server(reason)
+  @rejections[(call.task(), carried)] = :by_server(reason)
 }
 
 // A change to what was rejected is taken as its fix.

@@ -16,8 +16,17 @@ pub fn make(box: Outbox) -> Plan {
   loop {
     planned = plan.calls.size
     plan.add_round(shown)
-    if plan.calls.size == planned { return plan }
+    if plan.calls.size == planned { break }
   }
+
+  if not is_faithful(box, shown, plan.outcome) { panic("the plan doesn't give the list shown") }
+  plan
+}
+
+// A plan never deletes a task that's shown, and with no rejections it gives exactly the list shown.
+fn is_faithful(box: Outbox, shown: Tree, outcome: Outbox) -> Bool {
+  shown.all((id, _) => outcome.known.has(id) or not box.known.has(id))
+    and (outcome.known == shown or not box.rejections.is_empty())
 }
 
 // Deletes come last, so that a task which is leaving a deleted one is out of it by then. If it
@@ -51,6 +60,23 @@ fn Plan.add_writes(edit self, kept: Tree, shown: Tree) {
 
 // Returns the call that carries all that can be sent now for one task.
 fn write_for(box: Outbox, id: Id) -> Call? {
+  // A new task is sent exactly when its parent is on the server and it wasn't itself rejected.
+  claim if box.added.get(id) is some(new) {
+    if box.rejections.has((id, :addition)) or not parent_is_known(box, new) {
+      result is none
+    } else {
+      result == Call.create(id, new)
+    }
+  }
+
+  // Only its own rejection holds up a rename, a completion or a reopening.
+  claim if not box.added.has(id) and box.edits.get(id) is some(queued) {
+    (box.rejections.has((id, :title)) or edit_in(result).title == queued.title)
+      and (box.rejections.has((id, :status)) or edit_in(result).is_done == queued.is_done)
+  }
+
+  claim if result is some(call) { call.task() == id }
+
   if box.added.get(id) is some(new) {
     is_ready = not box.is_rejected(id, :addition) and tree.has_place(box.known, new.place)
     return if is_ready { :create(id, new) } else { none }
@@ -59,6 +85,14 @@ fn write_for(box: Outbox, id: Id) -> Call? {
   var change = box.unrejected_edit(id)
   if change.place is some(place) and not can_move(box.known, id, place) { change.place = none }
   if change.is_empty() { none } else { :update(id, change) }
+}
+
+spec fn parent_is_known(box: Outbox, new: task.Task) -> Bool {
+  if new.place is :under(parent) { box.known.has(parent) } else { true }
+}
+
+spec fn edit_in(call: Call?) -> Edit {
+  if call is some(:update(_, change)) { change } else { Edit {} }
 }
 
 fn can_move(known: Tree, id: Id, place: Place) -> Bool {

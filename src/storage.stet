@@ -40,7 +40,9 @@ pub fn open() -> Storage {
 pub fn Storage.load(self) -> Outbox { load_from(@folder) }
 
 pub fn Storage.save(self, box: Outbox) {
-  require box.is_sound()
+  if not box.is_sound() {
+    panic("an outbox that couldn't be loaded again was about to be saved")
+  }
 
   io.save("{@folder}/outbox.json", json.encode(box))
 }

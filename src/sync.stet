@@ -49,10 +49,8 @@ fn Session.repeat_unanswered(self, edit box: Outbox) {
 }
 
 fn Session.send(self, edit box: Outbox, call: Call) -> Bool {
-  @carry_out(edit box, Attempt {
-    call,
-    key: "{uuid.v4(Random.bytes(16))}",
-  }) catch NoAnswer(missing) {
+  attempt = Attempt { call, key: "{uuid.v4(Random.bytes(16))}" }
+  @carry_out(edit box, attempt) catch NoAnswer(missing) {
     // If the server never acted on it, the change can still be folded away.
     if not missing.may_have_landed {
       box.unanswered = none
