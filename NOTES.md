@@ -5,14 +5,42 @@
   gives. It relies on the server to honor `Idempotency-Key` on every write.
 - **Does deleting a task delete its subtasks?** It's taken to, here and on the server.
 - **Is a new task one change or several?** It's taken as one, with all that was done to it offline.
-  So a task that was added and then moved under a rejected task waits for that task.
+  So a task that was added and then moved under a rejected task waits for that task, and one whose
+  last title is rejected isn't created with an earlier title.
+- **What's "the same list"?** The same titles, nesting and completion. Real ids may differ, since
+  parents are created first. Siblings are shown in the order of their ids, with new tasks last.
+- **Should it be the same list even when other people's moves and deletes conflict with mine?** No:
+  where sending every change would lose my work, the change is parked instead (see below).
 
 ## Rules that must always hold
 1. After a sync, the server has the list that I was shown, which is the list that sending every one
    of my changes would have given.
 2. A task that I add and delete offline causes no calls, and no other task takes more than one call
-   unless the server rejects something.
+   unless the server rejects something or fails to answer.
 3. A parent reaches the server before its children, and the server never sees a temporary id.
 4. A rejection holds up only the changes that depend on it, and those stay until I fix or drop them.
 5. No call deletes a task that's still in my list.
 6. Whenever the connection or the power fails, no change is lost, and no task is created twice.
+
+## Other rules
+- A title can't be blank. Any other limit is the server's.
+- The list includes parked changes, and says how many there are.
+- If an edit with several fields is rejected, each is sent by itself, and only the bad one is parked.
+- A new task waits for its parent. A move waits for its new parent to be added, or to leave the task
+  that's moving. A delete waits for the subtasks that were moved out of it.
+- While a delete is parked, edits to the tasks that it hides are sent, but new tasks under it aren't.
+  Dropping the delete shows them again.
+- A task that was moved under a deleted one gets a delete of its own. If that's rejected, it takes
+  the deleted one's place.
+- `drop` takes a task's rejected changes, or if it has none, its waiting ones. It prints all that it
+  dropped.
+- A field that two people change gets the value of whoever syncs last.
+- If someone deletes a task that I edited or put others under, it's parked as a new task. `retry`
+  adds it again.
+- If someone's move makes mine a loop, mine is parked, and becomes a move to the top level.
+- If someone moves a task in my list under one that I deleted, my delete is parked. `retry` deletes
+  both. A task that they create under it, or move there in the middle of my sync, is deleted with it.
+- A call is tried up to three times. One that's still unanswered is repeated first by the next `sync`
+  or `pull`, so a new task that's deleted in the meantime is still created, and then deleted. Until
+  then, only that call can be dropped.
+- A command that changes anything waits for a sync that's running. `list` and `queue` don't.
