@@ -44,3 +44,4 @@
   or `pull`, so a new task that's deleted in the meantime is still created, and then deleted. Until
   then, only that call can be dropped.
 - A command that changes anything waits for a sync that's running. `list` and `queue` don't.
+- A list of over 256 MiB from the server is refused.

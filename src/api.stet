@@ -29,8 +29,11 @@ pub NoAnswer is Shown {
 data Listed is Json { id: Number, title: Text, parent: Number? = none, done: Bool }
 data Listing is Json { tasks: List<Listed> }
 
+// This is room for millions of tasks. With no limit, a damaged Content-Length could use up memory.
+const max_listing_bytes = 256 << 20
+
 pub fn Server.fetch(self) -> Tree {
-  outcome = @client.send("/tasks", web.Request { max_body: system.no_limit })
+  outcome = @client.send("/tasks", web.Request { max_body: max_listing_bytes })
   if outcome is :response(response) and response.ok() and tasks_in(response) is some(tasks) {
     return tasks
   }

@@ -1,6 +1,7 @@
 #!/usr/bin/env python3
 # Tries the built program against a real socket: a ride with no connection, and then a long list.
 import os
+import socket
 import subprocess
 import sys
 import threading
@@ -17,7 +18,7 @@ def outbox(*arguments, code=0, token=TOKEN):
     command = [os.environ["PROGRAM"], *map(str, arguments)]
     run = subprocess.run(command, env={**os.environ, **settings}, capture_output=True, text=True)
     assert run.returncode == code, run
-    return run.stdout.strip()
+    return (run.stdout + run.stderr).strip()
 
 
 trip = outbox("add", "Trip")
@@ -26,6 +27,19 @@ outbox("delete", outbox("add", "Junk"))
 essay = outbox("add", "x" * 41)
 outbox("add", "Outline", "--under", essay)
 outbox("sync", code=3)
+
+
+def claim_huge_body(listener):
+    with listener.accept()[0] as connection:
+        connection.recv(4096)
+        connection.sendall(b"HTTP/1.1 200\r\ncontent-length:6854775807\r\n\r\na")
+
+
+# A list that claims to be huge is refused for its size, before any memory is set aside for it.
+with socket.create_server(("127.0.0.1", int(os.environ["PORT"]))) as listener:
+    threading.Thread(target=claim_huge_body, args=[listener], daemon=True).start()
+    message = outbox("pull", code=3)
+    assert "its body is over" in message, message
 
 server = task_server.Server(int(os.environ["PORT"]), TOKEN)
 threading.Thread(target=server.serve_forever, daemon=True).start()
