@@ -1,0 +1,154 @@
+// Lemmas about trees.
+part of tree
+
+spec fn ids_at(children: Map<Place, List<Id>>, place: Place) -> [Id] {
+  if children.get(place) is some(ids) { ids } else { [] }
+}
+
+// One step of the way up, in a proper tree.
+pub proof fn step_up(tree: Tree, place: Place) {
+  claim above(tree, place).size <= tree.size
+  claim if place is :top { above(tree, place).is_empty() }
+  claim if is_proper(tree) and place is :under(id) and tree.get(id) is some(item) {
+    has_place(tree, item.place) and above(tree, place) == [id] + above(tree, item.place)
+  }
+
+  way_up_is_short(tree, place, tree.size)
+}
+
+proof fn way_up_is_short(tree: Tree, place: Place, steps: Int) {
+  require steps >= 0
+  claim way_up(tree, place, steps).size <= steps
+  decreases steps
+
+  if steps > 0 and place is :under(id) and tree.has(id) {
+    way_up_is_short(tree, tree[id].place, steps - 1)
+  }
+}
+
+// ## Showing that a tree is proper
+
+spec fn reaches_top(tree: Tree, place: Place, steps: Int) -> Bool {
+  decreases steps
+
+  :under(parent) = place else return steps >= 0
+  steps > 0 and tree.has(parent) and reaches_top(tree, tree[parent].place, steps - 1)
+}
+
+// Once the way up has reached the top, it's the same for any limit that leaves room for it.
+proof fn way_up_is_whole(tree: Tree, place: Place, steps: Int, limit: Int) {
+  require reaches_top(tree, place, steps), way_up(tree, place, steps).size <= limit
+  claim reaches_top(tree, place, limit) and way_up(tree, place, limit) == way_up(tree, place, steps)
+  decreases steps
+
+  if place is :under(id) { way_up_is_whole(tree, tree[id].place, steps - 1, limit - 1) }
+}
+
+proof fn more_steps_reach_top(tree: Tree, place: Place, steps: Int, more: Int) {
+  require reaches_top(tree, place, steps), steps <= more
+  claim reaches_top(tree, place, more) and way_up(tree, place, more) == way_up(tree, place, steps)
+
+  way_up_is_short(tree, place, steps)
+  way_up_is_whole(tree, place, steps, more)
+}
+
+proof fn higher_is_shorter(tree: Tree, place: Place, steps: Int, higher: Id) {
+  require reaches_top(tree, place, steps), way_up(tree, place, steps).has(higher)
+  claim tree.has(higher)
+  claim way_up(tree, :under(higher), steps).size <= way_up(tree, place, steps).size
+  claim reaches_top(tree, :under(higher), steps)
+  decreases steps
+
+  if place is :under(id) and id != higher {
+    higher_is_shorter(tree, tree[id].place, steps - 1, higher)
+    more_steps_reach_top(tree, :under(higher), steps - 1, steps)
+  }
+}
+
+proof fn way_up_has_no_repeat(tree: Tree, place: Place, steps: Int) {
+  require reaches_top(tree, place, steps)
+  claim way_up(tree, place, steps).all_distinct(id => id)
+  claim every id in way_up(tree, place, steps) { tree.has(id) }
+  decreases steps
+
+  if place is :under(id) {
+    way_up_has_no_repeat(tree, tree[id].place, steps - 1)
+    if way_up(tree, tree[id].place, steps - 1).has(id) {
+      higher_is_shorter(tree, tree[id].place, steps - 1, id)
+      more_steps_reach_top(tree, place, steps - 1, steps)
+    }
+  }
+}
+
+// A way up that ends passes no task twice, so it takes no more steps than there are tasks.
+proof fn size_is_enough(tree: Tree, id: Id, steps: Int) {
+  require reaches_top(tree, :under(id), steps)
+  claim tree.get(id) is some(item)
+    and has_place(tree, item.place)
+    and above(tree, :under(id)) == [id] + above(tree, item.place)
+
+  way_up_has_no_repeat(tree, :under(id), steps)
+  pigeonhole(way_up(tree, :under(id), steps), higher => higher, tree.keys())
+  way_up_is_whole(tree, :under(id), steps, tree.size)
+  more_steps_reach_top(tree, tree[id].place, tree.size - 1, tree.size)
+}
+
+proof fn row_reaches_top(tree: Tree, rows: [Row], at: Int) {
+  require 0 <= at < rows.size, are_top_down(tree, rows)
+  claim reaches_top(tree, :under(rows[at].id), at + 1)
+  decreases at
+
+  if tree[rows[at].id].place is :under(parent) {
+    prove has_row(rows[..at], parent)
+    if rows[..at].find_where(row => row.id == parent) is some(earlier) {
+      row_reaches_top(tree, rows, earlier)
+      more_steps_reach_top(tree, :under(parent), earlier + 1, at)
+    }
+  }
+}
+
+spec fn are_top_down(tree: Tree, rows: [Row]) -> Bool {
+  every at, row in rows {
+    tree.has(row.id) and has_parent_row(rows[..at], tree[row.id].place)
+  }
+}
+
+proof fn listed_tree_is_proper(tree: Tree, rows: [Row]) {
+  require are_top_down(tree, rows), every id, _ in tree { has_row(rows, id) }
+  claim is_proper(tree)
+
+  prove every at, row in rows {
+    has_place(tree, tree[row.id].place)
+      and above(tree, :under(row.id)) == [row.id] + above(tree, tree[row.id].place)
+  } by {
+    row_reaches_top(tree, rows, at)
+    size_is_enough(tree, row.id, at + 1)
+  }
+}
+
+spec fn has_all_children(tree: Tree, rows: [Row]) -> Bool {
+  every id, item in tree {
+    if has_parent_row(rows, item.place) { has_row(rows, id) }
+  }
+}
+
+proof fn proper_task_is_listed(tree: Tree, rows: [Row], id: Id) {
+  require is_proper(tree), has_all_children(tree, rows), tree.has(id)
+  claim has_row(rows, id)
+  decreases above(tree, :under(id)).size
+
+  step_up(tree, :under(id))
+  if tree[id].place is :under(parent) { proper_task_is_listed(tree, rows, parent) }
+}
+
+proof fn full_outline_is_proper(tree: Tree, rows: [Row]) {
+  require rows.all_distinct(row => row.id), are_top_down(tree, rows), has_all_children(tree, rows)
+  claim (rows.size == tree.size) == is_proper(tree)
+
+  pigeonhole(rows, row => row.id, tree.keys())
+  if rows.size == tree.size { listed_tree_is_proper(tree, rows) }
+  if is_proper(tree) {
+    prove every id in tree.keys() { has_row(rows, id) } by { proper_task_is_listed(tree, rows, id) }
+    pigeonhole(tree.keys(), id => id, rows.map(row => row.id))
+  }
+}
