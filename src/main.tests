@@ -78,7 +78,12 @@ test "a title can't control the terminal" {
 }
 
 test "a damaged file is reported and left alone" {
-  damaged = each("\{", `{"added":{"t1":{"title":"Loop","place":{"under":"t1"}}}}`)
+  damaged = each(
+    "\{",
+    `{"added":{"t1":{"title":"Loop","place":{"under":"t1"}}}}`,
+    `{"added":{"t1":{"title":"Loop","place":{"under":"t1"}}},"last_temporary":1}`,
+    `{"added":{"t1":{"title":"The next new task would replace this one"}},"last_temporary":0}`,
+  )
   with_tool(() => {
     _ = ok("add Pack")
     write_file("data/outbox.json", damaged)

@@ -3,9 +3,10 @@
 // Changes are folded as they're queued, so the queue has at most one addition or one edit for each
 // task. A delete only hides a task and what's under it. Their other changes are kept until the
 // delete lands, since the server may reject it.
-part landing, parking, refreshing, resolving
+part landing, parking, refreshing, resolving, proofs/outbox
 
 import json { Json }
+import ./serving
 import ./task { Attempt, Call, Edit, Id, Number, Place, Task }
 import ./tree { Tree }
 
@@ -30,12 +31,31 @@ pub fn Outbox.is_empty(self) -> Bool {
 
 // Whether both lists are proper trees, and each queued change is about a task in them.
 pub fn Outbox.is_sound(self) -> Bool {
+  claim if result {
+    tree.is_proper(@known) and @keeps_ids_apart() and @has_every_parent()
+  }
+
+  draft = @draft()
+  proof if tree.is_proper(draft) { tree.parents_exist(draft) }
   tree.is_sound(@known)
-    and tree.is_sound(@draft())
+    and tree.is_sound(draft)
     and @known.all((id, _) => id is :real(_))
-    and @added.all((id, _) => id is :temporary(_))
+    and @added.all((id, _) => id is :temporary(number) and number <= @last_temporary)
     and @edits.all((id, _) => @known.has(id))
     and @deleted.all(id => @known.has(id))
+}
+
+// No task is both new and on the server, and no temporary id is given out twice.
+pub spec fn Outbox.keeps_ids_apart(self) -> Bool {
+  (every id, _ in @known { id is :real(_) })
+    and (every id, _ in @added { id is :temporary(number) and number <= @last_temporary })
+    and every id in @deleted { @known.has(id) }
+}
+
+spec fn Outbox.has_every_parent(self) -> Bool {
+  every id: Id {
+    if @wanted(id)?.place is some(:under(parent)) { @wanted(parent) is not none } else { true }
+  }
 }
 
 pub type Refusal =
@@ -65,15 +85,52 @@ pub fn Outbox.wanted(self, id: Id) -> Task? {
 
 // Returns every task as it's wanted, including those that a delete hides.
 pub fn Outbox.draft(self) -> Tree {
+  claim every id: Id { result.get(id) == @wanted(id) }
+
   Map.of(@known.keys() + @added.keys(), id => (id, @wanted(id) else panic("it's known or added")))
 }
 
 // Returns the list as it will look once the queued changes land.
-pub fn Outbox.shown(self) -> Tree { tree.without(@draft(), @deleted) }
+pub fn Outbox.shown(self) -> Tree {
+  claim @shows(result)
+
+  tree.without(@draft(), @deleted)
+}
+
+// The list has each task as it's wanted, unless that's deleted or the list lacks its parent.
+pub spec fn Outbox.shows(self, list: Tree) -> Bool {
+  tree.is_proper(list) and every id: Id {
+    if @wanted(id) is some(item) and not @deleted.has(id) and tree.has_place(list, item.place) {
+      list.get(id) == item
+    } else {
+      not list.has(id)
+    }
+  }
+}
 
 // ## The user's changes, which may name a task by a temporary id that has since been swapped
 
+// The list shown has changed just as the server's would if it were sent this call.
+pub spec fn shows_effect(was: Outbox, call: Call, now: Outbox) -> Bool {
+  opaque
+  every was_shown: Tree, shown: Tree {
+    if was.shows(was_shown) and now.shows(shown) {
+      serving.fits(was_shown, call) and serving.turns(was_shown, call, shown)
+    }
+  }
+}
+
 pub fn Outbox.add(edit self, title: Str, named_place: Place) -> Id {
+  // It's refused only if its parent isn't shown.
+  spec new = Task { title, place: (old self).current_place(named_place) }
+  claim succeeds == serving.exists_in((old self).shown(), new.place)
+  spec is_sound = (old self).keeps_ids_apart() and (old self).has_every_parent()
+  claim if succeeds and is_sound { shows_effect(old self, :create(result, new), self) } by {
+    addition_is_shown(old self, self, result, new, (old self).shown())
+  }
+
+  claim if fails { identical(self, old self) }
+
   place = @current_place(named_place)
   check_place(@shown(), place)
   id = @next_temporary_id()
@@ -82,10 +139,17 @@ pub fn Outbox.add(edit self, title: Str, named_place: Place) -> Id {
 }
 
 pub fn Outbox.change(edit self, named: Id, named_change: Edit) {
-  // Folding an edit into the queue has the same effect as making it after all the earlier ones.
+  // It's refused only if a task that it names isn't shown, or it would put a task inside itself.
   spec target = (old @current_id(named))
+  spec fields = (old self).current_edit(named_change)
+  claim succeeds == serving.fits((old self).shown(), :update(target, fields))
+  claim if succeeds { shows_effect(old self, :update(target, fields), self) } by {
+    edit_is_shown(old self, self, target, fields, (old self).shown())
+  }
+
+  // Folding an edit into the queue has the same effect as making it after all the earlier ones.
   claim if succeeds and (old self).wanted(target) is some(was) {
-    @wanted(target) == was.edited((old self).current_edit(named_change))
+    @wanted(target) == was.edited(fields)
   }
 
   claim every other: Id {

@@ -152,3 +152,56 @@ proof fn full_outline_is_proper(tree: Tree, rows: [Row]) {
     pigeonhole(tree.keys(), id => id, rows.map(row => row.id))
   }
 }
+
+// ## Comparing two trees
+
+// `other` has the task, unless it lacks the task's parent.
+pub spec fn follows_parent(tree: Tree, other: Tree, id: Id) -> Bool {
+  if tree.get(id) is some(item) and has_place(other, item.place) { other.has(id) } else { true }
+}
+
+pub proof fn has_way_down(tree: Tree, other: Tree, place: Place) {
+  require is_proper(tree), has_place(tree, place)
+  require every id in above(tree, place) { follows_parent(tree, other, id) }
+  claim has_place(other, place)
+  decreases above(tree, place).size
+
+  step_up(tree, place)
+  if place is :under(id) { has_way_down(tree, other, tree[id].place) }
+}
+
+pub proof fn has_every_task(tree: Tree, other: Tree) {
+  require is_proper(tree), every id, _ in tree { follows_parent(tree, other, id) }
+  claim every id, _ in tree { other.has(id) }
+
+  prove every id, _ in tree { other.has(id) } by { has_way_down(tree, other, :under(id)) }
+}
+
+pub proof fn parents_exist(tree: Tree) {
+  require is_proper(tree)
+  claim every _, item in tree { has_place(tree, item.place) }
+
+  prove every id, item in tree { has_place(tree, item.place) } by { step_up(tree, :under(id)) }
+}
+
+// What's left of a proper tree is the tasks that have no removed one at or above them.
+pub proof fn rest_has_place(rest: Tree, tree: Tree, removed: Set<Id>, place: Place) {
+  require is_proper(tree), is_rest(rest, tree, removed), has_place(tree, place)
+  claim has_place(rest, place) == every id in above(tree, place) { not removed.has(id) }
+  decreases above(tree, place).size
+
+  step_up(tree, place)
+  if place is :under(id) { rest_has_place(rest, tree, removed, tree[id].place) }
+}
+
+// The way up is the same in any proper tree that has its tasks in the same places.
+pub proof fn same_way_up(tree: Tree, other: Tree, place: Place) {
+  require is_proper(tree), is_proper(other), has_place(tree, place)
+  require every id in above(tree, place) { other.get(id)?.place == tree.get(id)?.place }
+  claim above(other, place) == above(tree, place)
+  decreases above(tree, place).size
+
+  step_up(tree, place)
+  step_up(other, place)
+  if place is :under(id) { same_way_up(tree, other, tree[id].place) }
+}
