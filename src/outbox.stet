@@ -173,10 +173,31 @@ pub fn Outbox.change(edit self, named: Id, named_change: Edit) {
 
 // Deletes a task and all that's under it.
 pub fn Outbox.delete(edit self, named: Id) {
+  // It's refused only if the task isn't shown.
+  spec target = (old @current_id(named))
+  claim succeeds == (old self).shown().has(target)
+  spec is_sound = (old self).keeps_ids_apart()
+  claim if succeeds and is_sound { shows_effect(old self, :delete(target), self) }
+  claim if fails { identical(self, old self) }
+
+  // The server may reject the delete, so the tasks that it has keep their renames and completions.
+  claim identical(@known, old @known)
+  claim if is_sound {
+    every other, _ in @known { keeps_title_and_status(old self, self, other) }
+  }
+
   id = @current_id(named)
-  check_exists(@shown(), id)
+  shown = @shown()
+  check_exists(shown, id)
   @deleted.add(id)
+  spec marked = self
   @prune(@draft(), gone: Set())
+  proof if is_sound { delete_is_shown(old self, marked, self, id, shown) }
+}
+
+spec fn keeps_title_and_status(was: Outbox, now: Outbox, id: Id) -> Bool {
+  now.queued_edit(id).title == was.queued_edit(id).title
+    and now.queued_edit(id).is_done == was.queued_edit(id).is_done
 }
 
 fn check_exists(shown: Tree, id: Id) {
@@ -218,13 +239,79 @@ data Legacy { place: Place, is_deleted: Bool }
 // which it never needs to see. A task that was to go under one of them takes over its place, and
 // its delete. `draft` is from before they went.
 fn Outbox.prune(edit self, draft: Tree, gone: Set<Id>) {
+  // If only hidden tasks have gone, the list shown stays as it was.
+  claim every list: Tree {
+    if (old self).only_hidden_are_gone(list, draft, gone) { @shows(list) }
+  }
+
+  spec none_are_gone = gone.is_empty() and (old self).has_draft(draft)
+  claim if none_are_gone {
+    every list: Tree {
+      if @shows(list) { (old self).shows(list) }
+    }
+  }
+
+  claim identical(@known, old @known) and @has_nothing_new(old self)
+  claim every id: Id {
+    gone.has(id) or (old @added).has(id) or keeps_title_and_status(old self, self, id)
+  }
+
   var forgotten = Map<Place, Legacy>()
-  for row in tree.outline(draft) {
+  rows = tree.outline(draft)
+  for at, row in rows {
+    invariant identical(@known, old @known) and @has_nothing_new(old self)
+    invariant every id: Id {
+      gone.has(id) or (old @added).has(id) or keeps_title_and_status(old self, self, id)
+    }
+
+    invariant if none_are_gone {
+      every list: Tree {
+        if @shows(list) { (old self).shows(list) }
+      }
+    }
+
+    invariant if none_are_gone { @has_forgotten(forgotten) }
+    invariant every later in rows[at..] {
+      @wanted(later.id) == (old self).wanted(later.id)
+        and @queued_place(later.id) == (old self).queued_place(later.id)
+        and @deleted.has(later.id) == (old @deleted).has(later.id)
+    }
+
+    invariant every list: Tree {
+      if (old self).only_hidden_are_gone(list, draft, gone) {
+        @shows(list) and are_hidden(forgotten, list)
+      }
+    }
+
     id = row.id
     place = draft[id].place
+    prove every later in rows[at + 1..] { later.id != id }
+    spec before = self
     if forgotten.get(place) is some(legacy) and (gone.has(id) or @queued_place(id) is not none) {
       @fold_in(id, Edit { place: legacy.place })
       if legacy.is_deleted { @deleted.add(id) }
+    }
+
+    prove every other: Id {
+      other == id
+        or (@wanted(other) == before.wanted(other)
+          and @deleted.has(other) == before.deleted.has(other))
+    }
+
+    prove every list: Tree {
+      if (old self).only_hidden_are_gone(list, draft, gone) { @shows(list) }
+    }
+
+    prove every list: Tree {
+      if (old self).only_hidden_are_gone(list, draft, gone) and gone.has(id) {
+        @deleted.has(id) or not tree.has_place(list, @queued_place(id) else place)
+      }
+    }
+
+    prove if none_are_gone {
+      every list: Tree {
+        if @shows(list) { before.shows(list) }
+      }
     }
 
     if gone.has(id) or (@added.has(id) and @deleted.has(id)) {
@@ -236,6 +323,15 @@ fn Outbox.prune(edit self, draft: Tree, gone: Set<Id>) {
 }
 
 fn Outbox.forget(edit self, id: Id) {
+  claim identical(@known, old @known) and @has_nothing_new(old self)
+  claim not @added.has(id) and not @edits.has(id) and not @deleted.has(id)
+  claim every other: Id {
+    other == id
+      or (@added.get(other) == (old @added).get(other)
+        and @edits.get(other) == (old @edits).get(other)
+        and @deleted.has(other) == (old @deleted).has(other))
+  }
+
   @added.swap_remove(id)
   @edits.swap_remove(id)
   @deleted.swap_remove(id)

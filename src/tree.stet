@@ -47,6 +47,9 @@ pub spec fn has_parent_row(rows: [Row], place: Place) -> Bool {
 // Lists parents before their children, and siblings in the order in which they were created. It
 // leaves out the tasks in `except` and all that's under them.
 pub fn outline(tree: Tree, except: Set<Id> = Set()) -> List<Row> {
+  claim never panics
+  claim terminates
+  claim result.size <= tree.size
   claim result.all_distinct(row => row.id)
   claim every at, row in result {
     tree.has(row.id) and not except.has(row.id) and has_parent_row(result[..at], tree[row.id].place)
@@ -58,8 +61,11 @@ pub fn outline(tree: Tree, except: Set<Id> = Set()) -> List<Row> {
 
   children = children_in(tree, except)
   var rows = List<Row>(), stack = List<Row>()
+  proof pigeonhole(ids_at(children, :top), id => id, tree.keys())
   push_children(edit stack, children, :top, 0)
   while stack.pop() is some(row) {
+    decreases tree.size - rows.size
+    invariant rows.size <= tree.size and every waiting in stack { waiting.depth <= rows.size }
     invariant rows.all_distinct(listed => listed.id) and stack.all_distinct(waiting => waiting.id)
     invariant every at, listed in rows {
       tree.has(listed.id)
@@ -82,6 +88,9 @@ pub fn outline(tree: Tree, except: Set<Id> = Set()) -> List<Row> {
 
     prove every listed in rows { tree[listed.id].place != Place.under(row.id) }
     prove every waiting in stack { tree[waiting.id].place != Place.under(row.id) }
+    proof pigeonhole(rows + [row], listed => listed.id, tree.keys())
+    proof pigeonhole(stack, waiting => waiting.id, tree.keys())
+    proof pigeonhole(ids_at(children, :under(row.id)), id => id, tree.keys())
     rows.push(row)
     push_children(edit stack, children, :under(row.id), row.depth + 1)
   }
@@ -120,6 +129,7 @@ fn push_children(edit stack: List<Row>, children: Map<Place, List<Id>>, place: P
   spec are_new = (old stack).all_distinct(row => row.id)
     and ids_at(children, place).all_distinct(id => id)
     and every row in old stack { not ids_at(children, place).has(row.id) }
+  claim every row in stack { row.depth == depth or (old stack).has(row) }
   claim if are_new { stack.all_distinct(row => row.id) }
 
   ids = children.get(place) else return
@@ -128,6 +138,7 @@ fn push_children(edit stack: List<Row>, children: Map<Place, List<Id>>, place: P
       has_row(stack, other) == (has_row(old stack, other) or ids[at..].has(other))
     }
 
+    invariant every row in stack { row.depth == depth or (old stack).has(row) }
     invariant if are_new { stack.all_distinct(row => row.id) }
 
     stack.push(Row { id, depth })
@@ -150,6 +161,8 @@ pub fn is_sound(tree: Tree) -> Bool {
 
 // Returns the tree without these tasks and all that's under them.
 pub fn without(tree: Tree, removed: Set<Id>) -> Tree {
+  claim never panics
+  claim terminates
   claim is_proper(result) and is_rest(result, tree, removed)
 
   rows = outline(tree, except: removed)

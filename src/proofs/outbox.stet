@@ -72,3 +72,74 @@ proof fn was_shown_too(was: Outbox, now: Outbox, new: Id, was_shown: Tree, shown
   tree.step_up(shown, :under(id))
   if shown[id].place is :under(parent) { was_shown_too(was, now, new, was_shown, shown, parent) }
 }
+
+// `marked` is the outbox with the delete added, before anything has been forgotten.
+proof fn delete_is_shown(was: Outbox, marked: Outbox, now: Outbox, id: Id, list: Tree) {
+  require was.shows(list), list.has(id)
+  require every shown: Tree {
+    if now.shows(shown) { marked.shows(shown) }
+  }
+
+  require every other: Id {
+    marked.wanted(other) == was.wanted(other)
+      and marked.deleted.has(other) == (other == id or was.deleted.has(other))
+  }
+
+  claim shows_effect(was, :delete(id), now)
+
+  prove every was_shown: Tree, shown: Tree {
+    if was.shows(was_shown) and now.shows(shown) {
+      serving.fits(was_shown, :delete(id)) and serving.turns(was_shown, :delete(id), shown)
+    }
+  } by {
+    shown_is_unique(was, list, was_shown)
+    prove marked.shows(shown)
+    tree.has_every_task(shown, was_shown)
+    prove every other, item in was_shown {
+      shown.has(other) == (other != id and tree.has_place(shown, item.place))
+    }
+
+    prove every other, _ in was_shown {
+      shown.has(other) == not tree.above(was_shown, :under(other)).has(id)
+    } by {
+      tree.rest_lacks_family(shown, was_shown, id, :under(other))
+    }
+  }
+}
+
+// ## Forgetting tasks
+
+// No task has been added, and nothing has been rejected.
+pub spec fn Outbox.has_nothing_new(self, was: Outbox) -> Bool {
+  (every id, _ in @added { was.added.has(id) })
+    and every key, _ in @rejections { was.rejections.has(key) }
+}
+
+spec fn Outbox.only_hidden_are_gone(self, list: Tree, draft: Tree, gone: Set<Id>) -> Bool {
+  @shows(list)
+    and tree.is_rest(list, draft, @deleted)
+    and (every id, _ in @added { not @known.has(id) })
+    and every id in gone {
+      not list.has(id)
+        and not @known.has(id)
+        and (@queued_place(id) is none or @queued_place(id) == draft.get(id)?.place)
+    }
+}
+
+// Each forgotten task is hidden, and so is any task that takes what it left.
+spec fn are_hidden(forgotten: Map<Place, Legacy>, list: Tree) -> Bool {
+  every place, legacy in forgotten {
+    not tree.has_place(list, place)
+      and (legacy.is_deleted or not tree.has_place(list, legacy.place))
+  }
+}
+
+spec fn Outbox.has_draft(self, draft: Tree) -> Bool {
+  (every id: Id { draft.get(id) == @wanted(id) }) and every id, _ in @added { not @known.has(id) }
+}
+
+spec fn Outbox.has_forgotten(self, forgotten: Map<Place, Legacy>) -> Bool {
+  every place, legacy in forgotten {
+    legacy.is_deleted and place is :under(id) and not @added.has(id) and not @known.has(id)
+  }
+}

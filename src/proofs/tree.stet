@@ -205,3 +205,17 @@ pub proof fn same_way_up(tree: Tree, other: Tree, place: Place) {
   step_up(other, place)
   if place is :under(id) { same_way_up(tree, other, tree[id].place) }
 }
+
+// The same, where just one task is removed.
+pub proof fn rest_lacks_family(rest: Tree, tree: Tree, removed: Id, place: Place) {
+  require is_proper(tree), has_place(tree, place)
+  require every id, item in tree {
+    rest.has(id) == (id != removed and has_place(rest, item.place))
+  }
+
+  claim has_place(rest, place) == not above(tree, place).has(removed)
+  decreases above(tree, place).size
+
+  step_up(tree, place)
+  if place is :under(id) { rest_lacks_family(rest, tree, removed, tree[id].place) }
+}
