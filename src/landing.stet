@@ -4,14 +4,29 @@ part of outbox
 // Takes out of the queue what the server has accepted. The user may have changed the task again
 // since the call was sent, and those changes stay.
 pub fn Outbox.land(edit self, call: Call) {
-  // Nothing that's queued is lost or altered when an edit or a new task lands.
-  claim if call is :update(id, sent) and sent.without((old self).queued_edit(id)).is_empty() {
+  // Nothing that's queued is lost or altered when an edit or a new task lands, even if the user has
+  // since given its fields other values.
+  claim if call is :update(id, sent) and (old self).queued_edit(id).sets_fields_of(sent) {
     every other: Id { @wanted(other) == (old self).wanted(other) }
   }
 
   claim if call is :create(id, _) and (old @added).has(id) {
     every other: Id { @wanted(other) == (old self).wanted(other) }
   }
+
+  // A new task that was deleted while its call was in doubt gets a delete, and no other task does.
+  claim if call is not :delete(_) {
+    every other: Id {
+      @deleted.has(other)
+        == ((old @deleted).has(other)
+          or (call is :create(id, _) and other == id and not (old @added).has(id)))
+    }
+  }
+
+  // The copy of the server's list changes as that list did.
+  claim if call is not :delete(_) { serving.turns(old @known, call, @known) }
+  claim if call is :create(id, _) { not @added.has(id) }
+  claim @has_nothing_new(old self)
 
   match call {
     :create(id, sent) => {
@@ -31,12 +46,43 @@ pub fn Outbox.land(edit self, call: Call) {
   }
 }
 
-pub fn Outbox.land_deletes(edit self, ids: Set<Id>) { @replace_known(tree.without(@known, ids)) }
+pub fn Outbox.land_deletes(edit self, ids: Set<Id>) {
+  // If the server has lost no task that's shown, the list shown stays as it was.
+  claim every list: Tree {
+    if (old self).shows(list) and (old self).has_each_task_once() and @has_kept(old self, list) {
+      @shows(list)
+    }
+  }
+
+  claim tree.is_proper(@known) and tree.is_rest(@known, old @known, ids)
+  claim @has_nothing_new(old self)
+
+  @replace_known(tree.without(@known, ids))
+}
 
 fn Outbox.replace_known(edit self, take tasks: Tree) {
+  spec are_unchanged = every id, item in old tasks { (old @known).get(id) == item }
+  claim every list: Tree {
+    if (old self).shows(list) and (old self).has_each_task_once() and @has_kept(old self, list) {
+      if are_unchanged { @shows(list) }
+    }
+  }
+
+  claim identical(@known, old tasks) and @has_nothing_new(old self)
+
   draft = @draft()
   gone = Set.of(@known.keys().filter(id => not tasks.has(id)))
+  prove every id: Id { gone.has(id) == (@known.has(id) and not tasks.has(id)) }
   @known = tasks
+  prove every list: Tree {
+    if (old self).shows(list)
+        and (old self).has_each_task_once()
+        and @has_kept(old self, list)
+        and are_unchanged {
+      @only_hidden_are_gone(list, draft, gone)
+    }
+  }
+
   @prune(draft, gone)
 }
 
@@ -56,6 +102,21 @@ pub fn Outbox.discard_needless_edits(edit self) {
 
 // Gives a task another id, wherever it's mentioned.
 pub fn Outbox.swap_id(edit self, from: Id, to: Id) {
+  // For a task that has just landed, nothing changes but its id. No task, edit or delete is lost,
+  // and what was to go under it still does.
+  claim if (old self).can_swap(from, to) {
+    @wanted(from) is none
+      and not @deleted.has(from)
+      and every id: Id { id == to or is_renamed(old self, self, id, from, to) }
+  }
+
+  claim identical(@rejections, old @rejections)
+
+  // The old id still finds it.
+  claim every id: Id {
+    @current_id(id) == if id == from { to } else { (old self).current_id(id) }
+  }
+
   if @known.swap_remove(from) is some(held) { @known[to] = held }
   if @edits.swap_remove(from) is some(change) { @edits[to] = change }
   if @deleted.swap_remove(from) { @deleted.add(to) }
@@ -63,8 +124,44 @@ pub fn Outbox.swap_id(edit self, from: Id, to: Id) {
   @real_ids[from] = to
 }
 
+// The server has `from` but nothing under it, and `to` is an id that's never been used.
+spec fn Outbox.can_swap(self, from: Id, to: Id) -> Bool {
+  @known.has(from)
+    and not @added.has(from)
+    and (every _, held in @known { held.place != Place.under(from) })
+    and not (@known.has(to) or @added.has(to) or @edits.has(to) or @deleted.has(to))
+}
+
+spec fn is_renamed(was: Outbox, now: Outbox, id: Id, from: Id, to: Id) -> Bool {
+  new_id = if id == from { to } else { id }
+  now.deleted.has(new_id) == was.deleted.has(id)
+    and if was.wanted(id) is some(item) {
+      now.wanted(new_id) == Task { ..item, place: redirected(item.place, from, to) }
+    } else {
+      now.wanted(new_id) is none
+    }
+}
+
+spec fn redirected(place: Place, from: Id, to: Id) -> Place {
+  if place == Place.under(from) { :under(to) } else { place }
+}
+
 fn Outbox.redirect_places(edit self, from: Id, to: Id) {
-  for id in @added.keys() + @edits.keys() {
+  claim identical(self, Outbox { ..old self, added: @added, edits: @edits })
+  claim every id: Id { is_redirected(old self, self, id, from, to) }
+
+  ids = @added.keys() + @edits.keys()
+  for at, id in ids {
+    invariant identical(self, Outbox { ..old self, added: @added, edits: @edits })
+    invariant every other: Id {
+      if ids[..at].has(other) {
+        is_redirected(old self, self, other, from, to)
+      } else {
+        @added.get(other) == (old @added).get(other)
+          and @edits.get(other) == (old @edits).get(other)
+      }
+    }
+
     if @queued_place(id) == Place.under(from) { @fold_in(id, Edit { place: :under(to) }) }
   }
 }

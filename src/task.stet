@@ -31,6 +31,12 @@ pub data Edit { title: Text? = none, place: Place? = none, is_done: Bool? = none
 
 pub fn Edit.is_empty(self) -> Bool { self == Edit {} }
 
+pub spec fn Edit.sets_fields_of(self, other: Edit) -> Bool {
+  (other.title is none or @title is not none)
+    and (other.place is none or @place is not none)
+    and (other.is_done is none or @is_done is not none)
+}
+
 pub fn Task.edited(self, change: Edit) -> Task {
   claim result.title == (change.title else @title)
   claim result.place == (change.place else @place)

@@ -118,7 +118,7 @@ pub spec fn Outbox.has_nothing_new(self, was: Outbox) -> Bool {
 spec fn Outbox.only_hidden_are_gone(self, list: Tree, draft: Tree, gone: Set<Id>) -> Bool {
   @shows(list)
     and tree.is_rest(list, draft, @deleted)
-    and (every id, _ in @added { not @known.has(id) })
+    and @has_each_task_once()
     and every id in gone {
       not list.has(id)
         and not @known.has(id)
@@ -135,11 +135,33 @@ spec fn are_hidden(forgotten: Map<Place, Legacy>, list: Tree) -> Bool {
 }
 
 spec fn Outbox.has_draft(self, draft: Tree) -> Bool {
-  (every id: Id { draft.get(id) == @wanted(id) }) and every id, _ in @added { not @known.has(id) }
+  (every id: Id { draft.get(id) == @wanted(id) }) and @has_each_task_once()
 }
 
 spec fn Outbox.has_forgotten(self, forgotten: Map<Place, Legacy>) -> Bool {
   every place, legacy in forgotten {
     legacy.is_deleted and place is :under(id) and not @added.has(id) and not @known.has(id)
+  }
+}
+
+// ## Landing
+
+pub spec fn Outbox.has_each_task_once(self) -> Bool {
+  every id, _ in @added { not @known.has(id) }
+}
+
+// The server still has each task in the list that it had.
+pub spec fn Outbox.has_kept(self, was: Outbox, list: Tree) -> Bool {
+  every id, _ in list { @known.has(id) or not was.known.has(id) }
+}
+
+spec fn is_redirected(was: Outbox, now: Outbox, id: Id, from: Id, to: Id) -> Bool {
+  if was.added.get(id) is some(new) {
+    now.added.get(id) == Task { ..new, place: redirected(new.place, from, to) }
+  } else {
+    change = was.queued_edit(id)
+    not now.added.has(id)
+      and now.queued_edit(id)
+        == Edit { ..change, place: change.place.map(place => redirected(place, from, to)) }
   }
 }
