@@ -176,6 +176,18 @@ fn holdup_of(box: Outbox, change: Call) -> Holdup {
 // Drops a task's rejected changes, or if it has none, those that are waiting. Returns them, and
 // what was dropped with them.
 pub fn drop_parked(edit box: Outbox, named: Id) -> List<Call> {
+  // All that's dropped is reported. No other task loses a rename or a completion, and no other new
+  // task goes unless its parent does.
+  spec target = (old box).current_id(named)
+  claim if succeeds { box.reports_losses(old box, result) }
+  claim if (old box).has_each_task_once() {
+    every other: Id, piece: outbox.Part {
+      other == target or box.keeps_unless_dependent(old box, other, piece)
+    }
+  }
+
+  claim if fails { identical(box, old box) }
+
   id = box.current_id(named)
 
   // A call in doubt may be among the dependents, so nothing else is dropped meanwhile. The call

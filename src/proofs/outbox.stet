@@ -165,3 +165,130 @@ spec fn is_redirected(was: Outbox, now: Outbox, id: Id, from: Id, to: Id) -> Boo
         == Edit { ..change, place: change.place.map(place => redirected(place, from, to)) }
   }
 }
+
+// ## Dropping
+
+spec fn Outbox.is_queued(self, id: Id, piece: Part) -> Bool {
+  match piece {
+    :addition => @added.has(id)
+    :title => @queued_edit(id).title is not none
+    :place => @queued_edit(id).place is not none
+    :status => @queued_edit(id).is_done is not none
+    :deletion => @deleted.has(id)
+  }
+}
+
+spec fn Outbox.has_same(self, was: Outbox, id: Id, piece: Part) -> Bool {
+  match piece {
+    :addition => @added.get(id) == was.added.get(id)
+    :title => @queued_edit(id).title == was.queued_edit(id).title
+    :place => @queued_edit(id).place == was.queued_edit(id).place
+    :status => @queued_edit(id).is_done == was.queued_edit(id).is_done
+    :deletion => @deleted.has(id) == was.deleted.has(id)
+  }
+}
+
+spec fn lists(calls: [Call], id: Id, piece: Part) -> Bool {
+  any call in calls { call.task() == id and carries(call, piece) }
+}
+
+spec fn carries(call: Call, piece: Part) -> Bool {
+  match piece {
+    :addition => call is :create(_, _)
+    :title => call is :update(_, Edit { title: some(_), .. })
+    :place => call is :update(_, Edit { place: some(_), .. })
+    :status => call is :update(_, Edit { is_done: some(_), .. })
+    :deletion => call is :delete(_)
+  }
+}
+
+spec fn Outbox.may_depend(self, change: Call) -> Bool {
+  match change {
+    :create(id, _) => @added.get(id) is some(new) and @lacks_place(new.place)
+    :update(_, fields) => fields.title is none and fields.is_done is none
+    :delete(_) => true
+  }
+}
+
+proof fn losses_add_up(
+  first: Outbox,
+  was: Outbox,
+  now: Outbox,
+  dropped: [Call],
+  next: [Call],
+  named: [Call],
+) {
+  require was.reports_losses(first, dropped), now.reports_losses(was, next)
+  claim now.reports_losses(first, dropped + next)
+  claim every change in named {
+    if was.lacks(change) { now.lacks(change) }
+  }
+
+  claim every id in now.deleted { first.deleted.has(id) }
+  claim if first.has_each_task_once() { now.has_each_task_once() }
+  claim if was.loses_only_dependents(first, named)
+      and every change in next { named.has(change) or was.may_depend(change) } {
+    now.loses_only_dependents(first, named)
+  }
+
+  only_loses(first, was, dropped)
+  only_loses(was, now, next)
+}
+
+// The same, a kind of change at a time.
+proof fn only_loses(was: Outbox, now: Outbox, dropped: [Call]) {
+  require now.reports_losses(was, dropped)
+  claim every id: Id {
+    now.has_same(was, id, :addition) or not now.is_queued(id, :addition)
+  }
+
+  claim every id: Id {
+    now.has_same(was, id, :title) or not now.is_queued(id, :title)
+  }
+
+  claim every id: Id {
+    now.has_same(was, id, :place) or not now.is_queued(id, :place)
+  }
+
+  claim every id: Id {
+    now.has_same(was, id, :status) or not now.is_queued(id, :status)
+  }
+
+  claim every id: Id {
+    now.has_same(was, id, :deletion) or not now.is_queued(id, :deletion)
+  }
+}
+
+proof fn undeleted_are_shown(box: Outbox, draft: Tree, ancestors: Set<Id>, ids: [Id]) {
+  require every id: Id { draft.get(id) == box.wanted(id) }
+  require every id in ids { not draft.has(id) or is_undeleted(box, draft, ancestors, id) }
+  require every id in ancestors { is_undeleted(box, draft, ancestors, id) }
+  claim box.hides_none_of(ids)
+
+  prove every proper: Tree, shown: Tree {
+    if box.has_draft(proper) and tree.is_proper(proper) and box.shows(shown) {
+      every id in ids { shown.has(id) or not proper.has(id) }
+    }
+  } by {
+    prove every id in ids {
+      if proper.has(id) { shown.has(id) }
+    } by {
+      undeleted_is_shown(box, proper, ancestors, shown, id)
+    }
+  }
+}
+
+spec fn is_undeleted(box: Outbox, draft: Tree, ancestors: Set<Id>, id: Id) -> Bool {
+  tree.has_parent_in(draft, ancestors, id) and not box.deleted.has(id)
+}
+
+proof fn undeleted_is_shown(box: Outbox, draft: Tree, ancestors: Set<Id>, shown: Tree, id: Id) {
+  require box.has_draft(draft), tree.is_proper(draft), box.shows(shown)
+  require is_undeleted(box, draft, ancestors, id)
+  require every other in ancestors { is_undeleted(box, draft, ancestors, other) }
+  claim shown.has(id)
+  decreases tree.above(draft, :under(id)).size
+
+  tree.step_up(draft, :under(id))
+  if draft[id].place is :under(parent) { undeleted_is_shown(box, draft, ancestors, shown, parent) }
+}
