@@ -1,6 +1,7 @@
 // Works out the fewest calls that bring the server's list to the one that's shown, or as near to it
 // as the rejections allow.
 import ./outbox { Outbox, Refusal, Rejection }
+import ./serving
 import ./task { Call, Edit, Id, Place }
 import ./tree { Tree }
 
@@ -73,6 +74,25 @@ fn write_for(box: Outbox, id: Id) -> Call? {
   claim if not box.added.has(id) and box.edits.get(id) is some(queued) {
     (box.rejections.has((id, :title)) or edit_in(result).title == queued.title)
       and (box.rejections.has((id, :status)) or edit_in(result).is_done == queued.is_done)
+  }
+
+  // A move is sent exactly when it wasn't rejected and the server could make it now: the new parent
+  // is there, and isn't inside the task.
+  claim if tree.is_proper(box.known) and not box.added.has(id) {
+    if box.queued_edit(id).place is some(place)
+        and not box.is_rejected(id, :place)
+        and serving.can_go(box.known, id, place) {
+      edit_in(result).place == place
+    } else {
+      edit_in(result).place is none
+    }
+  }
+
+  // Nothing else is sent, and nor is anything that was rejected.
+  claim if not box.added.has(id) and result is some(call) {
+    call is :update(_, change)
+      and not change.is_empty()
+      and change.without(box.unrejected_edit(id)).is_empty()
   }
 
   claim if result is some(call) { call.task() == id }

@@ -11,13 +11,15 @@ pub spec fn exists_in(list: Tree, place: Place) -> Bool {
 pub spec fn fits(list: Tree, call: Call) -> Bool {
   match call {
     :create(id, new) => not list.has(id) and exists_in(list, new.place)
-    :update(id, change) => list.has(id) and (change.place is none or can_go(list, id, change.place))
+    :update(id, change) => {
+      list.has(id) and if change.place is some(place) { can_go(list, id, place) } else { true }
+    }
     :delete(id) => list.has(id)
   }
 }
 
-spec fn can_go(list: Tree, id: Id, to: Place?) -> Bool {
-  to is some(place) and exists_in(list, place) and not above(list, place).has(id)
+pub spec fn can_go(list: Tree, id: Id, place: Place) -> Bool {
+  exists_in(list, place) and not above(list, place).has(id)
 }
 
 // The call turns the list `was` into `now`.
