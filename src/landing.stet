@@ -90,6 +90,7 @@ fn Outbox.replace_known(edit self, take tasks: Tree) {
 // stays until the user has dealt with it.
 pub fn Outbox.discard_needless_edits(edit self) {
   claim every other: Id { @wanted(other) == (old self).wanted(other) }
+  claim identical(self, Outbox { ..old self, edits: @edits })
 
   for id in @edits.keys() {
     invariant every other: Id { @wanted(other) == (old self).wanted(other) }

@@ -1,5 +1,7 @@
 // Works out the fewest calls that bring the server's list to the one that's shown, or as near to it
 // as the rejections allow.
+part proofs/plan
+
 import ./outbox { Outbox, Refusal, Rejection }
 import ./serving
 import ./task { Call, Edit, Id, Place }
@@ -10,18 +12,46 @@ import ./tree { Tree }
 pub data Plan { calls: List<Call> = [], outcome: Outbox }
 
 pub fn make(box: Outbox) -> Plan {
+  require tree.is_sound(box.known) and box.added.all((id, _) => not box.known.has(id))
+
+  // Each call fits the server's list when its turn comes, so parents go first and no move makes a
+  // loop. Together they turn that list into the outcome's.
+  claim serving.leads_to(box.known, result.calls, result.outcome.known)
+
+  // What isn't sent stays queued, so the list shown is the same afterward.
+  claim result.outcome.shows(box.shown())
+
+  // No task that's shown is deleted.
+  claim every id, _ in box.shown() { result.outcome.known.has(id) or not box.known.has(id) }
+
+  // A task that was added and deleted is neither on the server nor shown, so no call names it.
+  claim every call in result.calls { names_only_tasks_in(call, box.known, box.shown()) }
+
   shown = box.shown()
   var plan = Plan { outcome: box }
 
   // One round is enough, unless a rejection has left a task in the way of one that's above it.
   loop {
+    invariant plan.is_on_course(box, shown)
+
     planned = plan.calls.size
-    plan.add_round(shown)
+    plan.add_round(shown, proof_only(box))
     if plan.calls.size == planned { break }
   }
 
   if not is_faithful(box, shown, plan.outcome) { panic("the plan doesn't give the list shown") }
   plan
+}
+
+spec fn names_only_tasks_in(call: Call, known: Tree, shown: Tree) -> Bool {
+  place: Place = match call {
+    :create(_, new) => new.place
+    :update(_, change) => change.place else :top
+    :delete(_) => :top
+  }
+
+  (known.has(call.task()) or shown.has(call.task()))
+    and (serving.exists_in(known, place) or serving.exists_in(shown, place))
 }
 
 // A plan never deletes a task that's shown, and with no rejections it gives exactly the list shown.
@@ -32,30 +62,50 @@ fn is_faithful(box: Outbox, shown: Tree, outcome: Outbox) -> Bool {
 
 // Deletes come last, so that a task which is leaving a deleted one is out of it by then. If it
 // can't leave, the delete is held, and the changes that it would have made needless are sent.
-fn Plan.add_round(edit self, shown: Tree) {
+fn Plan.add_round(edit self, shown: Tree, start: ProofOnly<Outbox>) {
+  proved require @is_on_course(start, shown)
+  claim @is_on_course(start, shown)
+
   @outcome.discard_needless_edits()
   draft = @outcome.draft()
   var deletes = @outcome.deleted.filter(id => not @outcome.is_rejected(id, :deletion))
   loop {
+    invariant @is_on_course(start, shown) and @outcome.has_draft(draft)
+    invariant every id in deletes { @outcome.deleted.has(id) }
+
     kept = tree.without(draft, deletes)
-    @add_writes(kept, shown)
+    proof tree.has_every_task(shown, kept)
+    @add_writes(kept, shown, start)
 
     known = @outcome.known
     staying = known.keys().filter(id => kept.has(id))
     spared = tree.ancestors(known, staying).union(Set.of(staying))
-    if not deletes.has_any(spared) { return @add_deletes(spared) }
+    prove every id: Id { staying.has(id) == (known.has(id) and kept.has(id)) }
+    prove every id in spared { tree.has_parent_in(known, spared, id) }
+    if not deletes.has_any(spared) { return @add_deletes(spared, proof_only(shown), start) }
     deletes.remove_all(spared)
   }
 }
 
 // Goes from the top down. So a task's parent exists and is in its final place before the task is
 // put under it, and no move can make a loop on the way.
-fn Plan.add_writes(edit self, kept: Tree, shown: Tree) {
+fn Plan.add_writes(edit self, kept: Tree, shown: Tree, start: ProofOnly<Outbox>) {
+  proved require @is_on_course(start, shown)
+  proved require every id, _ in kept { @outcome.wanted(id) is not none }
+  claim @is_on_course(start, shown) and wants_the_same(old @outcome, @outcome)
+
   for row in tree.outline(kept) {
+    invariant @is_on_course(start, shown) and wants_the_same(old @outcome, @outcome)
+
     if @outcome.added.has(row.id) and not shown.has(row.id) { continue }  // added and then deleted
     call = write_for(@outcome, row.id) else continue
+    spec before = self
+    spec sent = call
+    prove serving.fits(@outcome.known, call)
     @outcome.land(call)
     @calls.push(call)
+    prove wants_the_same(before.outcome, @outcome)
+    proof write_stays_on_course(before, sent, self, start, shown)
   }
 }
 
@@ -121,7 +171,12 @@ fn can_move(known: Tree, id: Id, place: Place) -> Bool {
 
 // A delete takes all that's under the task on the server, so only the topmost ones need calls. A
 // task that was moved under a deleted one is still elsewhere there, and needs its own.
-fn Plan.add_deletes(edit self, spared: Set<Id>) {
+fn Plan.add_deletes(edit self, spared: Set<Id>, shown: ProofOnly<Tree>, start: ProofOnly<Outbox>) {
+  proved require @is_on_course(start, shown)
+  proved require every id, _ in shown { spared.has(id) or not @outcome.known.has(id) }
+  proved require every id in spared { tree.has_parent_in(@outcome.known, spared, id) }
+  claim @is_on_course(start, shown)
+
   box = @outcome
   targets = Set.of(box.known.keys().filter(id => {
     not spared.has(id)
@@ -129,14 +184,38 @@ fn Plan.add_deletes(edit self, spared: Set<Id>) {
       and (box.deleted.has(id) or box.queued_place(id) is not none)
   }))
 
-  survivors = tree.without(box.known, targets)
-  topmost = tree.outline(box.known).map(row => row.id).filter(id => {
-    targets.has(id) and tree.has_place(survivors, box.known[id].place)
-  })
+  prove every id: Id { targets.has(id) == is_target(box, spared, id) }
+  if targets.is_empty() { return }
 
   // The deletes that the user asked for go before those that only follow from them.
-  for id in topmost.sorted_by(target => not box.deleted.has(target)) { @calls.push(:delete(id)) }
+  survivors = tree.without(box.known, targets)
+  topmost = topmost_of(targets, box.known, survivors)
+  spec unsorted = topmost
+  ordered = topmost.sorted_by(target => not box.deleted.has(target))
+  prove every id: Id { ordered.has(id) == unsorted.has(id) }
+  calls = ordered.map(id => Call.delete(id))
+  prove every id: Id { calls.has(:delete(id)) == ordered.has(id) }
+  prove are_topmost(calls, box.known, targets, survivors)
+  spec was = box
+  @calls.extend(calls)
   @outcome.land_deletes(targets)
+  proof topmost_deletes_suffice(was.known, targets, survivors, calls, @outcome.known)
+  proof spared_tasks_survive(was.known, targets, spared, @outcome.known)
+  prove @outcome.has_kept(was, shown)
+  proof serving.one_more_step(start.known, old @calls, was.known, calls, @outcome.known)
+}
+
+fn topmost_of(targets: Set<Id>, known: Tree, survivors: Tree) -> List<Id> {
+  proved require tree.is_proper(known)
+  claim every id in result { targets.has(id) }
+  claim every id, item in known {
+    result.has(id) == (targets.has(id) and tree.has_place(survivors, item.place))
+  }
+
+  rows = tree.outline(known)
+  ids = rows.map(row => row.id)
+  prove every id, _ in known { ids.has(id) } by { tree.proper_task_is_listed(known, rows, id) }
+  ids.filter(id => targets.has(id) and tree.has_place(survivors, known[id].place))
 }
 
 // Sends calls until only parked changes are left. `send` records the server's answer in the outbox,

@@ -42,3 +42,42 @@ spec fn task_after(list: Tree, call: Call, id: Id) -> Task? {
     :delete(target) => if above(list, :under(id)).has(target) { none } else { list.get(id) }
   }
 }
+
+// A server that starts with one list, and is sent these calls in order, finds that each one fits
+// and ends with the other list.
+pub spec fn leads_to(start: Tree, calls: [Call], end: Tree) -> Bool {
+  opaque
+
+  decreases calls.size
+
+  if calls.is_empty() { return identical(start, end) }
+  any cut in 0..calls.size {
+    any middle: Tree {
+      leads_to(start, calls[..cut], middle) and is_step(middle, calls[cut..], end)
+    }
+  }
+}
+
+// A step is one call, or a run of deletes, whose order makes no difference.
+pub spec fn is_step(was: Tree, calls: [Call], now: Tree) -> Bool {
+  (calls is [call] and fits(was, call) and turns(was, call, now)) or are_deletes(was, calls, now)
+}
+
+pub spec fn are_deletes(was: Tree, calls: [Call], now: Tree) -> Bool {
+  (every call in calls { call is :delete(_) and fits(was, call) }) and every id: Id {
+    now.get(id) == if is_swept(was, calls, :under(id)) { none } else { was.get(id) }
+  }
+}
+
+pub spec fn is_swept(list: Tree, calls: [Call], place: Place) -> Bool {
+  any id in above(list, place) { calls.has(:delete(id)) }
+}
+
+pub proof fn one_more_step(start: Tree, calls: [Call], middle: Tree, more: [Call], end: Tree) {
+  require leads_to(start, calls, middle), not more.is_empty(), is_step(middle, more, end)
+  claim leads_to(start, calls + more, end)
+
+  prove (calls + more)[..calls.size] == calls and (calls + more)[calls.size..] == more
+  prove leads_to(start, (calls + more)[..calls.size], middle)
+    and is_step(middle, (calls + more)[calls.size..], end)
+}

@@ -134,7 +134,7 @@ spec fn are_hidden(forgotten: Map<Place, Legacy>, list: Tree) -> Bool {
   }
 }
 
-spec fn Outbox.has_draft(self, draft: Tree) -> Bool {
+pub spec fn Outbox.has_draft(self, draft: Tree) -> Bool {
   (every id: Id { draft.get(id) == @wanted(id) }) and @has_each_task_once()
 }
 

@@ -126,13 +126,13 @@ proof fn listed_tree_is_proper(tree: Tree, rows: [Row]) {
   }
 }
 
-spec fn has_all_children(tree: Tree, rows: [Row]) -> Bool {
+pub spec fn has_all_children(tree: Tree, rows: [Row]) -> Bool {
   every id, item in tree {
     if has_parent_row(rows, item.place) { has_row(rows, id) }
   }
 }
 
-proof fn proper_task_is_listed(tree: Tree, rows: [Row], id: Id) {
+pub proof fn proper_task_is_listed(tree: Tree, rows: [Row], id: Id) {
   require is_proper(tree), has_all_children(tree, rows), tree.has(id)
   claim has_row(rows, id)
   decreases above(tree, :under(id)).size
@@ -218,4 +218,79 @@ pub proof fn rest_lacks_family(rest: Tree, tree: Tree, removed: Id, place: Place
 
   step_up(tree, place)
   if place is :under(id) { rest_lacks_family(rest, tree, removed, tree[id].place) }
+}
+
+// ## Adding or moving a task
+
+pub proof fn higher_tasks_exist(tree: Tree, place: Place) {
+  require is_proper(tree), has_place(tree, place)
+  claim every id in above(tree, place) {
+    tree.has(id) and above(tree, :under(id)).size <= above(tree, place).size
+  }
+
+  decreases above(tree, place).size
+
+  step_up(tree, place)
+  if place is :under(id) { higher_tasks_exist(tree, tree[id].place) }
+}
+
+pub proof fn is_not_above_itself(tree: Tree, id: Id) {
+  require is_proper(tree), tree.has(id)
+  claim has_place(tree, tree[id].place) and not above(tree, tree[id].place).has(id)
+
+  step_up(tree, :under(id))
+  higher_tasks_exist(tree, tree[id].place)
+}
+
+// One task has been put in a place that exists and isn't inside it, and no other has moved.
+pub spec fn is_placed(was: Tree, id: Id, now: Tree) -> Bool {
+  now.get(id) is some(item)
+    and has_place(was, item.place)
+    and not above(was, item.place).has(id)
+    and every other: Id { other == id or now.get(other) == was.get(other) }
+}
+
+pub proof fn placing_keeps_proper(was: Tree, id: Id, now: Tree) {
+  require is_proper(was), is_placed(was, id, now)
+  claim is_proper(now)
+
+  spec steps = above(was, now[id].place).size + 1
+  unmoved_place_reaches_top(was, id, now, now[id].place)
+  prove reaches_top(now, :under(id), steps)
+  prove every other, item in now {
+    has_place(now, item.place) and above(now, :under(other)) == [other] + above(now, item.place)
+  } by {
+    if other == id {
+      size_is_enough(now, id, steps)
+    } else {
+      any_place_reaches_top(was, id, now, :under(other), steps)
+      size_is_enough(now, other, above(was, :under(other)).size + steps)
+    }
+  }
+}
+
+proof fn unmoved_place_reaches_top(was: Tree, id: Id, now: Tree, place: Place) {
+  require is_proper(was), is_placed(was, id, now)
+  require has_place(was, place), not above(was, place).has(id)
+  claim reaches_top(now, place, above(was, place).size)
+  decreases above(was, place).size
+
+  step_up(was, place)
+  if place is :under(parent) { unmoved_place_reaches_top(was, id, now, was[parent].place) }
+}
+
+proof fn any_place_reaches_top(was: Tree, id: Id, now: Tree, place: Place, steps: Int) {
+  require is_proper(was), is_placed(was, id, now)
+  require has_place(was, place), reaches_top(now, :under(id), steps)
+  claim reaches_top(now, place, above(was, place).size + steps)
+  decreases above(was, place).size
+
+  step_up(was, place)
+  if place is :under(parent) {
+    if parent == id {
+      more_steps_reach_top(now, place, steps, above(was, place).size + steps)
+    } else {
+      any_place_reaches_top(was, id, now, was[parent].place, steps)
+    }
+  }
 }
