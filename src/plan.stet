@@ -24,6 +24,20 @@ pub fn make(box: Outbox) -> Plan {
   // No task that's shown is deleted.
   claim every id, _ in box.shown() { result.outcome.known.has(id) or not box.known.has(id) }
 
+  // With no rejections, the server ends with exactly the list shown.
+  claim if box.rejections.is_empty() { result.outcome.known == box.shown() }
+
+  // With any, it has each task as it's shown, except for what depends on them.
+  claim every id, _ in box.shown() { is_settled(box, result.outcome.known, box.shown(), id) }
+  claim every id in result.outcome.deleted { delete_has_to_wait(box, result.outcome, id) }
+
+  // Tasks never wait for each other in a circle. One is only missing or out of place if it, or a
+  // task above it in the list, has had its addition or its move rejected.
+  claim every id, item in box.shown() {
+    is_below_rejection(box, box.shown(), :under(id))
+      or result.outcome.known.get(id)?.place == item.place
+  }
+
   // A task that was added and deleted is neither on the server nor shown, so no call names it.
   claim every call in result.calls { names_only_tasks_in(call, box.known, box.shown()) }
 
@@ -39,8 +53,41 @@ pub fn make(box: Outbox) -> Plan {
     if plan.calls.size == planned { break }
   }
 
-  if not is_faithful(box, shown, plan.outcome) { panic("the plan doesn't give the list shown") }
+  proof settled_tasks_are_in_place(box, plan.outcome.known, shown)
   plan
+}
+
+// The server has all of a task that's shown, apart from what was rejected, and a place that doesn't
+// exist there yet or is still inside the task.
+spec fn is_settled(box: Outbox, known: Tree, shown: Tree, id: Id) -> Bool {
+  wanted = shown.get(id) else return true
+  held = known.get(id)
+    else return box.is_rejected(id, :addition) or not serving.exists_in(known, wanted.place)
+
+  (held.title == wanted.title or box.is_rejected(id, :title))
+    and (held.is_done == wanted.is_done or box.is_rejected(id, :status))
+    and (held.place == wanted.place
+      or box.is_rejected(id, :place)
+      or not serving.can_go(known, id, wanted.place))
+}
+
+spec fn is_below_rejection(box: Outbox, shown: Tree, place: Place) -> Bool {
+  any id in tree.above(shown, place) {
+    box.is_rejected(id, :addition) or box.is_rejected(id, :place)
+  }
+}
+
+// The delete was rejected, or on the server it would take a task that the user has put elsewhere.
+spec fn delete_has_to_wait(box: Outbox, outcome: Outbox, id: Id) -> Bool {
+  opaque
+  not outcome.known.has(id) or box.is_rejected(id, :deletion) or every draft: Tree {
+    if outcome.has_draft(draft) {
+      any other, held in outcome.known {
+        tree.above(outcome.known, held.place).has(id)
+          and not tree.above(draft, :under(other)).has(id)
+      }
+    }
+  }
 }
 
 spec fn names_only_tasks_in(call: Call, known: Tree, shown: Tree) -> Bool {
@@ -54,37 +101,60 @@ spec fn names_only_tasks_in(call: Call, known: Tree, shown: Tree) -> Bool {
     and (serving.exists_in(known, place) or serving.exists_in(shown, place))
 }
 
-// A plan never deletes a task that's shown, and with no rejections it gives exactly the list shown.
-fn is_faithful(box: Outbox, shown: Tree, outcome: Outbox) -> Bool {
-  shown.all((id, _) => outcome.known.has(id) or not box.known.has(id))
-    and (outcome.known == shown or not box.rejections.is_empty())
-}
-
 // Deletes come last, so that a task which is leaving a deleted one is out of it by then. If it
 // can't leave, the delete is held, and the changes that it would have made needless are sent.
 fn Plan.add_round(edit self, shown: Tree, start: ProofOnly<Outbox>) {
   proved require @is_on_course(start, shown)
   claim @is_on_course(start, shown)
+  claim if @calls.size == old @calls.size { is_final(start, @outcome, shown) }
 
   @outcome.discard_needless_edits()
   draft = @outcome.draft()
   var deletes = @outcome.deleted.filter(id => not @outcome.is_rejected(id, :deletion))
+  prove every id in @outcome.deleted { deletes.has(id) or start.is_rejected(id, :deletion) }
+  proof rejected_deletes_have_to_wait(start, @outcome, deletes)
   loop {
     invariant @is_on_course(start, shown) and @outcome.has_draft(draft)
     invariant every id in deletes { @outcome.deleted.has(id) }
+    invariant @calls.size >= old @calls.size
+    invariant if @calls.size == old @calls.size { holds_rest_for_cause(start, @outcome, deletes) }
 
     kept = tree.without(draft, deletes)
     proof tree.has_every_task(shown, kept)
     @add_writes(kept, shown, start)
 
-    known = @outcome.known
-    staying = known.keys().filter(id => kept.has(id))
-    spared = tree.ancestors(known, staying).union(Set.of(staying))
-    prove every id: Id { staying.has(id) == (known.has(id) and kept.has(id)) }
-    prove every id in spared { tree.has_parent_in(known, spared, id) }
-    if not deletes.has_any(spared) { return @add_deletes(spared, proof_only(shown), start) }
+    spared = spared_by(kept, @outcome.known)
+    proof if @calls.size == old @calls.size {
+      spared_deletes_have_to_wait(start, @outcome, shown, draft, deletes, kept, spared)
+    }
+
+    if not deletes.has_any(spared) {
+      @add_deletes(spared, proof_only(shown), start)
+      proof if @calls.size == old @calls.size {
+        other_deletes_have_to_wait(start, @outcome, deletes, spared)
+      }
+
+      return
+    }
+
+    spec tried = deletes
     deletes.remove_all(spared)
+    proof if @calls.size == old @calls.size {
+      spared_deletes_are_held(start, @outcome, shown, tried, spared, deletes)
+    }
   }
+}
+
+// Returns the tasks on the server that are kept, or that hold one which is.
+fn spared_by(kept: Tree, known: Tree) -> Set<Id> {
+  proved require tree.is_proper(known)
+  claim every id, _ in kept { result.has(id) or not known.has(id) }
+  claim every id in result { tree.has_parent_in(known, result, id) }
+  claim every id in result { kept.has(id) or holds_one_of(known, id, kept) }
+
+  staying = known.keys().filter(id => kept.has(id))
+  prove every id: Id { staying.has(id) == (known.has(id) and kept.has(id)) }
+  tree.ancestors(known, staying).union(Set.of(staying))
 }
 
 // Goes from the top down. So a task's parent exists and is in its final place before the task is
@@ -92,10 +162,25 @@ fn Plan.add_round(edit self, shown: Tree, start: ProofOnly<Outbox>) {
 fn Plan.add_writes(edit self, kept: Tree, shown: Tree, start: ProofOnly<Outbox>) {
   proved require @is_on_course(start, shown)
   proved require every id, _ in kept { @outcome.wanted(id) is not none }
+  proved require tree.is_proper(kept) and every id, _ in shown { kept.has(id) }
   claim @is_on_course(start, shown) and wants_the_same(old @outcome, @outcome)
+  claim @calls.size >= old @calls.size
+  claim if @calls.size == old @calls.size {
+    identical(@outcome, old @outcome) and all_are_settled(start, @outcome.known, shown)
+  }
 
-  for row in tree.outline(kept) {
+  rows = tree.outline(kept)
+  prove every id, _ in shown { tree.has_row(rows, id) } by {
+    tree.proper_task_is_listed(kept, rows, id)
+  }
+
+  for at, row in rows {
     invariant @is_on_course(start, shown) and wants_the_same(old @outcome, @outcome)
+    invariant @calls.size >= old @calls.size
+    invariant if @calls.size == old @calls.size {
+      identical(@outcome, old @outcome)
+        and every done in rows[..at] { is_settled(start, @outcome.known, shown, done.id) }
+    }
 
     if @outcome.added.has(row.id) and not shown.has(row.id) { continue }  // added and then deleted
     call = write_for(@outcome, row.id) else continue
@@ -175,7 +260,10 @@ fn Plan.add_deletes(edit self, spared: Set<Id>, shown: ProofOnly<Tree>, start: P
   proved require @is_on_course(start, shown)
   proved require every id, _ in shown { spared.has(id) or not @outcome.known.has(id) }
   proved require every id in spared { tree.has_parent_in(@outcome.known, spared, id) }
-  claim @is_on_course(start, shown)
+  claim @is_on_course(start, shown) and @calls.size >= old @calls.size
+  claim if @calls.size == old @calls.size {
+    identical(@outcome, old @outcome) and every id: Id { not is_target(@outcome, spared, id) }
+  }
 
   box = @outcome
   targets = Set.of(box.known.keys().filter(id => {

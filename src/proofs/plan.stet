@@ -130,3 +130,171 @@ proof fn spared_task_survives(known: Tree, targets: Set<Id>, spared: Set<Id>, no
   tree.step_up(known, :under(id))
   if known[id].place is :under(parent) { spared_task_survives(known, targets, spared, now, parent) }
 }
+
+// ## What's left when a round finds nothing to send
+
+spec fn is_final(start: Outbox, outcome: Outbox, shown: Tree) -> Bool {
+  all_are_settled(start, outcome.known, shown)
+    and (every id in outcome.deleted { delete_has_to_wait(start, outcome, id) })
+    and if start.rejections.is_empty() {
+      every id, _ in outcome.known { shown.has(id) }
+    } else {
+      true
+    }
+}
+
+spec fn all_are_settled(start: Outbox, known: Tree, shown: Tree) -> Bool {
+  every id, _ in shown { is_settled(start, known, shown, id) }
+}
+
+// Each delete that has been left out of `deletes` has to wait, and with no rejections none has.
+spec fn holds_rest_for_cause(start: Outbox, outcome: Outbox, deletes: Set<Id>) -> Bool {
+  every id in outcome.deleted {
+    deletes.has(id) or (not start.rejections.is_empty() and delete_has_to_wait(start, outcome, id))
+  }
+}
+
+proof fn settled_tasks_are_in_place(start: Outbox, known: Tree, shown: Tree) {
+  require tree.is_proper(known), tree.is_proper(shown), all_are_settled(start, known, shown)
+  claim every id, item in shown {
+    is_below_rejection(start, shown, :under(id)) or known.get(id)?.place == item.place
+  }
+
+  claim if start.rejections.is_empty() {
+    every id, item in shown { known.get(id) == item }
+  }
+
+  prove every id, item in shown {
+    if not is_below_rejection(start, shown, :under(id)) { known.get(id)?.place == item.place }
+  } by {
+    way_up_is_in_place(start, known, shown, :under(id))
+    tree.step_up(shown, :under(id))
+  }
+}
+
+// From the top down, each task's parent is in place, so it exists and isn't inside the task.
+proof fn way_up_is_in_place(start: Outbox, known: Tree, shown: Tree, place: Place) {
+  require tree.is_proper(known), tree.is_proper(shown), all_are_settled(start, known, shown)
+  require tree.has_place(shown, place), not is_below_rejection(start, shown, place)
+  claim every id in tree.above(shown, place) { known.get(id)?.place == shown.get(id)?.place }
+  claim tree.has_place(known, place)
+  decreases tree.above(shown, place).size
+
+  tree.step_up(shown, place)
+  if place is :under(id) {
+    way_up_is_in_place(start, known, shown, shown[id].place)
+    tree.same_way_up(shown, known, shown[id].place)
+    tree.is_not_above_itself(shown, id)
+    prove is_settled(start, known, shown, id)
+  }
+}
+
+spec fn holds_one_of(known: Tree, id: Id, kept: Tree) -> Bool {
+  any other, held in known { kept.has(other) and tree.above(known, held.place).has(id) }
+}
+
+proof fn rejected_deletes_have_to_wait(start: Outbox, outcome: Outbox, deletes: Set<Id>) {
+  require every id in outcome.deleted { deletes.has(id) or start.is_rejected(id, :deletion) }
+  claim holds_rest_for_cause(start, outcome, deletes)
+}
+
+proof fn spared_deletes_are_held(
+  start: Outbox,
+  outcome: Outbox,
+  shown: Tree,
+  tried: Set<Id>,
+  spared: Set<Id>,
+  rest: Set<Id>,
+) {
+  require outcome.shows(shown), holds_rest_for_cause(start, outcome, tried)
+  require every id in tried { rest.has(id) or spared.has(id) }
+  require every id in tried {
+    if spared.has(id) { delete_has_to_wait(start, outcome, id) }
+  }
+
+  require if start.rejections.is_empty() {
+    every id in spared { shown.has(id) }
+  }
+
+  claim holds_rest_for_cause(start, outcome, rest)
+
+  prove every id in outcome.deleted { not shown.has(id) }
+}
+
+proof fn other_deletes_have_to_wait(
+  start: Outbox,
+  outcome: Outbox,
+  deletes: Set<Id>,
+  spared: Set<Id>,
+) {
+  require holds_rest_for_cause(start, outcome, deletes), outcome.has_nothing_new(start)
+  require every id: Id { not is_target(outcome, spared, id) },
+    every id in deletes { not spared.has(id) }
+  claim every id in outcome.deleted { delete_has_to_wait(start, outcome, id) }
+
+  prove every id in outcome.deleted { delete_has_to_wait(start, outcome, id) } by {
+    prove not is_target(outcome, spared, id)
+  }
+}
+
+proof fn spared_deletes_have_to_wait(
+  start: Outbox,
+  outcome: Outbox,
+  shown: Tree,
+  draft: Tree,
+  deletes: Set<Id>,
+  kept: Tree,
+  spared: Set<Id>,
+) {
+  require tree.is_proper(outcome.known), outcome.shows(shown), outcome.has_draft(draft)
+  require outcome.has_nothing_new(start), all_are_settled(start, outcome.known, shown)
+  require tree.is_proper(kept), tree.is_rest(kept, draft, deletes)
+  require holds_rest_for_cause(start, outcome, deletes)
+  require every id in spared { kept.has(id) or holds_one_of(outcome.known, id, kept) }
+  claim every id in deletes {
+    if spared.has(id) { delete_has_to_wait(start, outcome, id) }
+  }
+
+  claim if start.rejections.is_empty() {
+    every id in spared { shown.has(id) }
+  }
+
+  claim if start.rejections.is_empty() and every id: Id { not is_target(outcome, spared, id) } {
+    every id, _ in outcome.known { shown.has(id) }
+  }
+
+  spec known = outcome.known
+  prove every id in deletes {
+    if spared.has(id) { delete_has_to_wait(start, outcome, id) }
+  } by {
+    prove not kept.has(id) and holds_one_of(known, id, kept)
+    prove every same: Tree, leaver: Id {
+      if outcome.has_draft(same) and kept.has(leaver) {
+        not tree.above(same, :under(leaver)).has(id)
+      }
+    } by {
+      tree.rest_has_way_up(kept, same, deletes, :under(leaver))
+    }
+  }
+
+  if start.rejections.is_empty() {
+    tree.has_every_task(kept, shown)
+    settled_tasks_are_in_place(start, known, shown)
+    prove every id, _ in shown {
+      every higher in tree.above(known, known[id].place) { shown.has(higher) }
+    } by {
+      tree.step_up(shown, :under(id))
+      tree.higher_tasks_exist(shown, shown[id].place)
+      tree.same_way_up(shown, known, shown[id].place)
+    }
+
+    prove every id in spared { shown.has(id) }
+    if every id: Id { not is_target(outcome, spared, id) } {
+      prove every id, _ in known { tree.follows_parent(known, shown, id) } by {
+        prove not is_target(outcome, spared, id)
+      }
+
+      tree.has_every_task(known, shown)
+    }
+  }
+}

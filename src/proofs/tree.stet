@@ -294,3 +294,21 @@ proof fn any_place_reaches_top(was: Tree, id: Id, now: Tree, place: Place, steps
     }
   }
 }
+
+// What's left of any tree has all that's above its tasks.
+pub proof fn rest_has_way_up(rest: Tree, tree: Tree, removed: Set<Id>, place: Place) {
+  require is_rest(rest, tree, removed), has_place(rest, place)
+  claim every id in above(tree, place) { rest.has(id) }
+
+  rest_has_steps_up(rest, tree, removed, place, tree.size)
+}
+
+proof fn rest_has_steps_up(rest: Tree, tree: Tree, removed: Set<Id>, place: Place, steps: Int) {
+  require is_rest(rest, tree, removed), has_place(rest, place)
+  claim every id in way_up(tree, place, steps) { rest.has(id) }
+  decreases steps
+
+  if steps > 0 and place is :under(id) {
+    rest_has_steps_up(rest, tree, removed, tree[id].place, steps - 1)
+  }
+}
