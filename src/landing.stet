@@ -28,6 +28,18 @@ pub fn Outbox.land(edit self, call: Call) {
   claim if call is :create(id, _) { not @added.has(id) }
   claim @has_nothing_new(old self)
 
+  // It releases no rejected change, except a delete of a task that this one has now left.
+  claim if call is not :delete(_) and tree.is_proper(old @known) {
+    every id: Id, piece: Part {
+      if (old self).is_rejected(id, piece) and not @is_rejected(id, piece) {
+        piece is :deletion
+          and carries(call, :place)
+          and tree.is_above_any(old @known, id, [call.task()])
+      }
+    }
+  }
+
+  proof if tree.is_proper(@known) { tree.parents_exist(@known) }
   match call {
     :create(id, sent) => {
       @known[id] = sent

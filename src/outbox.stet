@@ -156,6 +156,15 @@ pub fn Outbox.change(edit self, named: Id, named_change: Edit) {
     other == target or @wanted(other) == (old self).wanted(other)
   }
 
+  // It's taken as the fix for the task's rejected addition and for the fields that it sets. Every
+  // other rejection stays.
+  claim if succeeds {
+    every other: Id, piece: Part {
+      is_fixed = other == target and (piece is :addition or carries(:update(target, fields), piece))
+      @is_rejected(other, piece) == ((old self).is_rejected(other, piece) and not is_fixed)
+    }
+  }
+
   claim if fails { identical(self, old self) }
 
   id = @current_id(named)

@@ -57,6 +57,16 @@ pub fn Outbox.reject(edit self, call: Call, reason: Str) {
     }
   }
 
+  // It does mark a change that's still queued as it was sent, so that isn't sent again and again.
+  claim if call is :create(id, sent) and (old @added).get(id) == sent {
+    @is_rejected(id, :addition)
+  }
+
+  claim if call is :delete(id) { @is_rejected(id, :deletion) and @deleted.has(id) }
+  claim if call is :update(id, sent) and sent.without((old self).queued_edit(id)).is_empty() {
+    if parts_of(call) is [piece] { @is_rejected(id, piece) }
+  }
+
   [carried] = parts_of(call) else return
   is_still_wanted = match call {
     :create(id, sent) => @added.get(id) == sent
@@ -72,7 +82,28 @@ pub fn Outbox.reject(edit self, call: Call, reason: Str) {
 // A change to what was rejected is taken as its fix.
 fn Outbox.unpark_fixed(edit self, id: Id, fix: Edit) {
   @rejections.swap_remove((id, :addition))
-  for piece in parts_of(:update(id, fix)) { @rejections.swap_remove((id, piece)) }
+  @unpark(:update(id, fix))
+}
+
+// Forgets the rejections of the parts that a call carries.
+fn Outbox.unpark(edit self, call: Call) {
+  claim identical(self, Outbox { ..old self, rejections: @rejections })
+  claim every id: Id, piece: Part {
+    is_carried = id == call.task() and carries(call, piece)
+    @is_rejected(id, piece) == ((old self).is_rejected(id, piece) and not is_carried)
+  }
+
+  parts = parts_of(call)
+  prove every piece: Part { parts.has(piece) == carries(call, piece) }
+  for at, carried in parts {
+    invariant identical(self, Outbox { ..old self, rejections: @rejections })
+    invariant every id: Id, piece: Part {
+      is_done = id == call.task() and parts[..at].has(piece)
+      @is_rejected(id, piece) == ((old self).is_rejected(id, piece) and not is_done)
+    }
+
+    @rejections.swap_remove((call.task(), carried))
+  }
 }
 
 // The server may have rejected a delete for the sake of a task inside it, which is now leaving.

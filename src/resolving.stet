@@ -3,6 +3,14 @@ part of outbox
 
 // Lets the next sync send a task's rejected changes again, as they are.
 pub fn Outbox.retry(edit self, named: Id) {
+  // It releases that task's rejected changes, and touches nothing else.
+  spec target = (old @current_id(named))
+  claim succeeds == any piece: Part { (old self).is_rejected(target, piece) }
+  claim identical(self, Outbox { ..old self, rejections: @rejections })
+  claim every other: Id, piece: Part {
+    @is_rejected(other, piece) == ((old self).is_rejected(other, piece) and other != target)
+  }
+
   id = @current_id(named)
   if not Part.all.any(piece => @is_rejected(id, piece)) { fail Refusal.nothing_rejected(id) }
   for piece in Part.all { @rejections.swap_remove((id, piece)) }
@@ -104,13 +112,19 @@ spec fn Outbox.hides_none_of(self, ids: [Id]) -> Bool {
 fn Outbox.withdraw(edit self, change: Call) {
   claim @lacks(change) and @reports_losses(old self, [change])
 
+  // The task's other rejected changes stay parked.
+  claim every other: Id, piece: Part {
+    is_withdrawn = other == change.task() and carries(change, piece)
+    @is_rejected(other, piece) == ((old self).is_rejected(other, piece) and not is_withdrawn)
+  }
+
   match change {
     :create(id, _) => @added.swap_remove(id)
     :update(id, fields) => @set_edit(id, @queued_edit(id).without(fields))
     :delete(id) => @deleted.swap_remove(id)
   }
 
-  for piece in parts_of(change) { @rejections.swap_remove((change.task(), piece)) }
+  @unpark(change)
 }
 
 // Returns the first kind of change that no longer makes sense: those whose parent won't exist, a
