@@ -5,6 +5,7 @@ import server/scenarios {
   set_peer_behavior, check_all_or_nothing, check_concurrent, read_file, run_command, write_file,
 }
 import ./fake_server { FakeServer }
+import ./model { Change, Step }
 
 with scenarios
 with Peers = FakeServer {}
@@ -146,6 +147,66 @@ test "a task that's added and deleted offline causes no calls, even if a sync wa
   })
 }
 
+test "a temporary id still works after later syncs" {
+  with_tool(() => {
+    expect ok("add Trip; sync; pull; done t1; sync; add Hat --under t1; sync; list")
+      == "[x] 1 Trip\n  [ ] 2 Hat\n"
+  })
+}
+
+type Ride = List<Step> where it.size <= 12
+
+// Words a change as the command that makes it, with the ids that the list shows.
+fn command_for(change: Change, listed: Str) -> Text {
+  match change {
+    :add(title, parent) => "add {title}{under(parent, listed)}"
+    :rename(name, title) => "rename {id_in(listed, name)} {title}"
+    :move(name, parent) => "move {id_in(listed, name)}{under(parent, listed)}"
+    :mark(name, is_done) => "{if is_done { "done" } else { "reopen" }} {id_in(listed, name)}"
+    :delete(name) => "delete {id_in(listed, name)}"
+  }
+}
+
+fn under(parent: Text?, listed: Str) -> Text {
+  if parent is some(name) { " --under {id_in(listed, name)}" } else { "" }
+}
+
+fn id_in(listed: Str, name: Str) -> Text {
+  words = listed.words().list()
+  at = words.find_where(word => word.starts_with("{name}:")) else panic("{name} isn't listed")
+  words[at - 1]
+}
+
+// The other generated tests record the server's answers themselves. This one leaves that to main.
+test "generated commands leave the server as every change would, with no needless call" (
+  ride: Ride,
+) {
+  set_time_limit(120s)
+  with_tool(() => {
+    _ = ok("add n1:a; add n2:a --under t1; add n3:a --under t2; add n4:a; sync")
+    _ = Peers.take_writes()
+    before = copy Peers.list
+    var list = copy before
+    for step in ride {
+      change = list.aim(step) else continue
+      exit_code: u8 = if list.apply(change) { 0 } else { 1 }
+      expect run_command(command_for(change, ok("list"))).exit_code == exit_code
+    }
+
+    // This server rejects a bad title, so those are fixed before the train arrives.
+    for item in list.items.filter(held => model.is_bad(held.title)) {
+      name = model.name_in(item.title)
+      fix = Change.rename(name, "{name}:b")
+      expect list.apply(fix)
+      _ = ok(command_for(fix, ok("list")))
+    }
+
+    expect ok("sync; queue") == "Nothing to send.\n"
+    expect Peers.list.lines() == list.lines()
+    expect Peers.take_writes().size == model.fewest_calls(before, list)
+  })
+}
+
 test "a task whose reply was lost is created once, and takes later changes" {
   (command, expected) = each(("done t1", ["Trip true"]), ("list", ["Trip false"]))
   with_tool(() => {
@@ -182,6 +243,24 @@ test "a sign-in page isn't taken for the server's answer" {
     Peers.intercept(FakeResponse { body: "<html>Sign in</html>" })
     expect run_command("sync").exit_code == 3
     expect ok("queue") != "Nothing to send.\n"
+  })
+}
+
+test "a reply about the wrong task isn't taken for the server's answer" {
+  (command, body) = each(("add Hat", `{"id":1}`), ("done 1", `{"id":2}`))
+  with_tool(() => {
+    before = ok("add Trip; sync; {command}; list")
+    Peers.intercept(FakeResponse { body })
+    expect run_command("sync").exit_code == 3 and ok("list") == before
+  })
+}
+
+test "a delete is done if the server no longer has the task" {
+  status = each(404, 410)
+  with_tool(() => {
+    _ = ok("add Trip; sync; delete 1")
+    Peers.intercept(FakeResponse { status })
+    expect ok("sync; queue") == "Nothing to send.\n"
   })
 }
 
@@ -254,6 +333,28 @@ test "a rejected field doesn't hold up the others in its call" {
   })
 }
 
+test "a move waits for its new parent to leave the task" {
+  with_tool(() => {
+    Peers.pin(["Socks"])
+    _ = ok("add Trip; add Socks --under t1; sync; move 2; move 1 --under 2")
+    expect run_command("sync").stdout == """
+      Parked:
+        2: move to the top level  (rejected: status 422: not allowed)
+        1: move under 2  (waits for 2 to be moved out of it)
+
+      """
+  })
+}
+
+test "a task that was moved under a deleted one survives if that delete is rejected" {
+  with_tool(() => {
+    Peers.pin(["Trip"])
+    _ = ok("add Socks; add Trip; sync; move 1 --under 2; delete 2")
+    expect run_command("sync").exit_code == 4
+    expect ok("drop 2; list") == "[ ] 2 Trip\n  [ ] 1 Socks\n"
+  })
+}
+
 test "a delete waits for a subtask whose move was rejected" {
   with_tool(() => {
     Peers.pin(["Socks"])
@@ -268,15 +369,27 @@ test "a delete waits for a subtask whose move was rejected" {
 }
 
 test "a status that isn't about the change parks nothing" {
-  status = each(302, 401, 408, 429, 500, 503)
+  response = each(
+    FakeResponse { status: each(302, 401, 407, 408, 425, 429, 500, 503) },
+    FakeResponse { status: 403, headers: [("retry-after", "1")] },
+  )
   with_tool(() => {
-    Peers.intercept(FakeResponse { status })
+    Peers.intercept(response)
     _ = ok("add Trip")
     expect run_command("sync").exit_code == 3
 
     Peers.intercept(none)
     _ = ok("sync")
     expect Peers.list.lines() == ["Trip false"]
+  })
+}
+
+test "any other 4xx parks the change" {
+  status = each(400, 403, 404, 409, 413, 422)
+  with_tool(() => {
+    Peers.intercept(FakeResponse { status })
+    expect ok("add Trip") == "t1\n" and run_command("sync").exit_code == 4
+    expect ok("queue") == "Parked:\n  t1: add \"Trip\"  (rejected: status {status})\n"
   })
 }
 
@@ -333,6 +446,15 @@ test "a waiting change can be dropped by itself" {
   })
 }
 
+test "a task's rejected change is dropped before its waiting one" {
+  with_tool(() => {
+    _ = ok("add Socks; sync; add Trip:bad; move 1 --under t2; rename 1 Socks:bad")
+    expect run_command("sync").exit_code == 4
+    expect ok("drop t1") == "Dropped 1: rename to \"Socks:bad\"\n"
+    expect ok("rename t2 Trip; sync; list") == "[ ] 2 Trip\n  [ ] 1 Socks\n"
+  })
+}
+
 test "dropping a rejected delete brings back what it hid" {
   with_tool(() => {
     Peers.pin(["Trip"])
@@ -364,6 +486,7 @@ test "a pull shows the queued changes on top of the server's list" {
     Peers.meddle(:add("Socks", "Trip"))
     Peers.meddle(:rename("Trip", "Tour"))
     expect ok("pull") == "[x] 1 Tour  (queued)\n  [ ] 2 Socks\n"
+    expect ok("list") == "[x] 1 Tour  (queued)\n  [ ] 2 Socks\n"
   })
 }
 

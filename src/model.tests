@@ -211,6 +211,14 @@ pub fn deliver(edit box: Outbox, edit server: Model, planned: Call) {
   if call is :create(id, _) { box.swap_id(id, :real(server.last_id)) }
 }
 
+// No plan can do without a call for each task that's new or different, or for each that's gone
+// from a place that remains.
+pub fn fewest_calls(before: Model, after: Model) -> Int {
+  after.items.count(item => not before.items.has(item)) + before.items.count(item => {
+    not after.has(item.id) and (item.parent.map(parent => after.has(parent)) else true)
+  })
+}
+
 // Returns an outbox with nothing queued, and a server that has the same tasks.
 pub fn synced(steps: [Step]) -> (Outbox, Model) {
   var box = Outbox(), list = Model {}, server = Model {}

@@ -14,15 +14,7 @@ fn check_plan(take box: Outbox, take server: Model, steps: [Step]) {
 
   box.discard_needless_edits()
   expect server.lines() == list.lines() and box.is_empty()
-  expect calls.size == fewest_calls(before, list)
-}
-
-// No plan can do without a call for each task that's new or different, or for each that's gone
-// from a place that remains.
-fn fewest_calls(before: Model, after: Model) -> Int {
-  after.items.count(item => not before.items.has(item)) + before.items.count(item => {
-    not after.has(item.id) and (item.parent.map(parent => after.has(parent)) else true)
-  })
+  expect calls.size == model.fewest_calls(before, list)
 }
 
 test "the plan gives the same list as every change, in the fewest calls" (
