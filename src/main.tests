@@ -455,6 +455,17 @@ test "a task's rejected change is dropped before its waiting one" {
   })
 }
 
+test "dropping a move drops the one that would then make a loop, and no other" {
+  with_tool(() => {
+    Peers.pin(["Socks"])
+    _ = ok("add Trip; add Socks --under t1; add Hat; add Junk; sync; move 2; move 1 --under 2")
+    expect run_command("sync").exit_code == 4
+    expect ok("move 3 --under 1; delete 4; drop 2")
+      == "Dropped 2: move to the top level\nDropped 1: move under 2\n"
+    expect ok("sync; list") == "[ ] 1 Trip\n  [ ] 2 Socks\n  [ ] 3 Hat\n"
+  })
+}
+
 test "dropping a rejected delete brings back what it hid" {
   with_tool(() => {
     Peers.pin(["Trip"])

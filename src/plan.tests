@@ -231,6 +231,57 @@ test "on a server that has moved on, the plan still does what every change would
   expect box.is_empty() and server.lines() == expected.lines()
 }
 
+fn parent_name(tasks: Tree, id: Id) -> Text? {
+  if tasks[id].place is :under(parent) { model.name_in(tasks[parent].title) } else { none }
+}
+
+// Each task that the user added or edited is still there afterward, with the values that they gave
+// it, and only a parked delete hides it. One that the server has lost keeps all of its values.
+fn check_refresh(take box: Outbox, take server: Model, theirs: [Step], ours: [Step]) {
+  var list = copy server
+  _ = model.take_steps(edit box, edit list, ours)
+  meddle(edit server, theirs)
+
+  before = copy box
+  shown = box.shown()
+  fetched = server.fetch()
+  box.refresh(fetched)
+  kept = tree.without(box.draft(), box.deleted.filter(id => not box.is_rejected(id, :deletion)))
+  for id, wanted in shown {
+    if not before.added.has(id) and not before.edits.has(id) { continue }
+
+    found = model.id_in(kept, model.name_in(wanted.title))
+    expect kept.has(found)
+
+    change = before.queued_edit(id)
+    is_lost = not fetched.has(id)
+    if is_lost or change.title is not none { expect kept[found].title == wanted.title }
+    if is_lost or change.is_done is not none { expect kept[found].is_done == wanted.is_done }
+
+    parent = parent_name(shown, id)
+    has_parent = parent.map(name => kept.has(model.id_in(kept, name))) else true
+    if before.queued_place(id) is not none or (is_lost and has_parent) {
+      expect parent_name(kept, found) == parent or box.is_rejected(found, :place)
+    }
+  }
+}
+
+test "other people's changes lose none of the user's work" (theirs: List<Step>, ours: List<Step>) {
+  (box, server) = model.synced(model.five_tasks)
+  check_refresh(box, server, theirs, ours)
+}
+
+test "nor does any step of theirs against two of ours" {
+  set_time_limit(120s)
+  (box, server) = model.synced(model.five_tasks[..3] + [Step.mark(1, true)])
+  steps = model.reshaping_steps(4) + [Step.rename(1, :b), :mark(2, true)]
+  for theirs in model.reshaping_steps(3) {
+    for first in steps {
+      for second in steps { check_refresh(box, server, [theirs], [first, second]) }
+    }
+  }
+}
+
 // Whatever others do, no task that's shown is deleted by us, and everything parked can be cleared.
 fn check_conflicts(
   edit box: Outbox,
