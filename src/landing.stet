@@ -183,6 +183,13 @@ fn Outbox.redirect_places(edit self, from: Id, to: Id) {
 pub fn Outbox.current_id(self, id: Id) -> Id { @real_ids.get(id) else id }
 
 fn Outbox.current_edit(self, change: Edit) -> Edit {
+  claim result.title == change.title and result.is_done == change.is_done
+  claim if change.place is some(:under(parent)) {
+    result.place == Place.under(@current_id(parent))
+  } else {
+    result.place == change.place
+  }
+
   Edit { ..change, place: change.place.map(place => @current_place(place)) }
 }
 
@@ -192,6 +199,14 @@ fn Outbox.current_place(self, place: Place) -> Place {
 
 // Brings up to date a call that was planned before its parent had a real id.
 pub fn Outbox.with_real_ids(self, call: Call) -> Call {
+  // Only the parent's id changes, to the one that the parent has now.
+  claim match call {
+    :create(id, new) =>
+      result == Call.create(id, new.edited(@current_edit(Edit { place: new.place })))
+    :update(id, change) => result == Call.update(id, @current_edit(change))
+    :delete(_) => result == call
+  }
+
   match call {
     :create(id, new) => :create(id, Task { ..new, place: @current_place(new.place) })
     :update(id, change) => :update(id, @current_edit(change))

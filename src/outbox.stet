@@ -31,9 +31,7 @@ pub fn Outbox.is_empty(self) -> Bool {
 
 // Whether both lists are proper trees, and each queued change is about a task in them.
 pub fn Outbox.is_sound(self) -> Bool {
-  claim if result {
-    tree.is_proper(@known) and @keeps_ids_apart() and @has_every_parent()
-  }
+  claim if result { @is_consistent() }
 
   draft = @draft()
   proof if tree.is_proper(draft) { tree.parents_exist(draft) }
@@ -45,8 +43,13 @@ pub fn Outbox.is_sound(self) -> Bool {
     and @deleted.all(id => @known.has(id))
 }
 
+// What the claims on the user's changes take for granted.
+pub spec fn Outbox.is_consistent(self) -> Bool {
+  tree.is_proper(@known) and @keeps_ids_apart() and @has_every_parent()
+}
+
 // No task is both new and on the server, and no temporary id is given out twice.
-pub spec fn Outbox.keeps_ids_apart(self) -> Bool {
+spec fn Outbox.keeps_ids_apart(self) -> Bool {
   (every id, _ in @known { id is :real(_) })
     and (every id, _ in @added { id is :temporary(number) and number <= @last_temporary })
     and every id in @deleted { @known.has(id) }
@@ -124,8 +127,9 @@ pub fn Outbox.add(edit self, title: Str, named_place: Place) -> Id {
   // It's refused only if its parent isn't shown.
   spec new = Task { title, place: (old self).current_place(named_place) }
   claim succeeds == serving.exists_in((old self).shown(), new.place)
-  spec is_sound = (old self).keeps_ids_apart() and (old self).has_every_parent()
-  claim if succeeds and is_sound { shows_effect(old self, :create(result, new), self) } by {
+  claim if succeeds and (old self).is_consistent() {
+    shows_effect(old self, :create(result, new), self)
+  } by {
     addition_is_shown(old self, self, result, new, (old self).shown())
   }
 
@@ -185,13 +189,13 @@ pub fn Outbox.delete(edit self, named: Id) {
   // It's refused only if the task isn't shown.
   spec target = (old @current_id(named))
   claim succeeds == (old self).shown().has(target)
-  spec is_sound = (old self).keeps_ids_apart()
-  claim if succeeds and is_sound { shows_effect(old self, :delete(target), self) }
+  spec was_consistent = (old self).is_consistent()
+  claim if succeeds and was_consistent { shows_effect(old self, :delete(target), self) }
   claim if fails { identical(self, old self) }
 
   // The server may reject the delete, so the tasks that it has keep their renames and completions.
   claim identical(@known, old @known)
-  claim if is_sound {
+  claim if was_consistent {
     every other, _ in @known { keeps_title_and_status(old self, self, other) }
   }
 
@@ -201,7 +205,7 @@ pub fn Outbox.delete(edit self, named: Id) {
   @deleted.add(id)
   spec marked = self
   @prune(@draft(), gone: Set())
-  proof if is_sound { delete_is_shown(old self, marked, self, id, shown) }
+  proof if was_consistent { delete_is_shown(old self, marked, self, id, shown) }
 }
 
 spec fn keeps_title_and_status(was: Outbox, now: Outbox, id: Id) -> Bool {

@@ -309,6 +309,12 @@ fn topmost_of(targets: Set<Id>, known: Tree, survivors: Tree) -> List<Id> {
 // Sends calls until only parked changes are left. `send` records the server's answer in the outbox,
 // and returns whether the call was accepted.
 pub fn drain<E>(edit box: Outbox, send: fn(edit Outbox, Call) -> Bool fails E) {
+  // Whatever the server answers, this only finishes once all that's left has to wait.
+  claim if succeeds and box.rejections.is_empty() { box.known == box.shown() }
+  claim if succeeds {
+    every id, _ in box.shown() { is_settled(box, box.known, box.shown(), id) }
+  }
+
   loop {
     box.discard_needless_edits()
     calls = make(box).calls

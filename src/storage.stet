@@ -16,6 +16,8 @@ fn configured_folder() -> Path {
 }
 
 fn load_from(folder: Path) -> Outbox {
+  claim if succeeds { result.is_consistent() }
+
   saved = io.read("{folder}/outbox.json") catch io.Error { reason: :missing, .. } {
     return Outbox()
   }
@@ -40,6 +42,8 @@ pub fn open() -> Storage {
 pub fn Storage.load(self) -> Outbox { load_from(@folder) }
 
 pub fn Storage.save(self, box: Outbox) {
+  claim before io.save(_, _, _) { box.is_consistent() }
+
   if not box.is_sound() {
     panic("an outbox that couldn't be loaded again was about to be saved")
   }
