@@ -34,7 +34,6 @@ pub fn Outbox.is_sound(self) -> Bool {
   claim if result { @is_consistent() }
 
   draft = @draft()
-  proof if tree.is_proper(draft) { tree.parents_exist(draft) }
   tree.is_sound(@known)
     and tree.is_sound(draft)
     and @known.all((id, _) => id is :real(_))

@@ -94,9 +94,7 @@ fn Outbox.unpark(edit self, call: Call) {
   }
 
   parts = parts_of(call)
-  prove every piece: Part { parts.has(piece) == carries(call, piece) }
   for at, carried in parts {
-    invariant identical(self, Outbox { ..old self, rejections: @rejections })
     invariant every id: Id, piece: Part {
       is_done = id == call.task() and parts[..at].has(piece)
       @is_rejected(id, piece) == ((old self).is_rejected(id, piece) and not is_done)

@@ -176,7 +176,6 @@ fn Plan.add_writes(edit self, kept: Tree, shown: Tree, start: ProofOnly<Outbox>)
 
   for at, row in rows {
     invariant @is_on_course(start, shown) and wants_the_same(old @outcome, @outcome)
-    invariant @calls.size >= old @calls.size
     invariant if @calls.size == old @calls.size {
       identical(@outcome, old @outcome)
         and every done in rows[..at] { is_settled(start, @outcome.known, shown, done.id) }

@@ -177,7 +177,6 @@ fn Outbox.deletes_above(self, draft: Tree, ids: [Id]) -> List<Id> {
   proof if deletes.is_empty()
       and are_undeleted
       and (every id: Id { draft.get(id) == @wanted(id) }) {
-    prove every id in ancestors { not @deleted.has(id) }
     undeleted_are_shown(self, draft, ancestors, ids)
   }
 

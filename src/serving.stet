@@ -78,6 +78,4 @@ pub proof fn one_more_step(start: Tree, calls: [Call], middle: Tree, more: [Call
   claim leads_to(start, calls + more, end)
 
   prove (calls + more)[..calls.size] == calls and (calls + more)[calls.size..] == more
-  prove leads_to(start, (calls + more)[..calls.size], middle)
-    and is_step(middle, (calls + more)[calls.size..], end)
 }

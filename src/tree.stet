@@ -138,9 +138,6 @@ fn push_children(edit stack: List<Row>, children: Map<Place, List<Id>>, place: P
       has_row(stack, other) == (has_row(old stack, other) or ids[at..].has(other))
     }
 
-    invariant every row in stack { row.depth == depth or (old stack).has(row) }
-    invariant if are_new { stack.all_distinct(row => row.id) }
-
     stack.push(Row { id, depth })
   }
 }
@@ -217,7 +214,6 @@ pub fn ancestors(tree: Tree, ids: [Id]) -> Set<Id> {
     }
 
     var place = tree[id].place
-    proof step_up(tree, :under(id))
     while place is :under(parent) and found.add(parent) {
       invariant every done in ids[..at + 1] {
         has_parent_in(tree, found, done) or tree.get(done)?.place == place
@@ -233,7 +229,6 @@ pub fn ancestors(tree: Tree, ids: [Id]) -> Set<Id> {
           and every ancestor in above(tree, place) { above(tree, tree[id].place).has(ancestor) }
       }
 
-      proof step_up(tree, place)
       place = tree[parent].place
     }
   }

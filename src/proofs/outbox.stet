@@ -69,7 +69,6 @@ proof fn was_shown_too(was: Outbox, now: Outbox, new: Id, was_shown: Tree, shown
   claim id == new or was_shown.has(id)
   decreases tree.above(shown, :under(id)).size
 
-  tree.step_up(shown, :under(id))
   if shown[id].place is :under(parent) { was_shown_too(was, now, new, was_shown, shown, parent) }
 }
 
@@ -95,9 +94,6 @@ proof fn delete_is_shown(was: Outbox, marked: Outbox, now: Outbox, id: Id, list:
     shown_is_unique(was, list, was_shown)
     prove marked.shows(shown)
     tree.has_every_task(shown, was_shown)
-    prove every other, item in was_shown {
-      shown.has(other) == (other != id and tree.has_place(shown, item.place))
-    }
 
     prove every other, _ in was_shown {
       shown.has(other) == not tree.above(was_shown, :under(other)).has(id)
@@ -289,6 +285,5 @@ proof fn undeleted_is_shown(box: Outbox, draft: Tree, ancestors: Set<Id>, shown:
   claim shown.has(id)
   decreases tree.above(draft, :under(id)).size
 
-  tree.step_up(draft, :under(id))
   if draft[id].place is :under(parent) { undeleted_is_shown(box, draft, ancestors, shown, parent) }
 }

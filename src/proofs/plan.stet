@@ -33,7 +33,6 @@ proof fn write_stays_on_course(was: Plan, call: Call, now: Plan, start: Outbox, 
 
   write_keeps_proper(was.outcome.known, call, now.outcome.known)
   serving.one_more_step(start.known, was.calls, was.outcome.known, [call], now.outcome.known)
-  prove names_only_tasks_in(call, start.known, shown)
   prove now.outcome.shows(shown)
 }
 
@@ -43,7 +42,6 @@ proof fn write_keeps_proper(was: Tree, call: Call, now: Tree) {
   claim tree.is_proper(now)
 
   if call is :create(_, new) { tree.higher_tasks_exist(was, new.place) }
-  if call is :update(id, _) { tree.is_not_above_itself(was, id) }
   tree.placing_keeps_proper(was, call.task(), now)
 }
 
@@ -81,10 +79,7 @@ proof fn topmost_deletes_suffice(
   } by {
     sweep_takes_targets(known, targets, survivors, calls, :under(id))
     tree.rest_has_place(survivors, known, targets, :under(id))
-    tree.rest_has_place(now, known, targets, :under(id))
   }
-
-  prove serving.is_swept(known, calls, :under(targets.key_at(0)))
 }
 
 proof fn sweep_takes_targets(
@@ -99,7 +94,6 @@ proof fn sweep_takes_targets(
   claim tree.has_place(survivors, place) == not serving.is_swept(known, calls, place)
   decreases tree.above(known, place).size
 
-  tree.step_up(known, place)
   if place is :under(id) {
     sweep_takes_targets(known, targets, survivors, calls, known[id].place)
   }
@@ -127,7 +121,6 @@ proof fn spared_task_survives(known: Tree, targets: Set<Id>, spared: Set<Id>, no
   claim now.has(id)
   decreases tree.above(known, :under(id)).size
 
-  tree.step_up(known, :under(id))
   if known[id].place is :under(parent) { spared_task_survives(known, targets, spared, now, parent) }
 }
 
@@ -168,7 +161,6 @@ proof fn settled_tasks_are_in_place(start: Outbox, known: Tree, shown: Tree) {
     if not is_below_rejection(start, shown, :under(id)) { known.get(id)?.place == item.place }
   } by {
     way_up_is_in_place(start, known, shown, :under(id))
-    tree.step_up(shown, :under(id))
   }
 }
 
@@ -185,7 +177,6 @@ proof fn way_up_is_in_place(start: Outbox, known: Tree, shown: Tree, place: Plac
     way_up_is_in_place(start, known, shown, shown[id].place)
     tree.same_way_up(shown, known, shown[id].place)
     tree.is_not_above_itself(shown, id)
-    prove is_settled(start, known, shown, id)
   }
 }
 
@@ -217,8 +208,6 @@ proof fn spared_deletes_are_held(
   }
 
   claim holds_rest_for_cause(start, outcome, rest)
-
-  prove every id in outcome.deleted { not shown.has(id) }
 }
 
 proof fn other_deletes_have_to_wait(
@@ -231,10 +220,6 @@ proof fn other_deletes_have_to_wait(
   require every id: Id { not is_target(outcome, spared, id) },
     every id in deletes { not spared.has(id) }
   claim every id in outcome.deleted { delete_has_to_wait(start, outcome, id) }
-
-  prove every id in outcome.deleted { delete_has_to_wait(start, outcome, id) } by {
-    prove not is_target(outcome, spared, id)
-  }
 }
 
 proof fn spared_deletes_have_to_wait(
@@ -283,7 +268,6 @@ proof fn spared_deletes_have_to_wait(
     prove every id, _ in shown {
       every higher in tree.above(known, known[id].place) { shown.has(higher) }
     } by {
-      tree.step_up(shown, :under(id))
       tree.higher_tasks_exist(shown, shown[id].place)
       tree.same_way_up(shown, known, shown[id].place)
     }

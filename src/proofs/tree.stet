@@ -47,9 +47,6 @@ proof fn way_up_is_whole(tree: Tree, place: Place, steps: Int, limit: Int) {
 proof fn more_steps_reach_top(tree: Tree, place: Place, steps: Int, more: Int) {
   require reaches_top(tree, place, steps), steps <= more
   claim reaches_top(tree, place, more) and way_up(tree, place, more) == way_up(tree, place, steps)
-
-  way_up_is_short(tree, place, steps)
-  way_up_is_whole(tree, place, steps, more)
 }
 
 proof fn higher_is_shorter(tree: Tree, place: Place, steps: Int, higher: Id) {
@@ -90,7 +87,6 @@ proof fn size_is_enough(tree: Tree, id: Id, steps: Int) {
   way_up_has_no_repeat(tree, :under(id), steps)
   pigeonhole(way_up(tree, :under(id), steps), higher => higher, tree.keys())
   way_up_is_whole(tree, :under(id), steps, tree.size)
-  more_steps_reach_top(tree, tree[id].place, tree.size - 1, tree.size)
 }
 
 proof fn row_reaches_top(tree: Tree, rows: [Row], at: Int) {
@@ -99,7 +95,6 @@ proof fn row_reaches_top(tree: Tree, rows: [Row], at: Int) {
   decreases at
 
   if tree[rows[at].id].place is :under(parent) {
-    prove has_row(rows[..at], parent)
     if rows[..at].find_where(row => row.id == parent) is some(earlier) {
       row_reaches_top(tree, rows, earlier)
       more_steps_reach_top(tree, :under(parent), earlier + 1, at)
@@ -137,7 +132,6 @@ pub proof fn proper_task_is_listed(tree: Tree, rows: [Row], id: Id) {
   claim has_row(rows, id)
   decreases above(tree, :under(id)).size
 
-  step_up(tree, :under(id))
   if tree[id].place is :under(parent) { proper_task_is_listed(tree, rows, parent) }
 }
 
@@ -166,7 +160,6 @@ pub proof fn has_way_down(tree: Tree, other: Tree, place: Place) {
   claim has_place(other, place)
   decreases above(tree, place).size
 
-  step_up(tree, place)
   if place is :under(id) { has_way_down(tree, other, tree[id].place) }
 }
 
@@ -180,8 +173,6 @@ pub proof fn has_every_task(tree: Tree, other: Tree) {
 pub proof fn parents_exist(tree: Tree) {
   require is_proper(tree)
   claim every _, item in tree { has_place(tree, item.place) }
-
-  prove every id, item in tree { has_place(tree, item.place) } by { step_up(tree, :under(id)) }
 }
 
 // What's left of a proper tree is the tasks that have no removed one at or above them.
@@ -190,7 +181,6 @@ pub proof fn rest_has_place(rest: Tree, tree: Tree, removed: Set<Id>, place: Pla
   claim has_place(rest, place) == every id in above(tree, place) { not removed.has(id) }
   decreases above(tree, place).size
 
-  step_up(tree, place)
   if place is :under(id) { rest_has_place(rest, tree, removed, tree[id].place) }
 }
 
@@ -202,7 +192,6 @@ pub proof fn same_way_up(tree: Tree, other: Tree, place: Place) {
   decreases above(tree, place).size
 
   step_up(tree, place)
-  step_up(other, place)
   if place is :under(id) { same_way_up(tree, other, tree[id].place) }
 }
 
@@ -216,7 +205,6 @@ pub proof fn rest_lacks_family(rest: Tree, tree: Tree, removed: Id, place: Place
   claim has_place(rest, place) == not above(tree, place).has(removed)
   decreases above(tree, place).size
 
-  step_up(tree, place)
   if place is :under(id) { rest_lacks_family(rest, tree, removed, tree[id].place) }
 }
 
@@ -230,7 +218,6 @@ pub proof fn higher_tasks_exist(tree: Tree, place: Place) {
 
   decreases above(tree, place).size
 
-  step_up(tree, place)
   if place is :under(id) { higher_tasks_exist(tree, tree[id].place) }
 }
 
@@ -238,7 +225,6 @@ pub proof fn is_not_above_itself(tree: Tree, id: Id) {
   require is_proper(tree), tree.has(id)
   claim has_place(tree, tree[id].place) and not above(tree, tree[id].place).has(id)
 
-  step_up(tree, :under(id))
   higher_tasks_exist(tree, tree[id].place)
 }
 
@@ -256,13 +242,13 @@ pub proof fn placing_keeps_proper(was: Tree, id: Id, now: Tree) {
 
   spec steps = above(was, now[id].place).size + 1
   unmoved_place_reaches_top(was, id, now, now[id].place)
-  prove reaches_top(now, :under(id), steps)
   prove every other, item in now {
     has_place(now, item.place) and above(now, :under(other)) == [other] + above(now, item.place)
   } by {
     if other == id {
       size_is_enough(now, id, steps)
     } else {
+      // Its way up is the old one, or else follows that to the placed task and goes on from there.
       any_place_reaches_top(was, id, now, :under(other), steps)
       size_is_enough(now, other, above(was, :under(other)).size + steps)
     }
@@ -275,7 +261,6 @@ proof fn unmoved_place_reaches_top(was: Tree, id: Id, now: Tree, place: Place) {
   claim reaches_top(now, place, above(was, place).size)
   decreases above(was, place).size
 
-  step_up(was, place)
   if place is :under(parent) { unmoved_place_reaches_top(was, id, now, was[parent].place) }
 }
 
@@ -285,7 +270,6 @@ proof fn any_place_reaches_top(was: Tree, id: Id, now: Tree, place: Place, steps
   claim reaches_top(now, place, above(was, place).size + steps)
   decreases above(was, place).size
 
-  step_up(was, place)
   if place is :under(parent) {
     if parent == id {
       more_steps_reach_top(now, place, steps, above(was, place).size + steps)
