@@ -44,4 +44,6 @@
   or `pull`, so a new task that's deleted in the meantime is still created, and then deleted. Until
   then, only that call can be dropped.
 - A command that changes anything waits for a sync that's running. `list` and `queue` don't.
+- A saved file that's damaged is reported and left alone. That includes one whose tasks don't fit
+  together, or that would give out a temporary id twice.
 - A list of over 256 MiB from the server is refused.
