@@ -542,6 +542,22 @@ test "a delete is parked if someone has put one of my tasks under it" {
   })
 }
 
+test "so is a delete that got no answer before they did" {
+  command = each("sync", "pull")
+  with_tool(() => {
+    _ = ok("add Old; add Socks; sync; delete 1")
+    Peers.intercept(FakeResponse { status: 503 })
+    expect run_command("sync").exit_code == 3
+
+    Peers.intercept(none)
+    Peers.meddle(:move("Socks", "Old"))
+    _ = run_command(command)
+    expect Peers.list.lines() == ["Old false", ">Socks false"]
+    expect ok("queue")
+      == "Parked:\n  1: delete  (conflict: it now holds a task that you hadn't deleted)\n"
+  })
+}
+
 test "a list that can't be right is refused" {
   body = each(
     "<html>Sign in</html>",
