@@ -8,6 +8,7 @@ import io
 import settings
 import unicode
 import ./api
+import ./outbox
 import ./plan
 import ./report
 import ./storage
@@ -17,6 +18,12 @@ import ./task { Edit, Id, Place }
 // No change is sent until it has been saved with its key, so it can be repeated after any crash.
 claim before api.Server.send(_, attempt) {
   last storage.Storage.save(_, box) returned _ and box.unanswered == attempt
+}
+
+// A delete takes all that's under a task on the server. So none is sent until this run has seen the
+// server's list, and has parked the deletes that would take too much.
+claim before api.Server.send(_, attempt) {
+  attempt.call is not :delete(_) or outbox.Outbox.refresh returned _
 }
 
 claim never uses network except [api.Server.send, api.Server.fetch]
