@@ -42,7 +42,8 @@
   both. A task that they create under it, or move there in the middle of my sync, is deleted with it.
 - A call is tried up to three times. One that's still unanswered is repeated first by the next `sync`
   or `pull`, so a new task that's deleted in the meantime is still created, and then deleted. Until
-  then, only that call can be dropped.
+  then, only that call can be dropped. An unanswered delete isn't repeated first: if the server's
+  list still has the task, it's sent or parked like any other delete.
 - A command that changes anything waits for a sync that's running. `list` and `queue` don't.
 - A saved file that's damaged is reported and left alone. That includes one whose tasks don't fit
   together, or that would give out a temporary id twice.

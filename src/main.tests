@@ -236,6 +236,26 @@ test "a task whose reply was lost can still be deleted" {
   })
 }
 
+test "a delete that got no answer is only sent again if it didn't land" {
+  has_landed = each(true, false)
+  with_tool(() => {
+    _ = ok("add Old; add Socks; sync; move 2 --under 1; delete 1")
+    _ = Peers.take_writes()
+    if has_landed {
+      Peers.lose_replies(true)
+    } else {
+      Peers.intercept(FakeResponse { status: 500 })
+    }
+
+    expect run_command("sync").exit_code == 3
+
+    Peers.lose_replies(false)
+    Peers.intercept(none)
+    expect ok("sync; list") == "No tasks.\n"
+    expect Peers.take_writes() == ["DELETE tasks 1", "DELETE tasks 2"]
+  })
+}
+
 test "a sign-in page isn't taken for the server's answer" {
   command = each("add Hat", "done 1", "delete 1")
   with_tool(() => {

@@ -36,6 +36,9 @@ pub fn pull() -> Outbox {
 }
 
 fn Session.catch_up(self, edit box: Outbox) {
+  // A delete isn't repeated, since the task may hold others by now. The list shows whether it
+  // landed, and if it didn't, it's planned again.
+  if box.unanswered?.call is some(:delete(_)) { box.unanswered = none }
   @repeat_unanswered(edit box)
   box.refresh(@server.fetch())
 }
