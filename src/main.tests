@@ -266,6 +266,21 @@ test "a sign-in page isn't taken for the server's answer" {
   })
 }
 
+test "a proxy's refusal isn't taken for the answer to a call whose reply was lost" {
+  with_tool(() => {
+    Peers.lose_replies(true)
+    _ = ok("add Trip")
+    expect run_command("sync").exit_code == 3
+
+    set_peer("server", :status(403))
+    expect run_command("sync").exit_code == 3
+
+    set_peer("server", :ok)
+    Peers.lose_replies(false)
+    expect ok("sync; list") == "[ ] 1 Trip\n" and Peers.list.lines() == ["Trip false"]
+  })
+}
+
 test "a reply about the wrong task isn't taken for the server's answer" {
   (command, body) = each(("add Hat", `{"id":1}`), ("done 1", `{"id":2}`))
   with_tool(() => {
