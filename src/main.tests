@@ -281,6 +281,30 @@ test "a proxy's refusal isn't taken for the answer to a call whose reply was los
   })
 }
 
+type EarlierSync = not_tried | reply_lost | call_lost
+
+// Whatever answers in the server's place, such as a proxy or the wrong site, can't list the tasks.
+test "a run that never reaches the server changes nothing" {
+  set_time_limit(120s)
+  change = each("add Hat", "rename 1 Tour", "move 2 --under 1; done 2", "delete 1")
+  earlier = each(EarlierSync.all)
+  status = each(200, 204, 302, 400, 403, 404, 409, 410, 511)
+  with_tool(() => {
+    _ = ok("add Trip; add Socks; sync; {change}")
+    if earlier is :reply_lost { Peers.lose_replies(true) }
+    if earlier is :call_lost { Peers.intercept(FakeResponse { status: 500 }) }
+    if earlier is not :not_tried { expect run_command("sync").exit_code == 3 }
+
+    saved = read_file("data/outbox.json")
+    set_peer("server", :status(status))
+    for command in ["sync", "pull"] {
+      outcome = run_command(command)
+      expect outcome.exit_code == 3 and outcome.stdout == ""
+      expect read_file("data/outbox.json") == saved
+    }
+  })
+}
+
 test "a reply about the wrong task isn't taken for the server's answer" {
   (command, body) = each(("add Hat", `{"id":1}`), ("done 1", `{"id":2}`))
   with_tool(() => {
