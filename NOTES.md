@@ -44,6 +44,8 @@
   or `pull`, so a new task that's deleted in the meantime is still created, and then deleted. Until
   then, only that call can be dropped. An unanswered delete isn't repeated first: if the server's
   list still has the task, it's sent or parked like any other delete.
+- If a repeated call is refused, it stays unanswered unless the list can then be fetched, since a
+  proxy or a sign-in page may have refused it.
 - A command that changes anything waits for a sync that's running. `list` and `queue` don't.
 - A saved file that's damaged is reported and left alone. That includes one whose tasks don't fit
   together, or that would give out a temporary id twice.

@@ -47,8 +47,10 @@ fn Session.catch_up(self, edit box: Outbox) {
 // again, and nothing else can be planned until the answer is known.
 fn Session.repeat_unanswered(self, edit box: Outbox) {
   attempt = box.unanswered else return
-  _ = @carry_out(edit box, attempt)
-  @storage.save(box)
+
+  // An acceptance names the task, but a refusal may be from a proxy or a sign-in page. So that's
+  // only saved after the fetch that follows, which shows that it was the server that answered.
+  if @carry_out(edit box, attempt) { @storage.save(box) }
 }
 
 fn Session.send(self, edit box: Outbox, call: Call) -> Bool {
