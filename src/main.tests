@@ -617,6 +617,23 @@ test "so is a delete that got no answer before they did" {
   })
 }
 
+test "work that a parked delete hides isn't lost if someone then deletes it" {
+  with_tool(() => {
+    _ = ok("add Old; add Socks; sync; delete 1; add Wool --under 2")
+    Peers.meddle(:move("Socks", "Old"))
+    expect run_command("sync").exit_code == 4
+
+    Peers.meddle(:delete("Old"))
+    expect run_command("sync").stdout == """
+      Parked:
+        t4: add "Socks"  (conflict: it was task 2, which someone has deleted)
+        t3: add "Wool" under t4  (waits for t4 to be added)
+
+      """
+    expect ok("retry t4; sync; list") == "[ ] 3 Socks\n  [ ] 4 Wool\n"
+  })
+}
+
 test "a list that can't be right is refused" {
   body = each(
     "<html>Sign in</html>",
