@@ -282,6 +282,50 @@ test "nor does any step of theirs against two of ours" {
   }
 }
 
+// The same holds of the tasks that were added or edited if the list is pulled after each of their
+// steps, and none of those tasks is deleted by the sync that follows.
+fn check_pulls(take box: Outbox, take server: Model, theirs: [Step], ours: [Step]) {
+  var list = copy server
+  _ = model.take_steps(edit box, edit list, ours)
+  before = copy box
+  for step in theirs {
+    meddle(edit server, [step])
+    box.refresh(server.fetch())
+  }
+
+  model.drain(edit box, edit server, is_strict: false)
+  draft = box.draft()
+  for id, wanted in before.shown() {
+    if not before.added.has(id) and not before.edits.has(id) { continue }
+
+    found = draft.get(model.id_in(draft, model.name_in(wanted.title)))
+    expect found is not none
+
+    change = before.queued_edit(id)
+    if before.added.has(id) or change.title is not none { expect found?.title == wanted.title }
+    if before.added.has(id) or change.is_done is not none {
+      expect found?.is_done == wanted.is_done
+    }
+  }
+}
+
+test "no work is lost however often the list is pulled" (theirs: List<Step>, ours: List<Step>) {
+  (box, server) = model.synced(model.five_tasks)
+  check_pulls(box, server, theirs, ours)
+}
+
+test "nor is it for any two steps of theirs against some work and two deletes" {
+  set_time_limit(120s)
+  (box, server) = model.synced([:add(:a, none), :add(:a, 0), :add(:a, none), :add(:a, none)])
+  work = each(Step.add(:a, each(0, 1)), :rename(1, :b), :move(1, none))
+  steps = model.reshaping_steps(4)
+  for first in steps {
+    for second in steps {
+      check_pulls(box, server, [first, second], [work, :delete(3), :delete(2)])
+    }
+  }
+}
+
 // Whatever others do, no task that's shown is deleted by us, and everything parked can be cleared.
 fn check_conflicts(
   edit box: Outbox,
