@@ -5,8 +5,13 @@ part of outbox
 pub fn Outbox.refresh(edit self, take fetched: Tree) {
   require @unanswered is none
 
+  // Once its task has gone, a disputed delete mustn't pass to the work that's rescued from it.
+  for id in @disputed_deletes() {
+    if not fetched.has(id) { @withdraw(:delete(id)) }
+  }
+
   @rescue_tasks_missing_from(fetched)
-  was_shown = @shown().keys()
+  was_kept = @kept().keys()
   @replace_known(fetched)
   @real_ids.retain((_, id) => @known.has(id))
 
@@ -16,16 +21,27 @@ pub fn Outbox.refresh(edit self, take fetched: Tree) {
     @rejections[(id, :place)] = :would_loop
   }
 
-  for id in @deletes_above(@draft(), was_shown) { @rejections[(id, :deletion)] = :holds_kept_task }
+  for id in @deletes_above(@draft(), was_kept) { @rejections[(id, :deletion)] = :holds_kept_task }
+}
+
+// Returns the deletes that are parked because they would take a task that the user hadn't deleted.
+fn Outbox.disputed_deletes(self) -> Set<Id> {
+  @deleted.filter(id => @rejections.get((id, :deletion)) is some(:holds_kept_task))
+}
+
+// Returns the tasks that the user may still want: those that are shown, and those that only a
+// disputed delete hides.
+fn Outbox.kept(self) -> Tree {
+  tree.without(@draft(), @deleted.difference(@disputed_deletes()))
 }
 
 // If someone has deleted a task that the user edited or put others under, it comes back as a parked
 // new task. Retrying it adds it again, and dropping it agrees with the delete.
 fn Outbox.rescue_tasks_missing_from(edit self, fetched: Tree) {
-  shown = @shown()
-  places_in_use = Set.of(shown.keys().filter_map(id => @queued_place(id)))
+  kept = @kept()
+  places_in_use = Set.of(kept.keys().filter_map(id => @queued_place(id)))
   var stand_ins = List<(Id, Id)>()
-  for id, wanted in shown {
+  for id, wanted in kept {
     is_missing = @known.has(id) and not fetched.has(id)
     if is_missing and (@edits.has(id) or places_in_use.has(:under(id))) {
       stand_in = @next_temporary_id()
