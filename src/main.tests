@@ -548,6 +548,29 @@ test "a call that's never answered can be dropped" {
   })
 }
 
+test "a delete that's never answered can be dropped, even if it only follows from another" {
+  with_tool(() => {
+    _ = ok("add Trip; add Junk --under t1; sync; move 2; move 1 --under 2; delete 2")
+    Peers.intercept(FakeResponse { status: 500 })
+    expect run_command("sync").exit_code == 3
+
+    Peers.intercept(none)
+    expect ok("drop 1").starts_with("Dropped 1: delete\n")
+    _ = ok("sync")
+    expect Peers.list.lines() == ["Trip false"]
+  })
+}
+
+test "a new task that's never answered is reported as it was when it's dropped" {
+  with_tool(() => {
+    Peers.intercept(FakeResponse { status: 500 })
+    _ = ok("add Trip")
+    expect run_command("sync").exit_code == 3
+    expect ok("rename t1 Tour; done t1; drop t1")
+      .starts_with("Dropped t1: add \"Tour\", completed\n")
+  })
+}
+
 // ## Other people's changes
 
 test "a pull shows the queued changes on top of the server's list" {
