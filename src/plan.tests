@@ -90,6 +90,49 @@ test "changes that are made while a call is in doubt land after it" (
   expect box.is_empty() and model.facts(server.fetch()) == model.facts(list.fetch())
 }
 
+// Drops each call of a plan in turn, as if it had got no answer.
+fn check_giving_up(take box: Outbox, take server: Model, steps: [Step], meanwhile: [Step]) {
+  var list = copy server
+  _ = model.take_steps(edit box, edit list, steps)
+  for planned in make(box).calls {
+    call = box.with_real_ids(planned)
+    var doubting = copy box, later = copy list
+    doubting.unanswered = task.Attempt { call, key: "key" }
+    for step in meanwhile {
+      change = later.aim(step) else continue
+      expect model.queue(edit doubting, change) == later.apply(change)
+    }
+
+    before = copy doubting
+    dropped = drop_parked(edit doubting, call.task())
+    expect doubting.is_sound() and not make(doubting).calls.has(call)
+    for id, new in before.added {
+      expect doubting.added.has(id) or dropped.has(:create(id, new))
+    }
+
+    model.deliver(edit box, edit server, planned)
+  }
+}
+
+test "an unanswered call that's dropped isn't made again, and each task that goes is reported" (
+  steps: List<Step>,
+  meanwhile: List<Step>,
+) {
+  (box, server) = model.synced(model.five_tasks)
+  check_giving_up(box, server, steps, meanwhile)
+}
+
+test "nor is it after any three steps that reshape a small list" {
+  set_time_limit(120s)
+  (box, server) = model.synced(model.five_tasks[..3])
+  steps = model.reshaping_steps(4)
+  for first in steps {
+    for second in steps {
+      for third in steps { check_giving_up(box, server, [first, second, third], []) }
+    }
+  }
+}
+
 // ## Rejections
 
 fn item_named(list: Model, name: Str) -> Item? {
