@@ -33,7 +33,7 @@
 - A task that was moved under a deleted one gets a delete of its own. If that's rejected, it takes
   the deleted one's place.
 - `drop` takes a task's rejected changes, or if it has none, its waiting ones. It prints all that it
-  dropped.
+  dropped. An unanswered delete of a task that was moved under a deleted one takes that move with it.
 - A field that two people change gets the value of whoever syncs last.
 - If someone deletes a task that I edited or put others under, it's parked as a new task. `retry`
   adds it again.

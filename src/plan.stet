@@ -387,7 +387,7 @@ pub fn drop_parked(edit box: Outbox, named: Id) -> List<Call> {
   if copy box.unanswered?.call is some(call) {
     if call.task() != id { fail Refusal.call_unanswered(call.task()) }
     box.unanswered = none
-    return box.drop([call])
+    return box.drop(box.changes_behind(call))
   }
 
   parked = make(box).parked().filter(held => held.change.task() == id)

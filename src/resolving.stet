@@ -65,6 +65,23 @@ pub fn Outbox.drop(edit self, changes: [Call]) -> List<Call> {
   dropped
 }
 
+// Returns the queued changes that a call was made for, as they are now.
+pub fn Outbox.changes_behind(self, call: Call) -> List<Call> {
+  claim every change in result { change.task() == call.task() }
+
+  match call {
+    :create(id, sent) => [:create(id, @added.get(id) else sent)]
+    :update(_, _) => [call]
+
+    // A move under a deleted task is enough to get a task deleted.
+    :delete(id) => if @queued_place(id) is some(place) and not tree.has_place(@shown(), place) {
+      [call, @placing(id)]
+    } else {
+      [call]
+    }
+  }
+}
+
 // The queue no longer has this change.
 spec fn Outbox.lacks(self, change: Call) -> Bool {
   match change {
