@@ -672,3 +672,13 @@ test "a list that can't be right is refused" {
     expect ok("list") == "[ ] 1 Trip\n"
   })
 }
+
+test "a list that's slow to arrive is fetched, as long as it keeps coming" {
+  send_duration = each(15s, 2m)
+  title = "a".repeat(50_000)
+  body = "\{\"tasks\":[\{\"id\":1,\"title\":\"{title}\",\"done\":false\}]\}"
+  with_tool(() => {
+    set_peer_behavior("server", Behavior { body, send_duration })
+    expect ok("pull") == "[ ] 1 {title}\n"
+  })
+}
