@@ -50,4 +50,5 @@
 - A command that changes anything waits for a sync that's running. `list` and `queue` don't.
 - A saved file that's damaged is reported and left alone. That includes one whose tasks don't fit
   together, or that would give out a temporary id twice.
-- A list of over 256 MiB from the server is refused.
+- A list of over 256 MiB from the server is refused. A list may take any time to arrive, but a try is
+  given up after 10 s of silence.

@@ -8,10 +8,12 @@ import ./tree { Tree }
 
 pub type Server { client: web.Client }
 
+const retry = web.Retry { max_attempts: 3, retry_truncated: true }
+
 pub fn configured_server() -> Server {
   url = settings.url("OUTBOX_URL") else fail settings.invalid("OUTBOX_URL", "it isn't set")
   auth = if settings.has("OUTBOX_TOKEN") { web.bearer_from_env("OUTBOX_TOKEN", url) } else { none }
-  Server { client: web.Client { site: web.site(url), auth, retry: web.Retry { max_attempts: 3 } } }
+  Server { client: web.Client { site: web.site(url), auth, retry } }
 }
 
 // `id` is the real id of the task that the call was about.
@@ -33,12 +35,23 @@ data Listing is Json { tasks: List<Listed> }
 const max_listing_bytes = 256 << 20
 
 pub fn Server.fetch(self) -> Tree {
-  outcome = @client.send("/tasks", web.Request { max_body: max_listing_bytes })
+  request = web.Request { max_body: max_listing_bytes }
+  outcome =
+    web.with_retries(request, retry, () => @receive_listing(request) catch failed { failed })
   if outcome is :response(response) and response.ok() and tasks_in(response) is some(tasks) {
     return tasks
   }
 
   fail NoAnswer { why: why_unanswered(outcome) }
+}
+
+// Makes one try. It reads the body in pieces, so that the time limit is on each wait and not on the
+// whole list, which may take minutes on a slow connection.
+fn Server.receive_listing(self, request: web.Request) -> web.SendResult {
+  var call = web.Client { ..@client, retry: none }.open("/tasks", request)
+  var body = List<u8>(), piece = List<u8>()
+  while call.next(edit piece) { body.extend(piece) }
+  :response(web.Response { ..call.response, body })
 }
 
 fn tasks_in(response: web.Response) -> Tree? {

@@ -682,3 +682,15 @@ test "a list that's slow to arrive is fetched, as long as it keeps coming" {
     expect ok("pull") == "[ ] 1 {title}\n"
   })
 }
+
+test "a list that doesn't come, or stops coming, is given up after three tries" {
+  behavior = each(
+    Behavior { response: each(:stall, :drop, :status(503)) },
+    Behavior { body: `{"tasks":[]}`, send_duration: 1h },
+  )
+  with_tool(() => {
+    set_peer_behavior("server", behavior)
+    since = checkpoint()
+    expect run_command("pull").exit_code == 3 and since.outgoing_calls("").size == 3
+  })
+}
