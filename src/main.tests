@@ -84,6 +84,7 @@ test "a damaged file is reported and left alone" {
     `{"added":{"t1":{"title":"Loop","place":{"under":"t1"}}}}`,
     `{"added":{"t1":{"title":"Loop","place":{"under":"t1"}}},"last_temporary":1}`,
     `{"added":{"t1":{"title":"The next new task would replace this one"}},"last_temporary":0}`,
+    `{"unanswered":{"call":{"update":["7",{"is_done":true}]},"key":"no task has this id"}}`,
   )
   with_tool(() => {
     _ = ok("add Pack")
