@@ -95,6 +95,32 @@ test "a damaged file is reported and left alone" {
   })
 }
 
+test "a file with any one id changed is either usable or reported as damaged" {
+  set_time_limit(120s)
+  unanswered = each("add Hat --under 2", "move 1 --under 3", "delete 3")
+  wrong_id = each("2", "9", "t4", "t9")
+  with_tool(() => {
+    _ = ok("add Trip; add Socks --under t1; add Milk; sync; rename 2 Socks:bad; add Junk:bad")
+    expect run_command("sync").exit_code == 4
+    _ = ok(unanswered)
+    Peers.intercept(FakeResponse { status: 500 })
+    expect run_command("sync").exit_code == 3
+
+    saved = read_file("data/outbox.json") else panic("it was just saved")
+    pieces = saved.split('"').map(piece => "{piece}")
+    for at, piece in pieces {
+      if piece.trim_prefix("t").to_int() is none { continue }
+
+      var damaged = copy pieces
+      damaged[at] = wrong_id
+      write_file("data/outbox.json", damaged.join("\""))
+      is_usable = not run_command("list").stderr.contains("outbox.json is damaged")
+      expect run_command("queue").exit_code == if is_usable { 0 } else { 1 }
+      expect run_command("sync").exit_code == if is_usable { 3 } else { 1 }
+    }
+  })
+}
+
 test "two commands at once act as if one ran after the other" {
   first = each("add Socks --under t1", "delete t1")
   second = each("add Hat", "done t1", "list")
