@@ -48,7 +48,7 @@
 - If a repeated call is refused, it stays unanswered unless the list can then be fetched, since a
   proxy or a sign-in page may have refused it.
 - A command that changes anything waits for a sync that's running. `list` and `queue` don't.
-- A saved file that's damaged is reported and left alone. That includes one whose tasks don't fit
-  together, or that would give out a temporary id twice.
+- A saved file that's damaged is reported and left alone. That includes one whose tasks and
+  unanswered call don't fit together, or that would give out a temporary id twice.
 - A list of over 256 MiB from the server is refused. A list may take any time to arrive, but a try is
   given up after 10 s of silence.

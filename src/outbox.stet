@@ -29,7 +29,8 @@ pub fn Outbox.is_empty(self) -> Bool {
   @added.is_empty() and @edits.is_empty() and @deleted.is_empty() and @unanswered is none
 }
 
-// Whether both lists are proper trees, and each queued change is about a task in them.
+// Whether both lists are proper trees, each queued change is about a task in them, and any call
+// that's unanswered fits the server's.
 pub fn Outbox.is_sound(self) -> Bool {
   claim if result { @is_consistent() }
 
@@ -40,6 +41,17 @@ pub fn Outbox.is_sound(self) -> Bool {
     and @added.all((id, _) => id is :temporary(number) and number <= @last_temporary)
     and @edits.all((id, _) => @known.has(id))
     and @deleted.all(id => @known.has(id))
+    and (@unanswered.map(attempt => @can_send(attempt.call)) else true)
+}
+
+fn Outbox.can_send(self, call: Call) -> Bool {
+  match call {
+    :create(id, new) =>
+      id is :temporary(number) and number <= @last_temporary and tree.has_place(@known, new.place)
+    :update(id, change) =>
+      @known.has(id) and (change.place.map(place => tree.can_move(@known, id, place)) else true)
+    :delete(id) => @known.has(id)
+  }
 }
 
 // What the claims on the user's changes take for granted.

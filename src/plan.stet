@@ -237,7 +237,7 @@ fn write_for(box: Outbox, id: Id) -> Call? {
   }
 
   var change = box.unrejected_edit(id)
-  if change.place is some(place) and not can_move(box.known, id, place) { change.place = none }
+  if change.place is some(place) and not tree.can_move(box.known, id, place) { change.place = none }
   if change.is_empty() { none } else { :update(id, change) }
 }
 
@@ -247,10 +247,6 @@ spec fn parent_is_known(box: Outbox, new: task.Task) -> Bool {
 
 spec fn edit_in(call: Call?) -> Edit {
   if call is some(:update(_, change)) { change } else { Edit {} }
-}
-
-fn can_move(known: Tree, id: Id, place: Place) -> Bool {
-  tree.has_place(known, place) and not tree.is_inside(known, place, id)
 }
 
 // A delete takes all that's under the task on the server, so only the topmost ones need calls. A

@@ -197,6 +197,10 @@ pub fn has_place(tree: Tree, place: Place) -> Bool {
   if place is :under(parent) { tree.has(parent) } else { true }
 }
 
+pub fn can_move(tree: Tree, id: Id, place: Place) -> Bool {
+  has_place(tree, place) and not is_inside(tree, place, id)
+}
+
 // Returns every task that has one of `ids` under it, at any depth.
 pub fn ancestors(tree: Tree, ids: [Id]) -> Set<Id> {
   claim every id in ids { has_parent_in(tree, result, id) }
