@@ -684,6 +684,19 @@ test "work that a parked delete hides isn't lost if someone then deletes it" {
   })
 }
 
+test "a later delete is parked if it holds one that's parked for a task of mine" {
+  with_tool(() => {
+    _ = ok("add Trip; add Old --under t1; add Socks; sync; delete 2")
+    Peers.meddle(:move("Socks", "Old"))
+    expect run_command("sync").exit_code == 4
+
+    _ = ok("delete 1")
+    expect run_command("sync").exit_code == 4
+    expect Peers.list.lines() == ["Trip false", ">Old false", ">>Socks false"]
+    expect ok("retry 1; retry 2; sync; list") == "No tasks.\n"
+  })
+}
+
 test "a list that can't be right is refused" {
   body = each(
     "<html>Sign in</html>",
