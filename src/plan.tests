@@ -369,6 +369,59 @@ test "nor is it for any two steps of theirs against some work and two deletes" {
   }
 }
 
+// Aims each step at the list that's shown. The names of new tasks begin with `author`.
+fn queue_steps(edit box: Outbox, steps: [Step], author: Str) {
+  for at, step in steps {
+    titles = Model { items: box.shown().map((_, shown) => Item { id: 0, title: shown.title }) }
+    _ = model.queue(edit box, titles.aim(step, author: "{author}-{at}-") else continue)
+  }
+}
+
+// A task that has been shown is only deleted by us if the user saw it go.
+fn check_deletes(take box: Outbox, take server: Model, rounds: [(List<Step>, List<Step>)]) {
+  var undeleted = Set<Id>()
+  for round, (theirs, ours) in rounds {
+    was_shown = box.shown()
+    queue_steps(edit box, ours, author: "{round}")
+    shown = box.shown()
+    undeleted.extend(was_shown.keys())
+    undeleted.retain(id => shown.has(id) or not was_shown.has(id))
+
+    meddle(edit server, theirs)
+    fetched = server.fetch()
+    box.refresh(fetched)
+    model.drain(edit box, edit server)
+    expect undeleted.all(id => server.fetch().has(id) or not fetched.has(id))
+  }
+}
+
+test "no sync deletes a task that the user didn't" (rounds: [(List<Step>, List<Step>); 3]) {
+  (box, server) = model.synced(model.five_tasks)
+  check_deletes(box, server, rounds)
+}
+
+test "nor does one after a hidden task is moved between two later deletes" {
+  (box, server) = model.synced(model.five_tasks)
+  check_deletes(box, server, [
+    ([:move(1, 4)], [:delete(4)]),
+    ([:move(1, 0)], [:delete(0), :delete(0)]),
+  ])
+}
+
+test "nor does one after any step of theirs, with one of ours before it and two after" {
+  set_time_limit(120s)
+  (box, server) = model.synced([:add(:a, none), :add(:a, 0), :add(:a, none), :add(:a, none)])
+  first = Step.delete(each(0, 1, 2))
+  steps = model.reshaping_steps(3)
+  for theirs in model.reshaping_steps(4) {
+    for second in steps {
+      for third in steps {
+        check_deletes(box, server, [([theirs], [first]), ([], [second, third])])
+      }
+    }
+  }
+}
+
 // Whatever others do, no task that's shown is deleted by us, and everything parked can be cleared.
 fn check_conflicts(
   edit box: Outbox,
@@ -377,11 +430,7 @@ fn check_conflicts(
   ours: [Step],
   round: Int = 0,
 ) {
-  for at, step in ours {
-    titles = Model { items: box.shown().map((_, shown) => Item { id: 0, title: shown.title }) }
-    _ = model.queue(edit box, titles.aim(step, author: "{round}-{at}-") else continue)
-  }
-
+  queue_steps(edit box, ours, author: "{round}")
   meddle(edit server, theirs)
   kept = box.shown().keys().filter(id => server.fetch().has(id))
   box.refresh(server.fetch())
