@@ -40,7 +40,8 @@
 - If someone's move makes mine a loop, mine is parked, and becomes a move to the top level.
 - If someone moves a task in my list under one that I deleted, my delete is parked. `retry` deletes
   both. A task that they create under it, or move there in the middle of my sync, is deleted with it.
-  The tasks that such a delete hides still count as being in my list when others move or delete them.
+- The tasks that such a delete hides still count as being in my list when others move or delete
+  them. If I delete a task above them, that's parked too.
 - A call is tried up to three times. One that's still unanswered is repeated first by the next `sync`
   or `pull`, so a new task that's deleted in the meantime is still created, and then deleted. Until
   then, only that call can be dropped. An unanswered delete isn't repeated first: if the server's

@@ -216,6 +216,9 @@ pub fn Outbox.delete(edit self, named: Id) {
   @deleted.add(id)
   spec marked = self
   @prune(@draft(), gone: Set())
+
+  // If the task holds a disputed delete, it holds tasks that the user neither deleted nor can see.
+  @dispute_deletes_above(@disputed_deletes().keys())
   proof if was_consistent { delete_is_shown(old self, marked, self, id, shown) }
 }
 

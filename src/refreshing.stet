@@ -21,7 +21,11 @@ pub fn Outbox.refresh(edit self, take fetched: Tree) {
     @rejections[(id, :place)] = :would_loop
   }
 
-  for id in @deletes_above(@draft(), was_kept) { @rejections[(id, :deletion)] = :holds_kept_task }
+  @dispute_deletes_above(was_kept)
+}
+
+fn Outbox.dispute_deletes_above(edit self, ids: [Id]) {
+  for id in @deletes_above(@draft(), ids) { @rejections[(id, :deletion)] = :holds_kept_task }
 }
 
 // Returns the deletes that are parked because they would take a task that the user hadn't deleted.
