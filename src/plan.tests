@@ -377,46 +377,66 @@ fn queue_steps(edit box: Outbox, steps: [Step], author: Str) {
   }
 }
 
+// What happens before a sync, and which of the parked changes is dropped after it.
+data Round {
+  ours: List<Step> = [],
+  theirs: List<Step> = [],
+  pinned: Pick? = none,
+  dropped: Pick? = none,
+}
+
 // A task that has been shown is only deleted by us if the user saw it go.
-fn check_deletes(take box: Outbox, take server: Model, rounds: [(List<Step>, List<Step>)]) {
+fn check_deletes(take box: Outbox, take server: Model, rounds: [Round]) {
   var undeleted = Set<Id>()
-  for round, (theirs, ours) in rounds {
+  for at, round in rounds {
     was_shown = box.shown()
-    queue_steps(edit box, ours, author: "{round}")
+    queue_steps(edit box, round.ours, author: "{at}")
     shown = box.shown()
     undeleted.extend(was_shown.keys())
     undeleted.retain(id => shown.has(id) or not was_shown.has(id))
 
-    meddle(edit server, theirs)
+    meddle(edit server, round.theirs)
+    server.pinned = if round.pinned is some(pick) { ["n{pick}"] } else { [] }
     fetched = server.fetch()
     box.refresh(fetched)
     model.drain(edit box, edit server)
     expect undeleted.all(id => server.fetch().has(id) or not fetched.has(id))
+
+    if round.dropped is some(pick) and make(box).parked().get(pick) is some(held) {
+      _ = drop_parked(edit box, held.change.task())
+    }
   }
 }
 
-test "no sync deletes a task that the user didn't" (rounds: [(List<Step>, List<Step>); 3]) {
+test "no sync deletes a task that the user didn't" (rounds: [Round; 4]) {
   (box, server) = model.synced(model.five_tasks)
   check_deletes(box, server, rounds)
 }
 
 test "nor does one after a hidden task is moved between two later deletes" {
   (box, server) = model.synced(model.five_tasks)
-  check_deletes(box, server, [
-    ([:move(1, 4)], [:delete(4)]),
-    ([:move(1, 0)], [:delete(0), :delete(0)]),
-  ])
+  first = Round { ours: [:delete(4)], theirs: [:move(1, 4)] }
+  second = Round { ours: [:delete(0), :delete(0)], theirs: [:move(1, 0)] }
+  check_deletes(box, server, [first, second])
+}
+
+test "nor after a drop puts a disputed delete's task back under another delete" {
+  (box, server) = model.synced([:add(:a, none), :add(:a, 0), :add(:a, none)])
+  first = Round { ours: [:move(1, none), :delete(0)], pinned: 2 }
+  second = Round { ours: [:delete(0)], theirs: [:move(2, 1)], dropped: 0 }
+  check_deletes(box, server, [first, second, Round {}])
 }
 
 test "nor does one after any step of theirs, with one of ours before it and two after" {
   set_time_limit(120s)
   (box, server) = model.synced([:add(:a, none), :add(:a, 0), :add(:a, none), :add(:a, none)])
-  first = Step.delete(each(0, 1, 2))
+  deleted: Pick = each(0, 1, 2)
   steps = model.reshaping_steps(3)
   for theirs in model.reshaping_steps(4) {
+    first = Round { ours: [:delete(deleted)], theirs: [theirs] }
     for second in steps {
       for third in steps {
-        check_deletes(box, server, [([theirs], [first]), ([], [second, third])])
+        check_deletes(box, server, [first, Round { ours: [second, third] }])
       }
     }
   }
