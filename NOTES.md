@@ -41,7 +41,7 @@
 - If someone moves a task in my list under one that I deleted, my delete is parked. `retry` deletes
   both. A task that they create under it, or move there in the middle of my sync, is deleted with it.
 - The tasks that such a delete hides still count as being in my list when others move or delete
-  them. If I delete a task above them, that's parked too.
+  them. Any other delete of mine that comes to hold them is parked too.
 - A call is tried up to three times. One that's still unanswered is repeated first by the next `sync`
   or `pull`, so a new task that's deleted in the meantime is still created, and then deleted. Until
   then, only that call can be dropped. An unanswered delete isn't repeated first: if the server's

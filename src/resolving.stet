@@ -29,6 +29,7 @@ pub fn Outbox.drop(edit self, changes: [Call]) -> List<Call> {
 
   shown = @shown()
   was_shown = shown.keys()
+  disputed = @disputed_deletes().keys()
   var dropped = List<Call>(), next = copy changes
   while not next.is_empty() {
     invariant every change in changes {
@@ -55,6 +56,9 @@ pub fn Outbox.drop(edit self, changes: [Call]) -> List<Call> {
     dropped += next
     next = @unsupported_changes(was_shown)
   }
+
+  // A task that holds what the user never deleted may now be back under another of their deletes.
+  @dispute_deletes_above(disputed)
 
   prove every list: Tree {
     if (old self).shows(list) and not changes.is_empty() { @hides_none_of(list.keys()) }
