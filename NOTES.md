@@ -11,6 +11,21 @@
   parents are created first. Siblings are shown in the order of their ids, with new tasks last.
 - **Should it be the same list even when other people's moves and deletes conflict with mine?** No:
   where sending every change would lose my work, the change is parked instead (see below).
+- **Should it be the same list even when something is rejected?** It isn't always. If I rename a
+  task twice and the second title is rejected, the first is never sent. If I move a task from one
+  deleted task to another, it goes with the first even if the second's delete is rejected. Calls are
+  also reordered, so a server with a quota can reject an addition that I'd made room for by a
+  delete. The alternative is to keep the original changes, and send those after a rejection.
+- **Is a task that I added under a deleted one always free of calls?** Not if someone has moved its
+  parent out of the deleted task. It's then added, as it would be if every change were sent.
+- **Should my delete take a task that someone else has created under it?** It does, with no warning,
+  as sending every change would. The alternative is to park it.
+- **Is a 5xx ever a rejection?** It's taken never to be. So a new task or an edit that always gets a
+  500 stops every sync and pull until I drop it, and fixing it doesn't help. The alternative is to
+  park it after a few syncs, at the risk of making it twice.
+- **Can a 4xx be trusted if the list can be fetched?** It's taken to be the server's answer to that
+  key. If something refuses only writes, or only for a moment, `retry` can create a task twice after
+  a lost reply, and a stray 404 makes a delete count as done.
 
 ## Rules that must always hold
 1. After a sync, the server has the list that I was shown, which is the list that sending every one
@@ -25,31 +40,35 @@
 ## Other rules
 - A title can't be blank. Any other limit is the server's.
 - The list includes parked changes, and says how many there are.
-- If an edit with several fields is rejected, each is sent by itself, and only the bad one is parked.
+- If an edit with several fields is rejected, each is sent by itself, and only the bad one is
+  parked.
 - A new task waits for its parent. A move waits for its new parent to be added, or to leave the task
   that's moving. A delete waits for the subtasks that were moved out of it.
-- While a delete is parked, edits to the tasks that it hides are sent, but new tasks under it aren't.
-  Dropping the delete shows them again.
+- While a delete is parked, edits to the tasks that it hides are sent, but new tasks under it
+  aren't. Dropping the delete shows them again.
+- A delete that the server rejected is sent again once one of its subtasks has been moved.
 - A task that was moved under a deleted one gets a delete of its own. If that's rejected, it takes
   the deleted one's place.
 - `drop` takes a task's rejected changes, or if it has none, its waiting ones. It prints all that it
-  dropped. An unanswered delete of a task that was moved under a deleted one takes that move with it.
+  dropped. An unanswered delete of a task that was moved under a deleted one takes that move with
+  it.
 - A field that two people change gets the value of whoever syncs last.
 - If someone deletes a task that I edited or put others under, it's parked as a new task. `retry`
   adds it again.
 - If someone's move makes mine a loop, mine is parked, and becomes a move to the top level.
 - If someone moves a task in my list under one that I deleted, my delete is parked. `retry` deletes
-  both. A task that they create under it, or move there in the middle of my sync, is deleted with it.
+  both. A task that they create under it, or move there in the middle of my sync, is deleted with
+  it.
 - The tasks that such a delete hides still count as being in my list when others move or delete
   them. Any other delete of mine that comes to hold them is parked too.
-- A call is tried up to three times. One that's still unanswered is repeated first by the next `sync`
-  or `pull`, so a new task that's deleted in the meantime is still created, and then deleted. Until
-  then, only that call can be dropped. An unanswered delete isn't repeated first: if the server's
-  list still has the task, it's sent or parked like any other delete.
+- A call is tried up to three times. One that's still unanswered is repeated first by the next
+  `sync` or `pull`, so a new task that's deleted in the meantime is still created, and then deleted.
+  Until then, only that call can be dropped. An unanswered delete isn't repeated first: if the
+  server's list still has the task, it's sent or parked like any other delete.
 - If a repeated call is refused, it stays unanswered unless the list can then be fetched, since a
   proxy or a sign-in page may have refused it.
 - A command that changes anything waits for a sync that's running. `list` and `queue` don't.
 - A saved file that's damaged is reported and left alone. That includes one whose tasks and
   unanswered call don't fit together, or that would give out a temporary id twice.
-- A list of over 256 MiB from the server is refused. A list may take any time to arrive, but a try is
-  given up after 10 s of silence.
+- A list of over 256 MiB from the server is refused. A list may take any time to arrive, but a try
+  is given up after 10 s of silence.
