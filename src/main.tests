@@ -697,6 +697,56 @@ test "a later delete is parked if it holds one that's parked for a task of mine"
   })
 }
 
+test "a delete is parked if someone has added a task under it, however often I pull" {
+  pulls = each(0, 2)
+  with_tool(() => {
+    _ = ok("add Trip; add Bags --under t1; add Milk; sync; delete 1; done 3")
+    _ = Peers.take_writes()
+    Peers.meddle(:add("Passport", "Bags"))
+    for _ in 0..pulls { _ = ok("pull") }
+    expect run_command("sync") == CommandResult {
+      exit_code: 4,
+      stdout: """
+        Sent 3: complete
+        Parked:
+          1: delete  (conflict: it now holds a task that you hadn't deleted)
+
+        """,
+    }
+
+    expect Peers.take_writes() == [`PATCH tasks 3 {"done":true}`]
+    _ = ok("retry 1; sync")
+    expect Peers.list.lines() == ["Milk true"]
+  })
+}
+
+test "dropping that delete shows the new task, which a second delete then takes" {
+  with_tool(() => {
+    _ = ok("add Trip; add Bags --under t1; add Milk; sync; delete 1")
+    _ = Peers.take_writes()
+    Peers.meddle(:add("Passport", "Bags"))
+    expect ok("pull; pull; drop 1; list")
+      == "[ ] 1 Trip\n  [ ] 2 Bags\n    [ ] 4 Passport\n[ ] 3 Milk\n"
+
+    _ = ok("delete 1; sync")
+    expect Peers.take_writes() == ["DELETE tasks 1"] and Peers.list.lines() == ["Milk false"]
+  })
+}
+
+test "dropping a move doesn't hand a task that I never saw to another delete" {
+  with_tool(() => {
+    Peers.pin(["Bags"])
+    _ = ok("add Trip; add Bags --under t1; add Old; sync; move 2 --under 3; delete 3; delete 1")
+    Peers.meddle(:add("Passport", "Bags"))
+    expect run_command("sync").exit_code == 4
+
+    Peers.pin([])
+    _ = ok("drop 2")
+    expect run_command("sync").exit_code == 4
+    expect Peers.list.lines() == ["Trip false", ">Bags false", ">>Passport false", "Old false"]
+  })
+}
+
 test "a list that can't be right is refused" {
   body = each(
     "<html>Sign in</html>",
