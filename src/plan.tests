@@ -377,33 +377,42 @@ fn queue_steps(edit box: Outbox, steps: [Step], author: Str) {
   }
 }
 
-// What happens before a sync, and which of the parked changes is dropped after it.
+// What happens before a sync or a pull, and which parked changes are dropped and retried after it.
 data Round {
   ours: List<Step> = [],
   theirs: List<Step> = [],
   pinned: Pick? = none,
+  is_pull: Bool = false,
   dropped: Pick? = none,
+  retried: Pick? = none,
 }
 
-// A task that has been shown is only deleted by us if the user saw it go.
+// A task is only deleted by us if the user saw it go, or retried a delete that held it.
 fn check_deletes(take box: Outbox, take server: Model, rounds: [Round]) {
-  var undeleted = Set<Id>()
+  var agreed = Set<Id>()
   for at, round in rounds {
     was_shown = box.shown()
     queue_steps(edit box, round.ours, author: "{at}")
     shown = box.shown()
-    undeleted.extend(was_shown.keys())
-    undeleted.retain(id => shown.has(id) or not was_shown.has(id))
+    agreed.extend(was_shown.keys())
+    agreed.retain(id => not shown.has(id))
 
     meddle(edit server, round.theirs)
     server.pinned = if round.pinned is some(pick) { ["n{pick}"] } else { [] }
     fetched = server.fetch()
     box.refresh(fetched)
-    model.drain(edit box, edit server)
-    expect undeleted.all(id => server.fetch().has(id) or not fetched.has(id))
+    if not round.is_pull { model.drain(edit box, edit server) }
+    left = server.fetch()
+    expect fetched.all((id, _) => left.has(id) or agreed.has(id))
 
     if round.dropped is some(pick) and make(box).parked().get(pick) is some(held) {
       _ = drop_parked(edit box, held.change.task())
+    }
+
+    if round.retried is some(pick) and box.rejections.keys().get(pick) is some((id, :deletion)) {
+      draft = box.draft()
+      agreed.extend(draft.keys().filter(other => tree.is_inside(draft, :under(other), id)))
+      box.retry(id)
     }
   }
 }
@@ -439,6 +448,18 @@ test "nor does one after any step of theirs, with one of ours before it and two 
         check_deletes(box, server, [first, Round { ours: [second, third] }])
       }
     }
+  }
+}
+
+test "nor does one take a task that's added after a step and two deletes, whatever is dropped" {
+  set_time_limit(120s)
+  (box, server) = model.synced([:add(:a, none), :add(:a, 0), :add(:a, none)])
+  theirs: List<Step> = [:add(:a, each(0, 1, 2))]
+  deletes: List<Step> = [:delete(each(0, 1, 2)), :delete(each(0, 1))]
+  dropped: Pick = each(0, 1, 2)
+  for first in model.reshaping_steps(3) {
+    round = Round { ours: [first] + deletes, theirs, pinned: 2, dropped }
+    check_deletes(box, server, [round, Round {}])
   }
 }
 
