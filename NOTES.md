@@ -18,8 +18,6 @@
   delete. The alternative is to keep the original changes, and send those after a rejection.
 - **Is a task that I added under a deleted one always free of calls?** Not if someone has moved its
   parent out of the deleted task. It's then added, as it would be if every change were sent.
-- **Should my delete take a task that someone else has created under it?** It does, with no warning,
-  as sending every change would. The alternative is to park it.
 - **Is a 5xx ever a rejection?** It's taken never to be. So a new task or an edit that always gets a
   500 stops every sync and pull until I drop it, and fixing it doesn't help. The alternative is to
   park it after a few syncs, at the risk of making it twice.
@@ -36,6 +34,8 @@
 4. A rejection holds up only the changes that depend on it, and those stay until I fix or drop them.
 5. No call deletes a task that's still in my list.
 6. Whenever the connection or the power fails, no change is lost, and no task is created twice.
+7. No sync deletes a task in its fetched list unless I deleted it while it was shown, or retried the
+   parked delete that holds it.
 
 ## Other rules
 - A title can't be blank. Any other limit is the server's.
@@ -56,9 +56,9 @@
 - If someone deletes a task that I edited or put others under, it's parked as a new task. `retry`
   adds it again.
 - If someone's move makes mine a loop, mine is parked, and becomes a move to the top level.
-- If someone moves a task in my list under one that I deleted, my delete is parked. `retry` deletes
-  both. A task that they create under it, or move there in the middle of my sync, is deleted with
-  it.
+- If someone puts a task under one that I deleted, at any depth, and it's in my list or I hadn't
+  fetched it, my delete is parked. A `pull` doesn't change that. `retry` agrees to lose all that the
+  delete holds by then, and it's parked again if more arrives.
 - The tasks that such a delete hides still count as being in my list when others move or delete
   them. Any other delete of mine that comes to hold them is parked too.
 - A call is tried up to three times. One that's still unanswered is repeated first by the next

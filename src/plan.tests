@@ -269,7 +269,12 @@ test "on a server that has moved on, the plan still does what every change would
   var expected = copy server
   for change in changes { expect expected.apply(change) }
 
+  // A delete needs a retry if it now holds one of their new tasks. Nothing else does.
   box.refresh(server.fetch())
+  draft = box.draft()
+  arrivals = draft.keys().filter(id => draft[id].title.starts_with("other"))
+  for id in box.deleted.intersection(tree.ancestors(draft, arrivals)) { box.retry(id) }
+
   model.drain(edit box, edit server, is_strict: false)
   expect box.is_empty() and server.lines() == expected.lines()
 }

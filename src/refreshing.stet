@@ -12,6 +12,7 @@ pub fn Outbox.refresh(edit self, take fetched: Tree) {
 
   @rescue_tasks_missing_from(fetched)
   was_kept = @kept().keys()
+  unseen = fetched.keys().filter(id => not @known.has(id))
   @replace_known(fetched)
   @real_ids.retain((_, id) => @known.has(id))
 
@@ -21,7 +22,7 @@ pub fn Outbox.refresh(edit self, take fetched: Tree) {
     @rejections[(id, :place)] = :would_loop
   }
 
-  @dispute_deletes_above(was_kept)
+  @dispute_deletes_above(was_kept + unseen)
 }
 
 fn Outbox.dispute_deletes_above(edit self, ids: [Id]) {

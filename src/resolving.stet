@@ -29,7 +29,7 @@ pub fn Outbox.drop(edit self, changes: [Call]) -> List<Call> {
 
   shown = @shown()
   was_shown = shown.keys()
-  disputed = @disputed_deletes().keys()
+  disputed = @disputed_deletes().keys() + @kept().keys().filter(id => not shown.has(id))
   var dropped = List<Call>(), next = copy changes
   while not next.is_empty() {
     invariant every change in changes {
@@ -57,7 +57,7 @@ pub fn Outbox.drop(edit self, changes: [Call]) -> List<Call> {
     next = @unsupported_changes(was_shown)
   }
 
-  // A task that holds what the user never deleted may now be back under another of their deletes.
+  // What a disputed delete was sparing may now be back under another of the user's deletes.
   @dispute_deletes_above(disputed)
 
   prove every list: Tree {
