@@ -8,6 +8,8 @@ pub shared type FakeServer {
   pub list: Model = Model {},
   pub writes: List<Text> = [],  // each write that it has acted on, as its method, path and body
   pub answers: Map<Text, FakeResponse> = Map(),  // by idempotency key
+  pub keys: List<Text> = [],  // of each write that has reached it, including repeats
+  pub is_strict: Bool = true,  // whether it rejects the calls that the model objects to
   pub loses_replies: Bool = false,
   pub interception: FakeResponse? = none,  // what writes get instead of being carried out
 }
@@ -25,6 +27,7 @@ pub FakeServer is Peers {
     if @interception is some(response) { return response }
 
     key = request.header("idempotency-key") else panic("a write has no key")
+    @keys.push(key)
     if not @answers.has(key) {
       @writes.push("{request.route.join(" ")} {request.body}".trim())
       @answers[key] = @write(call_in(request))
@@ -54,7 +57,7 @@ fn call_in(request: PeerRequest) -> Call {
 }
 
 fn FakeServer.write(edit self, call: Call) -> FakeResponse {
-  if @list.objects_to(call) {
+  if @is_strict and @list.objects_to(call) {
     return FakeResponse { status: 422, body: `{"error":"not allowed"}` }
   }
 
@@ -66,8 +69,10 @@ fn FakeServer.write(edit self, call: Call) -> FakeResponse {
   }
 }
 
+pub fn FakeServer.set_strict(edit self, is_strict: Bool) { @is_strict = is_strict }
 pub fn FakeServer.lose_replies(edit self, loses: Bool) { @loses_replies = loses }
 pub fn FakeServer.take_writes(edit self) -> List<Text> { replace(edit @writes, []) }
+pub fn FakeServer.take_keys(edit self) -> List<Text> { replace(edit @keys, []) }
 pub fn FakeServer.pin(edit self, names: [Text]) { @list.pinned = names }
 pub fn FakeServer.intercept(edit self, response: FakeResponse?) { @interception = response }
 

@@ -598,6 +598,69 @@ test "a new task that's never answered is reported as it was when it's dropped" 
   })
 }
 
+// ## New tasks that the server may have already
+
+// The server acts on the sync's first write, and every reply is lost.
+fn sync_without_reply() {
+  Peers.lose_replies(true)
+  expect run_command("sync").exit_code == 3
+  Peers.lose_replies(false)
+}
+
+// Every write gets this status and isn't carried out, but the list can be fetched.
+fn sync_against(status: u16) -> CommandResult {
+  Peers.intercept(FakeResponse { status })
+  outcome = run_command("sync")
+  Peers.intercept(none)
+  outcome
+}
+
+test "a parked task that the server has already is created once, whatever releases it" {
+  (release, expected) = each(
+    ("retry t1", "[ ] 1 Milk\n"),
+    ("rename t1 Cream; add Lid --under t1", "[ ] 1 Cream\n  [ ] 2 Lid\n"),
+  )
+  with_tool(() => {
+    _ = ok("add Milk")
+    sync_without_reply()
+    parked = """
+      Parked:
+        t1: add "Milk"  (rejected: status 403; the server may have it already)
+
+      """
+    expect sync_against(403) == CommandResult { exit_code: 4, stdout: parked }
+    expect ok("queue") == parked
+
+    _ = ok("retry t1")
+    expect sync_against(403) == CommandResult { exit_code: 4, stdout: parked }
+    expect ok("{release}; sync; list") == expected and ok("pull") == expected
+    expect ok("delete t1; sync; pull") == "No tasks.\n"
+  })
+}
+
+test "so is one that was changed before its first call was refused" {
+  with_tool(() => {
+    _ = ok("add Milk")
+    sync_without_reply()
+    _ = ok("done t1")
+    expect sync_against(403).exit_code == 4
+    expect ok("retry t1; sync; pull") == "[x] 1 Milk\n"
+  })
+}
+
+test "a task whose first call is refused again is sent under a new key" {
+  with_tool(() => {
+    _ = ok("add Milk:bad")
+    sync_without_reply()
+    expect run_command("sync").exit_code == 4
+    first = Peers.take_keys()[0]
+
+    Peers.set_strict(false)
+    expect ok("retry t1; sync; pull") == "[ ] 1 Milk:bad\n"
+    expect Peers.take_keys() is [repeated, fresh] and repeated == first and fresh != first
+  })
+}
+
 // ## Other people's changes
 
 test "a pull shows the queued changes on top of the server's list" {
