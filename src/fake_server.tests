@@ -11,6 +11,7 @@ pub shared type FakeServer {
   pub keys: List<Text> = [],  // of each write that has reached it, including repeats
   pub is_strict: Bool = true,  // whether it rejects the calls that the model objects to
   pub loses_replies: Bool = false,
+  pub loses_receipts: Bool = false,  // whether it loses just the replies that give a new task's id
   pub interception: FakeResponse? = none,  // what writes get instead of being carried out
 }
 
@@ -33,7 +34,8 @@ pub FakeServer is Peers {
       @answers[key] = @write(call_in(request))
     }
 
-    if @loses_replies { FakeResponse { status: 0 } } else { @answers[key] }
+    is_lost = @loses_replies or (@loses_receipts and @answers[key].status == 201)
+    if is_lost { FakeResponse { status: 0 } } else { @answers[key] }
   }
 }
 
@@ -71,6 +73,7 @@ fn FakeServer.write(edit self, call: Call) -> FakeResponse {
 
 pub fn FakeServer.set_strict(edit self, is_strict: Bool) { @is_strict = is_strict }
 pub fn FakeServer.lose_replies(edit self, loses: Bool) { @loses_replies = loses }
+pub fn FakeServer.lose_receipts(edit self, loses: Bool) { @loses_receipts = loses }
 pub fn FakeServer.take_writes(edit self) -> List<Text> { replace(edit @writes, []) }
 pub fn FakeServer.take_keys(edit self) -> List<Text> { replace(edit @keys, []) }
 pub fn FakeServer.pin(edit self, names: [Text]) { @list.pinned = names }

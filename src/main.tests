@@ -661,6 +661,54 @@ test "a task whose first call is refused again is sent under a new key" {
   })
 }
 
+type Trouble = replies_lost | receipts_lost | refusing | failing | busy | signed_out
+
+fn sync_through(trouble: Trouble) {
+  Peers.lose_replies(trouble is :replies_lost)
+  Peers.lose_receipts(trouble is :receipts_lost)
+  outcome = match trouble {
+    :replies_lost | :receipts_lost => run_command("sync")
+    :refusing => sync_against(403)
+    :failing => sync_against(500)
+    :busy => sync_against(503)
+    :signed_out => sync_against(401)
+  }
+
+  expect outcome.exit_code is 0 | 3 | 4
+  Peers.lose_replies(false)
+  Peers.lose_receipts(false)
+}
+
+table Reaction | command: Str {
+  retry        | "retry t2"
+  rename       | "rename t2 Milk:a"
+  finish       | "done t2"
+  move         | "move t2 --under 1"
+  pull         | "pull"
+}
+
+test "no run of troubles makes a task twice, if the server knows its keys whenever it works" (
+  title: model.Word,
+  rounds: [(Trouble, Reaction); 6],
+) {
+  set_time_limit(120s)
+  with_tool(() => {
+    _ = ok("add Shop; sync; add Milk:{title}; add Lid --under t2")
+    sync_without_reply()
+    for (trouble, reaction) in rounds {
+      sync_through(trouble)
+
+      // A retry is refused if nothing is parked.
+      expect run_command(reaction.command).exit_code <= if reaction is :retry { 1 } else { 0 }
+    }
+
+    expected = "[ ] 1 Shop\n  [x] 2 Cream\n    [ ] 3 Lid\n"
+    _ = ok("rename t2 Cream; done t2; move t2 --under 1; rename t3 Lid")  // This fixes all of them.
+    expect ok("sync; list") == expected
+    expect ok("pull") == expected and Peers.list.last_id == 3
+  })
+}
+
 // ## Other people's changes
 
 test "a pull shows the queued changes on top of the server's list" {
