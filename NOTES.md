@@ -22,8 +22,7 @@
   500 stops every sync and pull until I drop it, and fixing it doesn't help. The alternative is to
   park it after a few syncs, at the risk of making it twice.
 - **Can a 4xx be trusted if the list can be fetched?** It's taken to be the server's answer to that
-  key. If something refuses only writes, or only for a moment, `retry` can create a task twice after
-  a lost reply, and a stray 404 makes a delete count as done.
+  key. So a stray 404 makes a delete count as done.
 
 ## Rules that must always hold
 1. After a sync, the server has the list that I was shown, which is the list that sending every one
@@ -36,6 +35,7 @@
 6. Whenever the connection or the power fails, no change is lost, and no task is created twice.
 7. No sync deletes a task in its fetched list unless I deleted it while it was shown, or retried the
    parked delete that holds it.
+8. No task is created twice if the server, asked again under the first key, says that it has it.
 
 ## Other rules
 - A title can't be blank. Any other limit is the server's.
@@ -67,6 +67,15 @@
   server's list still has the task, it's sent or parked like any other delete.
 - If a repeated call is refused, it stays unanswered unless the list can then be fetched, since a
   proxy or a sign-in page may have refused it.
+- A parked new task and the server's copy of it are listed as two tasks until a sync finds that
+  they're one. That task then has the changes and the subtasks of both, and **where they clash, the
+  parked task wins.** So a queued delete of the copy takes only the copy's subtasks, and deleting or
+  dropping the parked task leaves the copy. A move under its own copy is parked as a loop.
+- If that copy has already gone from the server, the task is parked as one that someone has deleted.
+- A new task's calls that may have landed are all repeated, oldest first, when its turn comes to be
+  sent. If a later call for it is unanswered, they go ahead of that one too, unless no task has
+  turned up in the list since they were made. A task that an earlier version parked has no saved
+  key, and is sent afresh.
 - A command that changes anything waits for a sync that's running. `list` and `queue` don't.
 - A saved file that's damaged is reported and left alone. That includes one whose tasks and
   unanswered call don't fit together, or that would give out a temporary id twice.

@@ -8,7 +8,8 @@ import ./tree { Tree }
 
 pub type Server { client: web.Client }
 
-const retry = web.Retry { max_attempts: 3, retry_truncated: true }
+// The last response is kept so that a call which ends in a 500 counts as one, whatever came first.
+const retry = web.Retry { max_attempts: 3, retry_truncated: true, keep_last_response: true }
 
 pub fn configured_server() -> Server {
   url = settings.url("OUTBOX_URL") else fail settings.invalid("OUTBOX_URL", "it isn't set")
@@ -16,8 +17,10 @@ pub fn configured_server() -> Server {
   Server { client: web.Client { site: web.site(url), auth, retry } }
 }
 
-// `id` is the real id of the task that the call was about.
-pub type Answer = accepted(id: Id) | rejected(reason: Text) | missing(NoAnswer)
+pub type Answer =
+  | accepted(id: Id)  // the real id of the task that the call was about
+  | rejected(reason: Text)
+  | failed(reason: Text)  // a 500, after which the call may or may not have been carried out
 
 // The server couldn't be reached, or didn't say yes or no.
 pub data NoAnswer { why: Text, may_have_landed: Bool = false }
@@ -100,12 +103,14 @@ pub fn Server.send(self, attempt: Attempt) -> Answer {
     return answer
   }
 
-  :missing(NoAnswer { why: why_unanswered(outcome), may_have_landed: not outcome.shows_not_done() })
+  fail NoAnswer { why: why_unanswered(outcome), may_have_landed: not outcome.shows_not_done() }
 }
 
 // A 200 isn't enough by itself, since the sign-in page of a train's Wi-Fi has one too.
 fn answer_in(response: web.Response, call: Call) -> Answer? {
   if call is :delete(id) and response.status is 204 | 404 | 410 { return :accepted(id) }
+  if response.header("retry-after") is not none and not response.ok() { return none }
+  if response.status == 500 { return :failed(reason_in(response)) }
   if is_rejection(response) { return :rejected(reason_in(response)) }
   if not response.ok() { return none }
 
@@ -117,7 +122,6 @@ fn answer_in(response: web.Response, call: Call) -> Answer? {
 fn is_rejection(response: web.Response) -> Bool {
   400 <= response.status <= 499
     and response.status is not 401 | 407 | 408 | 425 | 429
-    and response.header("retry-after") is none
     and response.shows_not_done()
 }
 

@@ -17,7 +17,8 @@ import ./task { Edit, Id, Place }
 
 // No change is sent until it has been saved with its key, so it can be repeated after any crash.
 claim before api.Server.send(_, attempt) {
-  last storage.Storage.save(_, box) returned _ and box.unanswered == attempt
+  last storage.Storage.save(_, box) returned _
+    and (box.unanswered == attempt or box.is_doubted(attempt))
 }
 
 // A delete takes all that's under a task on the server. So none is sent until this run has seen the

@@ -648,6 +648,17 @@ test "so is one that was changed before its first call was refused" {
   })
 }
 
+test "so is one whose second call is left unanswered" {
+  with_tool(() => {
+    _ = ok("add Milk")
+    sync_without_reply()
+    expect sync_against(403).exit_code == 4
+    _ = ok("retry t1")
+    expect sync_against(500).exit_code == 3
+    expect ok("sync; pull") == "[ ] 1 Milk\n"
+  })
+}
+
 test "a task whose first call is refused again is sent under a new key" {
   with_tool(() => {
     _ = ok("add Milk:bad")
@@ -658,6 +669,88 @@ test "a task whose first call is refused again is sent under a new key" {
     Peers.set_strict(false)
     expect ok("retry t1; sync; pull") == "[ ] 1 Milk:bad\n"
     expect Peers.take_keys() is [repeated, fresh] and repeated == first and fresh != first
+  })
+}
+
+// Leaves t2 parked, and the server's copy of it in the list as 2.
+fn park_beside_copy() {
+  _ = ok("add Shop; sync; add Milk --under 1")
+  sync_without_reply()
+  expect sync_against(403).exit_code == 4
+}
+
+test "a task takes the changes to the server's copy too, and wins where they clash" {
+  (changes, expected) = each(
+    ("rename t2 Cream; rename 2 Oat; done 2", "Shop false,>Cream true"),
+    (
+      "add Cap --under 2; add Lid --under t2; retry t2",
+      "Shop false,>Milk false,>>Cap false,>>Lid false",
+    ),
+    ("add Cap --under 2; delete 2; retry t2", "Shop false,>Milk false"),
+    ("move t2; delete 1", "Milk false"),
+    ("move 2; delete 1", "Milk false"),
+    ("delete t2", "Shop false,>Milk false"),
+    ("drop t2", "Shop false,>Milk false"),
+  )
+  with_tool(() => {
+    park_beside_copy()
+    expect ok("{changes}; sync; list") == ok("pull")
+    expect Peers.list.lines().join(",") == expected and Peers.list.has(2)
+  })
+}
+
+test "a task that was moved under its own copy is parked as a loop" {
+  with_tool(() => {
+    park_beside_copy()
+    _ = ok("move t2 --under 2")
+    expect run_command("sync").stdout.contains("the parent that you chose is now inside it")
+    expect ok("drop t2; list") == "[ ] 1 Shop\n  [ ] 2 Milk\n"
+  })
+}
+
+test "a task whose copy has been deleted is parked, and is neither lost nor made again unasked" {
+  with_tool(() => {
+    park_beside_copy()
+    _ = ok("delete 2")
+    expect run_command("sync").exit_code == 4
+    _ = ok("retry t2")
+    expect run_command("sync").stdout
+      .ends_with("(conflict: it was task 2, which someone has deleted)\n")
+    expect ok("retry t2; sync; pull") == "[ ] 1 Shop\n  [ ] 3 Milk\n"
+  })
+}
+
+test "a first call is repeated as it was after its parent has gone, even if that reply is lost" {
+  with_tool(() => {
+    park_beside_copy()
+    Peers.meddle(:move("Milk", none))
+    Peers.meddle(:delete("Shop"))
+    _ = ok("move t2")
+    sync_without_reply()
+    expect ok("queue") == "Sent with no answer, and to be sent again:\n  t2: add \"Milk\" under 1\n"
+    expect ok("sync; list") == "[ ] 2 Milk\n"
+  })
+}
+
+test "a repeat that was cut off and is then refused doesn't park its task again" {
+  with_tool(() => {
+    _ = ok("add Milk:bad")
+    sync_without_reply()
+    expect run_command("sync").exit_code == 4
+
+    Peers.set_strict(false)
+    _ = ok("retry t1")
+    sync_without_reply()
+    expect ok("sync; pull") == "[ ] 1 Milk:bad\n"
+  })
+}
+
+test "a task that's older than the first call isn't taken for the copy" {
+  with_tool(() => {
+    park_beside_copy()
+    before = ok("rename t2 Cream; list")
+    Peers.intercept(FakeResponse { body: `{"id":1}` })
+    expect run_command("sync").exit_code == 3 and ok("list") == before
   })
 }
 

@@ -3,7 +3,7 @@
 // Changes are folded as they're queued, so the queue has at most one addition or one edit for each
 // task. A delete only hides a task and what's under it. Their other changes are kept until the
 // delete lands, since the server may reject it.
-part landing, parking, refreshing, resolving, proofs/outbox
+part doubting, landing, parking, refreshing, resolving, proofs/outbox
 
 import json { Json }
 import ./serving
@@ -17,6 +17,7 @@ pub type Outbox {
   pub readonly deleted: Set<Id> = Set(),
   pub readonly rejections: Map<(Id, Part), Rejection> = Map(),
   pub unanswered: Attempt? = none,  // a call that may have reached the server
+  doubts: List<Doubt> = [],
   last_temporary: Number = 0,
   real_ids: Map<Id, Id> = Map(),  // for the temporary ids that have been swapped
 }
@@ -30,7 +31,7 @@ pub fn Outbox.is_empty(self) -> Bool {
 }
 
 // Whether both lists are proper trees, each queued change is about a task in them, and any call
-// that's unanswered fits the server's.
+// that may be repeated can be.
 pub fn Outbox.is_sound(self) -> Bool {
   claim if result { @is_consistent() }
 
@@ -41,7 +42,8 @@ pub fn Outbox.is_sound(self) -> Bool {
     and @added.all((id, _) => id is :temporary(number) and number <= @last_temporary)
     and @edits.all((id, _) => @known.has(id))
     and @deleted.all(id => @known.has(id))
-    and (@unanswered.map(attempt => @can_send(attempt.call)) else true)
+    and @doubts.all(doubt => @can_doubt(doubt.attempt.call))
+    and (@unanswered.map(attempt => @can_send(attempt.call) or @is_doubted(attempt)) else true)
 }
 
 fn Outbox.can_send(self, call: Call) -> Bool {
@@ -52,6 +54,13 @@ fn Outbox.can_send(self, call: Call) -> Bool {
       @known.has(id) and (change.place.map(place => tree.can_move(@known, id, place)) else true)
     :delete(id) => @known.has(id)
   }
+}
+
+// A doubted call needn't fit the list, since its parent may have been deleted since.
+fn Outbox.can_doubt(self, call: Call) -> Bool {
+  call is :create(:temporary(number), sent)
+    and number <= @last_temporary
+    and sent.place is not :under(:temporary(_))
 }
 
 // What the claims on the user's changes take for granted.

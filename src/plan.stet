@@ -302,7 +302,7 @@ fn topmost_of(targets: Set<Id>, known: Tree, survivors: Tree) -> List<Id> {
 }
 
 // Sends calls until only parked changes are left. `send` records the server's answer in the outbox,
-// and returns whether the call was accepted.
+// and returns whether the call went as planned.
 pub fn drain<E>(edit box: Outbox, send: fn(edit Outbox, Call) -> Bool fails E) {
   // Whatever the server answers, this only finishes once all that's left has to wait.
   claim if succeeds and box.rejections.is_empty() { box.known == box.shown() }
@@ -330,7 +330,7 @@ pub fn drain<E>(edit box: Outbox, send: fn(edit Outbox, Call) -> Bool fails E) {
 }
 
 pub type Holdup = rejected(Rejection) | needs_parent(Id) | contains(Id) | has_subtasks
-pub data Parked { change: Call, holdup: Holdup }
+pub data Parked { change: Call, holdup: Holdup, may_have_landed: Bool }
 
 // Returns the changes that the plan leaves behind, and why, with the rejected ones first.
 pub fn Plan.parked(self) -> List<Parked> {
@@ -345,7 +345,10 @@ pub fn Plan.parked(self) -> List<Parked> {
   }
 
   changes
-    .map(change => Parked { change, holdup: holdup_of(box, change) })
+    .map(change => {
+      may_have_landed = not box.doubted_attempts(change.task()).is_empty()
+      Parked { change, holdup: holdup_of(box, change), may_have_landed }
+    })
     .sorted_by(held => held.holdup is not :rejected(_))
 }
 

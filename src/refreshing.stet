@@ -15,14 +15,19 @@ pub fn Outbox.refresh(edit self, take fetched: Tree) {
   unseen = fetched.keys().filter(id => not @known.has(id))
   @replace_known(fetched)
   @real_ids.retain((_, id) => @known.has(id))
+  @update_doubts(unseen)
+  @park_conflicts(was_kept + unseen)
+}
 
+// Parks each move that makes a loop, and each delete that would take one of these tasks.
+fn Outbox.park_conflicts(edit self, spared: [Id]) {
   // A task at the top level can't be in a loop, and no delete can hide it.
   while @looping_move(@draft()) is some(id) {
     @fold_in(id, Edit { place: :top })
     @rejections[(id, :place)] = :would_loop
   }
 
-  @dispute_deletes_above(was_kept + unseen)
+  @dispute_deletes_above(spared)
 }
 
 fn Outbox.dispute_deletes_above(edit self, ids: [Id]) {

@@ -45,7 +45,7 @@ pub fn queue(take box: Outbox) -> List<Text> {
   var lines = List<Text>()
   if box.unanswered is some(attempt) {
     lines += section("Sent with no answer, and to be sent again", [describe(attempt.call)])
-    box.land(attempt.call)
+    box.land_late(attempt.call)
   }
 
   planned = plan.make(box)
@@ -68,7 +68,10 @@ fn describe_holdup(holdup: Holdup) -> Text {
 }
 
 pub fn parked_section(parked: [Parked]) -> List<Text> {
-  section("Parked", parked.map(held => "{describe(held.change)}  ({describe_holdup(held.holdup)})"))
+  section("Parked", parked.map(held => {
+    warning = if held.may_have_landed { "; the server may have it already" } else { "" }
+    "{describe(held.change)}  ({describe_holdup(held.holdup)}{warning})"
+  }))
 }
 
 pub fn task_list(box: Outbox) -> List<Text> {

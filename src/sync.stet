@@ -1,11 +1,11 @@
 // Sends the queue to the server, in a way that can be cut off at any point and taken up again.
 import uuid
-import ./api { NoAnswer, Server }
+import ./api { Answer, NoAnswer, Server }
 import ./outbox { Outbox }
 import ./plan
 import ./report
 import ./storage { Storage }
-import ./task { Attempt, Call }
+import ./task { Attempt, Call, Id }
 
 type Session { server: Server, storage: Storage }
 
@@ -20,8 +20,9 @@ pub fn run() -> Outbox {
   var box = session.storage.load()
   if box.is_empty() { return box }
 
+  repeated = copy box.unanswered
   session.catch_up(edit box)
-  plan.drain(edit box, (edit current, call) => session.send(edit current, call))
+  plan.drain(edit box, (edit current, call) => session.send(edit current, call, repeated))
   session.storage.save(box)
   box
 }
@@ -47,15 +48,56 @@ fn Session.catch_up(self, edit box: Outbox) {
 // again, and nothing else can be planned until the answer is known.
 fn Session.repeat_unanswered(self, edit box: Outbox) {
   attempt = box.unanswered else return
+  for earlier in box.attempts_ahead_of(attempt) {
+    @storage.save(box)
+    if @server.send(earlier) is :accepted(id) {
+      @accept(edit box, earlier, id)
+      @storage.save(box)
+      return
+    }
+  }
 
-  // An acceptance names the task, but a refusal may be from a proxy or a sign-in page. So that's
-  // only saved after the fetch that follows, which shows that it was the server that answered.
-  if @carry_out(edit box, attempt) { @storage.save(box) }
+  match @ask(edit box, attempt) {
+    :accepted(id) => {
+      @accept(edit box, attempt, id)
+      @storage.save(box)
+    }
+
+    // An acceptance names the task, but a refusal may be from a proxy or a sign-in page. So that's
+    // only saved after the fetch that follows, which shows that the server can be reached.
+    :rejected(reason) => box.reject_unanswered(reason)
+    :failed(why) => fail NoAnswer { why }
+  }
 }
 
-fn Session.send(self, edit box: Outbox, call: Call) -> Bool {
+// Returns whether the call went as planned. `repeated` is a call that this run has repeated
+// already.
+fn Session.send(self, edit box: Outbox, call: Call, repeated: Attempt?) -> Bool {
+  // A task only gets a new key once the server has been asked under each of its old ones.
+  for earlier in box.doubted_attempts(call.task()) {
+    if earlier != repeated and @ask_anew(edit box, earlier) is :accepted(id) {
+      @accept(edit box, earlier, id)
+      return false
+    }
+  }
+
   attempt = Attempt { call, key: "{uuid.v4(Random.bytes(16))}" }
-  @carry_out(edit box, attempt) catch NoAnswer(missing) {
+  answer = @ask_anew(edit box, attempt)
+  match answer {
+    :accepted(id) => @accept(edit box, attempt, id)
+    :rejected(reason) => {
+      box.reject(call, reason)
+      box.unanswered = none
+    }
+    :failed(why) => fail NoAnswer { why }
+  }
+
+  answer is :accepted(_)
+}
+
+// Asks about a call that wasn't already unanswered.
+fn Session.ask_anew(self, edit box: Outbox, attempt: Attempt) -> Answer {
+  @ask(edit box, attempt) catch NoAnswer(missing) {
     // If the server never acted on it, the change can still be folded away.
     if not missing.may_have_landed {
       box.unanswered = none
@@ -66,27 +108,26 @@ fn Session.send(self, edit box: Outbox, call: Call) -> Bool {
   }
 }
 
-// Returns whether the call was accepted. The save also records the answer to the call before it.
-fn Session.carry_out(self, edit box: Outbox, attempt: Attempt) -> Bool {
+// The save also records the answer to the call before it.
+fn Session.ask(self, edit box: Outbox, attempt: Attempt) -> Answer {
   box.unanswered = attempt
   @storage.save(box)
+  @server.send(attempt)
+}
 
+fn Session.accept(self, edit box: Outbox, attempt: Attempt, id: Id) {
   call = attempt.call
-  answer = @server.send(attempt)
-  match answer {
-    :accepted(id) => {
-      if call is :create(_, _) and box.known.has(id) {
-        fail NoAnswer { why: "it gave a new task the id of task {id}", may_have_landed: true }
-      }
-
-      box.land(call)
-      if call is :create(temporary, _) { box.swap_id(temporary, id) }
-      Console.print(report.sent(call, id))
-    }
-    :rejected(reason) => box.reject(call, reason)
-    :missing(missing) => fail missing
+  if call is :create(_, _) and not box.may_have_made(attempt, id) {
+    fail NoAnswer { why: "it gave a new task the id of task {id}" }
   }
 
   box.unanswered = none
-  answer is :accepted(_)
+  if box.is_doubted(attempt) {
+    box.adopt(attempt, id, @server.fetch())
+  } else {
+    box.land(call)
+    if call is :create(temporary, _) { box.swap_id(temporary, id) }
+  }
+
+  Console.print(report.sent(call, id))
 }
