@@ -10,8 +10,10 @@ pub shared type FakeServer {
   pub answers: Map<Text, FakeResponse> = Map(),  // by idempotency key
   pub keys: List<Text> = [],  // of each write that has reached it, including repeats
   pub is_strict: Bool = true,  // whether it rejects the calls that the model objects to
+  pub objection: Int = 422,  // the status that those calls get
   pub loses_replies: Bool = false,
   pub loses_receipts: Bool = false,  // whether it loses just the replies that give a new task's id
+  pub lists_left: Int? = none,  // how many more fetches will work, if not all
   pub interception: FakeResponse? = none,  // what writes get instead of being carried out
 }
 
@@ -22,6 +24,8 @@ data Body is Json { title: Text? = none, parent: Number?? = none, done: Bool? = 
 pub FakeServer is Peers {
   fn respond(edit self, request: PeerRequest) -> FakeResponse {
     if request.route == ["GET", "tasks"] {
+      if @lists_left == 0 { return FakeResponse { status: 404 } }
+      @lists_left = @lists_left.map(count => count - 1)
       return FakeResponse { body: json.encode(Listing { tasks: @list.items.map(listed) }) }
     }
 
@@ -60,7 +64,7 @@ fn call_in(request: PeerRequest) -> Call {
 
 fn FakeServer.write(edit self, call: Call) -> FakeResponse {
   if @is_strict and @list.objects_to(call) {
-    return FakeResponse { status: 422, body: `{"error":"not allowed"}` }
+    return FakeResponse { status: @objection, body: `{"error":"not allowed"}` }
   }
 
   if not @list.serve(call) { return FakeResponse { status: 404 } }
@@ -72,6 +76,8 @@ fn FakeServer.write(edit self, call: Call) -> FakeResponse {
 }
 
 pub fn FakeServer.set_strict(edit self, is_strict: Bool) { @is_strict = is_strict }
+pub fn FakeServer.object_with(edit self, status: Int) { @objection = status }
+pub fn FakeServer.limit_lists(edit self, count: Int?) { @lists_left = count }
 pub fn FakeServer.lose_replies(edit self, loses: Bool) { @loses_replies = loses }
 pub fn FakeServer.lose_receipts(edit self, loses: Bool) { @loses_receipts = loses }
 pub fn FakeServer.take_writes(edit self) -> List<Text> { replace(edit @writes, []) }

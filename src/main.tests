@@ -802,6 +802,93 @@ test "no run of troubles makes a task twice, if the server knows its keys whenev
   })
 }
 
+// ## Changes that always get a 500
+
+test "a new task that always gets a 500 is parked by the second sync, which sends the rest" {
+  with_tool(() => {
+    Peers.object_with(500)
+    _ = ok("add Boom:bad; add Child --under t1; add Bread")
+    first = run_command("sync")
+    expect run_command("sync") == CommandResult {
+      exit_code: 4,
+      stdout: """
+        Sent t3: add "Bread" (now 1)
+        Parked:
+          t1: add "Boom:bad"  (rejected: status 500: not allowed; the server may have it already)
+          t2: add "Child" under t1  (waits for t1 to be added)
+
+        """,
+    }
+
+    expect first.exit_code == 3 and first.stderr.contains("task t1")
+    _ = ok("pull; rename t1 Fine; sync")
+    expect Peers.list.lines() == ["Bread false", "Fine false", ">Child false"]
+  })
+}
+
+test "so is an edit or a delete, with or without a pull in between" {
+  (changes, parked, left) = each(
+    ("delete 1", "1: delete", "Old false"),
+    ("done 1", "1: complete", "Old false"),
+    ("rename 1 Old:a; done 1", "1: complete", "Old:a false"),
+  )
+  between = each("list", "pull")
+  with_tool(() => {
+    Peers.object_with(500)
+    Peers.pin(["Old"])
+    _ = ok("add Old; add Junk; sync; {changes}; delete 2")
+    expect run_command("sync").exit_code == 3
+    _ = ok(between)
+    expect run_command("sync").exit_code == 4 and Peers.list.lines().join(",") == left
+    expect ok("queue") == "Parked:\n  {parked}  (rejected: status 500: not allowed)\n"
+
+    // A retry starts over.
+    _ = ok("retry 1")
+    expect run_command("sync").exit_code == 3 and run_command("sync").exit_code == 4
+    expect ok("drop 1; sync; list") == ok("pull")
+  })
+}
+
+test "fixing such a change after the first sync is enough" {
+  (bad, fix) = each(("add Hat:bad", "rename t2 Hat"), ("rename 1 Trip:bad", "rename 1 Tour"))
+  with_tool(() => {
+    Peers.object_with(500)
+    _ = ok("add Trip; sync; {bad}")
+    expect run_command("sync").exit_code == 3
+    _ = Peers.take_keys()
+    expect ok("{fix}; sync; queue") == "Nothing to send.\n" and Peers.take_keys().size == 2
+  })
+}
+
+test "a 500 parks nothing unless the list can then be fetched" {
+  (change, lists) = each(("add Hat", 0), ("done 1", 0), ("delete 1", 1))
+  with_tool(() => {
+    _ = ok("add Trip; sync; {change}")
+    expect sync_against(500).exit_code == 3
+    queued = ok("queue")
+    Peers.limit_lists(lists)
+    expect sync_against(500).exit_code == 3 and ok("queue") == queued
+  })
+}
+
+test "silence, another 5xx or a Retry-After stops every sync, and the message names the task" {
+  (change, named) = each(("add Hat", "task t2"), ("done 1", "task 1"), ("delete 1", "task 1"))
+  response = each(
+    FakeResponse { status: each(0, 401, 501, 502, 503, 504) },
+    FakeResponse { status: 500, headers: [("retry-after", "1")] },
+  )
+  with_tool(() => {
+    _ = ok("add Trip; sync; {change}")
+    Peers.intercept(response)
+    for _ in 0..3 {
+      outcome = run_command("sync")
+      expect outcome.exit_code == 3 and outcome.stderr.contains(named)
+    }
+
+    expect not ok("queue").contains("Parked")
+  })
+}
+
 // ## Other people's changes
 
 test "a pull shows the queued changes on top of the server's list" {
