@@ -889,6 +889,35 @@ test "silence, another 5xx or a Retry-After stops every sync, and the message na
   })
 }
 
+test "changes that always get a 500 hold up no more, in the end, than if they were rejected" (
+  ride: Ride,
+  pinned: model.Pick,
+  has_pulls: Bool,
+) {
+  set_time_limit(120s)
+  var (box, rejecting) = model.synced(model.five_tasks[..4])
+  var list = copy rejecting
+  changes = model.take_steps(edit box, edit list, ride)
+  rejecting.pinned = ["n{pinned % 4 + 1}"]
+  model.drain(edit box, edit rejecting)
+
+  with_tool(() => {
+    _ = ok("add n1:a; add n2:a --under t1; add n3:a --under t2; add n4:a; sync")
+    Peers.object_with(500)
+    Peers.pin(rejecting.pinned)
+    for change in changes { _ = ok(command_for(change, ok("list"))) }
+
+    // Each change may stop one sync.
+    for _ in changes {
+      if run_command("sync").exit_code != 3 { break }
+      if has_pulls { _ = ok("pull") }
+    }
+
+    expect run_command("sync").exit_code == if box.is_empty() { 0 } else { 4 }
+    expect model.facts(Peers.list.fetch()) == model.facts(rejecting.fetch())
+  })
+}
+
 // ## Other people's changes
 
 test "a pull shows the queued changes on top of the server's list" {
