@@ -18,9 +18,6 @@
   delete. The alternative is to keep the original changes, and send those after a rejection.
 - **Is a task that I added under a deleted one always free of calls?** Not if someone has moved its
   parent out of the deleted task. It's then added, as it would be if every change were sent.
-- **Is a 5xx ever a rejection?** It's taken never to be. So a new task or an edit that always gets a
-  500 stops every sync and pull until I drop it, and fixing it doesn't help. The alternative is to
-  park it after a few syncs, at the risk of making it twice.
 - **Can a 4xx be trusted if the list can be fetched?** It's taken to be the server's answer to that
   key. So a stray 404 makes a delete count as done.
 
@@ -36,6 +33,8 @@
 7. No sync deletes a task in its fetched list unless I deleted it while it was shown, or retried the
    parked delete that holds it.
 8. No task is created twice if the server, asked again under the first key, says that it has it.
+9. A change that always gets a 500 doesn't hold up unrelated ones for good, and stays until I fix or
+   drop it.
 
 ## Other rules
 - A title can't be blank. Any other limit is the server's.
@@ -67,6 +66,9 @@
   server's list still has the task, it's sent or parked like any other delete.
 - If a repeated call is refused, it stays unanswered unless the list can then be fetched, since a
   proxy or a sign-in page may have refused it.
+- Each change that always gets a 500 stops one sync, and one more after each `retry`. A `pull` may
+  park an addition or an edit, and doesn't start the count again for a delete. An edit that's parked
+  for a 500 stays parked even if the list shows that it landed.
 - A parked new task and the server's copy of it are listed as two tasks until a sync finds that
   they're one. That task then has the changes and the subtasks of both, and **where they clash, the
   parked task wins.** So a queued delete of the copy takes only the copy's subtasks, and deleting or

@@ -22,12 +22,18 @@ pub type Answer =
   | rejected(reason: Text)
   | failed(reason: Text)  // a 500, after which the call may or may not have been carried out
 
-// The server couldn't be reached, or didn't say yes or no.
-pub data NoAnswer { why: Text, may_have_landed: Bool = false }
+// The server couldn't be reached, or didn't say yes or no. `about` is the task of the write that
+// this leaves unsettled.
+pub data NoAnswer { why: Text, about: Id?, may_have_landed: Bool = false }
 
 pub NoAnswer is Shown {
   fn text(self) -> LogLine {
-    "no answer from the server, so the rest stays queued: {system.unquoted_line(@why)}"
+    why = system.unquoted_line(@why)
+    if @about is some(id) {
+      "no answer from the server about task {id}, so the rest stays queued: {why}"
+    } else {
+      "no answer from the server, so the rest stays queued: {why}"
+    }
   }
 }
 
@@ -45,7 +51,7 @@ pub fn Server.fetch(self) -> Tree {
     return tasks
   }
 
-  fail NoAnswer { why: why_unanswered(outcome) }
+  fail NoAnswer { why: why_unanswered(outcome), about: none }
 }
 
 // Makes one try. It reads the body in pieces, so that the time limit is on each wait and not on the
@@ -103,7 +109,11 @@ pub fn Server.send(self, attempt: Attempt) -> Answer {
     return answer
   }
 
-  fail NoAnswer { why: why_unanswered(outcome), may_have_landed: not outcome.shows_not_done() }
+  fail NoAnswer {
+    why: why_unanswered(outcome),
+    about: attempt.call.task(),
+    may_have_landed: not outcome.shows_not_done(),
+  }
 }
 
 // A 200 isn't enough by itself, since the sign-in page of a train's Wi-Fi has one too.

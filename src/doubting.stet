@@ -32,17 +32,6 @@ pub fn Outbox.may_have_made(self, attempt: Attempt, id: Id) -> Bool {
   not @known.has(id) or @doubts.any(doubt => doubt.attempt == attempt and doubt.arrivals.has(id))
 }
 
-// Parks the change behind the unanswered call, and remembers the call if it was for a new task.
-pub fn Outbox.reject_unanswered(edit self, reason: Str) {
-  attempt = @unanswered.take() else return
-
-  // This call has parked its task once, and the user has since released it to be sent afresh.
-  if @is_doubted(attempt) { return }
-
-  @reject(attempt.call, reason)
-  if attempt.call is :create(_, _) { @doubts.push(Doubt { attempt }) }
-}
-
 // Records that a doubted call made the task `id`. The list was fetched after the server said so.
 pub fn Outbox.adopt(edit self, attempt: Attempt, id: Id, take fetched: Tree) {
   :create(temporary, sent) = attempt.call else panic("only a new task's call is doubted")

@@ -14,6 +14,7 @@ pub shared type FakeServer {
   pub loses_replies: Bool = false,
   pub loses_receipts: Bool = false,  // whether it loses just the replies that give a new task's id
   pub lists_left: Int? = none,  // how many more fetches will work, if not all
+  pub before_write: List<model.Change?> = [],  // what someone else does just ahead of each write
   pub interception: FakeResponse? = none,  // what writes get instead of being carried out
 }
 
@@ -29,6 +30,7 @@ pub FakeServer is Peers {
       return FakeResponse { body: json.encode(Listing { tasks: @list.items.map(listed) }) }
     }
 
+    if not @before_write.is_empty() and @before_write.remove(0) is some(change) { @meddle(change) }
     if @interception is some(response) { return response }
 
     key = request.header("idempotency-key") else panic("a write has no key")
@@ -87,3 +89,4 @@ pub fn FakeServer.intercept(edit self, response: FakeResponse?) { @interception 
 
 // Makes a change as another user of the server.
 pub fn FakeServer.meddle(edit self, change: model.Change) { expect @list.apply(change) }
+pub fn FakeServer.meddle_later(edit self, changes: [model.Change?]) { @before_write = changes }

@@ -100,10 +100,12 @@ test "a file with any one id changed is either usable or reported as damaged" {
   unanswered = each("add Hat --under 2", "move 1 --under 3", "delete 3")
   wrong_id = each("2", "9", "t4", "t9")
   with_tool(() => {
-    _ = ok("add Trip; add Socks --under t1; add Milk; sync; rename 2 Socks:bad; add Junk:bad")
+    _ = ok("add Trip; add Socks --under t1; add Milk; sync; add Junk:bad --under 1")
+    sync_without_reply()
+    _ = ok("rename 2 Socks:bad")
     expect run_command("sync").exit_code == 4
     _ = ok(unanswered)
-    Peers.intercept(FakeResponse { status: 500 })
+    Peers.intercept(FakeResponse { status: 503 })
     expect run_command("sync").exit_code == 3
 
     saved = read_file("data/outbox.json") else panic("it was just saved")
@@ -315,7 +317,7 @@ test "a run that never reaches the server changes nothing" {
   set_time_limit(120s)
   change = each("add Hat", "rename 1 Tour", "move 2 --under 1; done 2", "delete 1")
   earlier = each(EarlierSync.all)
-  status = each(200, 204, 302, 400, 403, 404, 409, 410, 511)
+  status = each(200, 204, 302, 400, 403, 404, 409, 410, 500, 511)
   with_tool(() => {
     _ = ok("add Trip; add Socks; sync; {change}")
     if earlier is :reply_lost { Peers.lose_replies(true) }
@@ -868,6 +870,24 @@ test "a 500 parks nothing unless the list can then be fetched" {
     queued = ok("queue")
     Peers.limit_lists(lists)
     expect sync_against(500).exit_code == 3 and ok("queue") == queued
+  })
+}
+
+test "the rest of a sync goes by the list that's fetched after a 500" {
+  (theirs, left) = each(
+    (Change.add("Passport", "Trip"), "Old:a false,Shop false,Trip false,>Passport false"),
+    (Change.delete("Old"), "Shop false"),
+    (Change.delete("Shop"), "Old:a false"),
+    (Change.move("Shop", "Old"), "Old:a false,>Shop false"),
+  )
+  with_tool(() => {
+    Peers.object_with(500)
+    Peers.pin(["Old"])
+    _ = ok("add Old; add Shop; add Trip; sync; rename 1 Old:a; move 1 --under 2; delete 3")
+    expect run_command("sync").exit_code == 3
+
+    Peers.meddle_later([none, theirs])
+    expect run_command("sync").exit_code == 4 and Peers.list.lines().join(",") == left
   })
 }
 

@@ -17,7 +17,8 @@ pub type Outbox {
   pub readonly deleted: Set<Id> = Set(),
   pub readonly rejections: Map<(Id, Part), Rejection> = Map(),
   pub unanswered: Attempt? = none,  // a call that may have reached the server
-  doubts: List<Doubt> = [],
+  overdue: List<Call> = [],  // the changes still to be sent that an earlier run left unanswered
+  doubts: List<Doubt> = [],  // the refused calls that may have created a task all the same
   last_temporary: Number = 0,
   real_ids: Map<Id, Id> = Map(),  // for the temporary ids that have been swapped
 }

@@ -321,7 +321,12 @@ pub fn drain<E>(edit box: Outbox, send: fn(edit Outbox, Call) -> Bool fails E) {
 
       // One bad field mustn't hold up the others that were folded in with it.
       if call is :update(id, change) and change.split().size > 1 {
-        for field in change.split() { _ = send(edit box, :update(id, field)) }
+        for field in change.split() {
+          // `send` may have fetched a list that the field no longer fits.
+          if write_for(box, id) is some(:update(_, due)) and field.without(due).is_empty() {
+            _ = send(edit box, :update(id, field))
+          }
+        }
       }
 
       break  // The rest of the plan may depend on this call.

@@ -17,6 +17,7 @@ pub fn Outbox.refresh(edit self, take fetched: Tree) {
   @real_ids.retain((_, id) => @known.has(id))
   @update_doubts(unseen)
   @park_conflicts(was_kept + unseen)
+  @overdue = @overdue.filter(change => @is_pending(change))
 }
 
 // Parks each move that makes a loop, and each delete that would take one of these tasks.

@@ -6,6 +6,7 @@ import ./plan
 import ./report
 import ./storage { Storage }
 import ./task { Attempt, Call, Id }
+import ./tree { Tree }
 
 type Session { server: Server, storage: Storage }
 
@@ -39,34 +40,46 @@ pub fn pull() -> Outbox {
 fn Session.catch_up(self, edit box: Outbox) {
   // A delete isn't repeated, since the task may hold others by now. The list shows whether it
   // landed, and if it didn't, it's planned again.
-  if box.unanswered?.call is some(:delete(_)) { box.unanswered = none }
-  @repeat_unanswered(edit box)
-  box.refresh(@server.fetch())
+  if box.unanswered?.call is some(:delete(_)) { box.requeue_unanswered() }
+  if copy box.unanswered is some(attempt) and @repeat(edit box, attempt) is some(reason) {
+    @settle_by_list(edit box, attempt.call, reason)
+  } else {
+    box.refresh(@server.fetch())
+  }
 }
 
 // A call that got no answer may have landed. The server knows it by its key, so it's safe to ask
-// again, and nothing else can be planned until the answer is known.
-fn Session.repeat_unanswered(self, edit box: Outbox) {
-  attempt = box.unanswered else return
-  for earlier in box.attempts_ahead_of(attempt) {
+// again, and nothing else can be planned until the answer is known. Returns the reason if it's
+// refused or gets a 500.
+fn Session.repeat(self, edit box: Outbox, unanswered: Attempt) -> Text? {
+  var refusal: Text? = none
+  for attempt in box.attempts_ahead_of(unanswered) + [unanswered] {
     @storage.save(box)
-    if @server.send(earlier) is :accepted(id) {
-      @accept(edit box, earlier, id)
-      @storage.save(box)
-      return
+    match @server.send(attempt) {
+      :accepted(id) => {
+        @accept(edit box, attempt, id)
+        @storage.save(box)
+        return none
+      }
+      :rejected(reason) | :failed(reason) => refusal = reason
     }
   }
 
-  match @ask(edit box, attempt) {
-    :accepted(id) => {
-      @accept(edit box, attempt, id)
-      @storage.save(box)
-    }
+  refusal
+}
 
-    // An acceptance names the task, but a refusal may be from a proxy or a sign-in page. So that's
-    // only saved after the fetch that follows, which shows that the server can be reached.
-    :rejected(reason) => box.reject_unanswered(reason)
-    :failed(why) => fail NoAnswer { why }
+// The unanswered call has had a reply that may be from a proxy or a sign-in page, or from a server
+// that's down altogether. So it's only parked if the list can now be fetched.
+fn Session.settle_by_list(self, edit box: Outbox, call: Call, reason: Str) {
+  fetched = @fetch_after(call, reason)
+  box.reject_unanswered(reason)
+  box.refresh(fetched)  // This forgets a delete whose task has gone.
+  if call is :delete(id) and not box.known.has(id) { Console.print(report.sent(call, id)) }
+}
+
+fn Session.fetch_after(self, call: Call, reply: Str) -> Tree {
+  @server.fetch() catch missing {
+    fail NoAnswer { why: "{reply}, and then no list: {missing.why}", about: call.task() }
   }
 }
 
@@ -89,7 +102,10 @@ fn Session.send(self, edit box: Outbox, call: Call, repeated: Attempt?) -> Bool 
       box.reject(call, reason)
       box.unanswered = none
     }
-    :failed(why) => fail NoAnswer { why }
+    :failed(reason) => {
+      if not box.is_overdue(call) { fail NoAnswer { why: reason, about: call.task() } }
+      @settle_by_list(edit box, call, reason)
+    }
   }
 
   answer is :accepted(_)
@@ -118,12 +134,12 @@ fn Session.ask(self, edit box: Outbox, attempt: Attempt) -> Answer {
 fn Session.accept(self, edit box: Outbox, attempt: Attempt, id: Id) {
   call = attempt.call
   if call is :create(_, _) and not box.may_have_made(attempt, id) {
-    fail NoAnswer { why: "it gave a new task the id of task {id}" }
+    fail NoAnswer { why: "it gave a new task the id of task {id}", about: call.task() }
   }
 
   box.unanswered = none
   if box.is_doubted(attempt) {
-    box.adopt(attempt, id, @server.fetch())
+    box.adopt(attempt, id, @fetch_after(call, "it was accepted"))
   } else {
     box.land(call)
     if call is :create(temporary, _) { box.swap_id(temporary, id) }

@@ -101,5 +101,14 @@ pub fn Call.task(self) -> Id {
   }
 }
 
+// Returns a call for each change that this one carries.
+pub fn Call.split(self) -> List<Call> {
+  if self is :update(id, change) {
+    change.split().map(field => Call.update(id, field))
+  } else {
+    [self]
+  }
+}
+
 // A call, with the key by which the server recognizes it if it's sent again.
 pub data Attempt { call: Call, key: Text }
