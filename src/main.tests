@@ -344,11 +344,39 @@ test "a reply about the wrong task isn't taken for the server's answer" {
 }
 
 test "a delete is done if the server no longer has the task" {
-  status = each(404, 410)
+  status: u16 = each(404, 410)
   with_tool(() => {
     _ = ok("add Trip; sync; delete 1")
-    Peers.intercept(FakeResponse { status })
-    expect ok("sync; queue") == "Nothing to send.\n"
+    Peers.meddle_later([Change.delete("Trip")])
+    expect sync_against(status)
+      == CommandResult { stdout: "Sent 1: delete\nNothing is left to send.\n" }
+    expect ok("queue") == "Nothing to send.\n"
+  })
+}
+
+test "it's parked if the list still has the task" {
+  status: u16 = each(404, 410)
+  with_tool(() => {
+    _ = ok("add Trip; sync; delete 1")
+    expect sync_against(status) == CommandResult {
+      exit_code: 4,
+      stdout: "Parked:\n  1: delete  (rejected: status {status})\n",
+    }
+
+    expect ok("retry 1; sync; pull") == "No tasks.\n"
+  })
+}
+
+test "it stays unanswered if there's no list after the 404" {
+  with_tool(() => {
+    _ = ok("add Trip; sync; delete 1")
+    Peers.limit_lists(1)
+    outcome = sync_against(404)
+    expect outcome.exit_code == 3 and outcome.stdout == "" and outcome.stderr.contains("task 1")
+    expect ok("queue") == "Sent with no answer, and to be sent again:\n  1: delete\n"
+
+    Peers.limit_lists(none)
+    expect ok("sync; pull") == "No tasks.\n"
   })
 }
 
