@@ -380,6 +380,24 @@ test "it stays unanswered if there's no list after the 404" {
   })
 }
 
+// A 204 is all that the API gives for a delete, so that one has to be believed.
+test "no status takes a change out of the queue if the server didn't make it" {
+  set_time_limit(120s)
+  change = each("add Hat", "done 1", "delete 1")
+  status = u16(each(200..=511))
+  if change == "delete 1" and status == 204 { return }
+
+  with_tool(() => {
+    _ = ok("add Trip; sync; {change}")
+    for _ in 0..2 {
+      outcome = sync_against(status)
+      expect outcome.exit_code is 3 | 4 and not outcome.stdout.contains("Sent")
+    }
+
+    expect ok("queue") != "Nothing to send.\n"
+  })
+}
+
 test "whatever fails during a sync, each change lands once" {
   with_tool(() => {
     _ = ok("add Old; add Socks --under t1; sync; add Trip; move 2 --under t3; delete 1")
