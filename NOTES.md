@@ -18,8 +18,6 @@
   delete. The alternative is to keep the original changes, and send those after a rejection.
 - **Is a task that I added under a deleted one always free of calls?** Not if someone has moved its
   parent out of the deleted task. It's then added, as it would be if every change were sent.
-- **Can a 4xx be trusted if the list can be fetched?** It's taken to be the server's answer to that
-  key. So a stray 404 makes a delete count as done.
 
 ## Rules that must always hold
 1. After a sync, the server has the list that I was shown, which is the list that sending every one

@@ -20,7 +20,8 @@ pub fn configured_server() -> Server {
 pub type Answer =
   | accepted(id: Id)  // the real id of the task that the call was about
   | rejected(reason: Text)
-  | failed(reason: Text)  // a 500, after which the call may or may not have been carried out
+  | failed(reason: Text)     // a 500, after which the call may or may not have been carried out
+  | not_found(reason: Text)  // a 404 or 410 to a delete, which any web page can give
 
 // The server couldn't be reached, or didn't say yes or no. `about` is the task of the write that
 // this leaves unsettled.
@@ -118,8 +119,9 @@ pub fn Server.send(self, attempt: Attempt) -> Answer {
 
 // A 200 isn't enough by itself, since the sign-in page of a train's Wi-Fi has one too.
 fn answer_in(response: web.Response, call: Call) -> Answer? {
-  if call is :delete(id) and response.status is 204 | 404 | 410 { return :accepted(id) }
+  if call is :delete(id) and response.status == 204 { return :accepted(id) }
   if response.header("retry-after") is not none and not response.ok() { return none }
+  if call is :delete(_) and response.status is 404 | 410 { return :not_found(reason_in(response)) }
   if response.status == 500 { return :failed(reason_in(response)) }
   if is_rejection(response) { return :rejected(reason_in(response)) }
   if not response.ok() { return none }

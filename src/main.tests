@@ -380,6 +380,19 @@ test "it stays unanswered if there's no list after the 404" {
   })
 }
 
+test "a later delete spares a task that's in the list which was fetched after a 404" {
+  with_tool(() => {
+    _ = ok("add Old; add Trip; sync; delete 1; delete 2")
+    Peers.meddle_later([Change.add("Passport", "Trip")])
+    expect sync_against(404).stdout == """
+      Parked:
+        1: delete  (rejected: status 404)
+        2: delete  (conflict: it now holds a task that you hadn't deleted)
+
+      """
+  })
+}
+
 // A 204 is all that the API gives for a delete, so that one has to be believed.
 test "no status takes a change out of the queue if the server didn't make it" {
   set_time_limit(120s)

@@ -61,7 +61,7 @@ fn Session.repeat(self, edit box: Outbox, unanswered: Attempt) -> Text? {
         @storage.save(box)
         return none
       }
-      :rejected(reason) | :failed(reason) => refusal = reason
+      :rejected(reason) | :failed(reason) | :not_found(reason) => refusal = reason
     }
   }
 
@@ -102,10 +102,8 @@ fn Session.send(self, edit box: Outbox, call: Call, repeated: Attempt?) -> Bool 
       box.reject(call, reason)
       box.unanswered = none
     }
-    :failed(reason) => {
-      if not box.is_overdue(call) { fail NoAnswer { why: reason, about: call.task() } }
-      @settle_by_list(edit box, call, reason)
-    }
+    :failed(why) if not box.is_overdue(call) => fail NoAnswer { why, about: call.task() }
+    :failed(reason) | :not_found(reason) => @settle_by_list(edit box, call, reason)
   }
 
   answer is :accepted(_)
