@@ -88,14 +88,14 @@ fn Session.fetch_after(self, call: Call, reply: Str) -> Tree {
 fn Session.send(self, edit box: Outbox, call: Call, repeated: Attempt?) -> Bool {
   // A task only gets a new key once the server has been asked under each of its old ones.
   for earlier in box.doubted_attempts(call.task()) {
-    if earlier != repeated and @ask_anew(edit box, earlier) is :accepted(id) {
+    if earlier != repeated and @ask(edit box, earlier) is :accepted(id) {
       @accept(edit box, earlier, id)
       return false
     }
   }
 
   attempt = Attempt { call, key: "{uuid.v4(Random.bytes(16))}" }
-  answer = @ask_anew(edit box, attempt)
+  answer = @ask(edit box, attempt)
   match answer {
     :accepted(id) => @accept(edit box, attempt, id)
     :rejected(reason) => {
@@ -109,9 +109,11 @@ fn Session.send(self, edit box: Outbox, call: Call, repeated: Attempt?) -> Bool 
   answer is :accepted(_)
 }
 
-// Asks about a call that wasn't already unanswered.
-fn Session.ask_anew(self, edit box: Outbox, attempt: Attempt) -> Answer {
-  @ask(edit box, attempt) catch NoAnswer(missing) {
+// Saves a call as unanswered, and sends it. The save also records the answer to the call before it.
+fn Session.ask(self, edit box: Outbox, attempt: Attempt) -> Answer {
+  box.unanswered = attempt
+  @storage.save(box)
+  @server.send(attempt) catch NoAnswer(missing) {
     // If the server never acted on it, the change can still be folded away.
     if not missing.may_have_landed {
       box.unanswered = none
@@ -120,13 +122,6 @@ fn Session.ask_anew(self, edit box: Outbox, attempt: Attempt) -> Answer {
 
     fail missing
   }
-}
-
-// The save also records the answer to the call before it.
-fn Session.ask(self, edit box: Outbox, attempt: Attempt) -> Answer {
-  box.unanswered = attempt
-  @storage.save(box)
-  @server.send(attempt)
 }
 
 fn Session.accept(self, edit box: Outbox, attempt: Attempt, id: Id) {
