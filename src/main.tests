@@ -123,6 +123,23 @@ test "a file with any one id changed is either usable or reported as damaged" {
   })
 }
 
+test "a file from before doubts and overdue changes were saved still syncs" {
+  saved: [Str] = [
+    `{"known":{"1":{"title":"Trip","place":"top","is_done":false},`,
+    `"2":{"title":"Old","place":"top","is_done":false}},`,
+    `"added":{"t3":{"title":"Milk","place":"top","is_done":false}},`,
+    `"edits":{"1":{"is_done":true}},"deleted":["2"],`,
+    `"rejections":[[["t3","addition"],{"by_server":"status 403"}]],`,
+    `"unanswered":{"call":{"update":["1",{"is_done":true}]},"key":"first"},`,
+    `"last_temporary":3,"real_ids":{"t1":"1","t2":"2"}}`,
+  ]
+  with_tool(() => {
+    _ = ok("add Trip; add Old; sync")
+    write_file("data/outbox.json", saved.join(""))
+    expect ok("retry t3; sync; pull") == "[x] 1 Trip\n[ ] 3 Milk\n"
+  })
+}
+
 test "two commands at once act as if one ran after the other" {
   first = each("add Socks --under t1", "delete t1")
   second = each("add Hat", "done t1", "list")
