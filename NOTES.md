@@ -1,23 +1,10 @@
 # Notes
 
 ## Open questions
-- **Which server?** SPEC.md names none, so the program defines a small JSON API, which README.md
-  gives. It relies on the server to honor `Idempotency-Key` on every write.
-- **Does deleting a task delete its subtasks?** It's taken to, here and on the server.
-- **Is a new task one change or several?** It's taken as one, with all that was done to it offline.
-  So a task that was added and then moved under a rejected task waits for that task, and one whose
-  last title is rejected isn't created with an earlier title.
-- **What's "the same list"?** The same titles, nesting and completion. Real ids may differ, since
-  parents are created first. Siblings are shown in the order of their ids, with new tasks last.
-- **Should it be the same list even when other people's moves and deletes conflict with mine?** No:
-  where sending every change would lose my work, the change is parked instead (see below).
-- **Should it be the same list even when something is rejected?** It isn't always. If I rename a
-  task twice and the second title is rejected, the first is never sent. If I move a task from one
-  deleted task to another, it goes with the first even if the second's delete is rejected. Calls are
-  also reordered, so a server with a quota can reject an addition that I'd made room for by a
-  delete. The alternative is to keep the original changes, and send those after a rejection.
-- **Is a task that I added under a deleted one always free of calls?** Not if someone has moved its
-  parent out of the deleted task. It's then added, as it would be if every change were sent.
+- **Should deleting a new task also delete a copy that the server won't own up to?** It doesn't. If
+  I delete one while its call is unanswered, and the repeat is refused or gets a 500, that call is
+  given up. Any copy shows in my list, where I can delete it. The alternative is to repeat the call
+  at every sync, which could delete a task that I've been shown since.
 
 ## Rules that must always hold
 1. After a sync, the server has the list that I was shown, which is the list that sending every one
@@ -35,6 +22,19 @@
    drop it.
 
 ## Other rules
+- A new task is one change, with all that was done to it offline. So a task that was added and then
+  moved under a rejected task waits for that task, and one whose last title is rejected isn't
+  created with an earlier title.
+- "The same list" means the same titles, nesting and completion. Real ids may differ, since parents
+  are created first. Siblings are shown in the order of their ids, with new tasks last.
+- Where other people's changes conflict with mine, mine are parked as below, even though sending
+  every change would give another list.
+- After a rejection, the list may differ from what every change would give. If I rename a task twice
+  and the second title is rejected, the first is never sent. If I move a task from one deleted task
+  to another, it goes with the first even if the second's delete is rejected. Calls are also
+  reordered, so a server with a quota can reject an addition that I'd made room for by a delete.
+- A task that I added under a deleted one is sent if someone moves its parent out of the deleted
+  task.
 - A title can't be blank. Any other limit is the server's.
 - The list includes parked changes, and says how many there are.
 - If an edit with several fields is rejected, each is sent by itself, and only the bad one is
