@@ -1,10 +1,10 @@
 # Notes
 
 ## Open questions
-- **Should deleting a new task also delete a copy that the server won't own up to?** It doesn't. If
-  I delete one while its call is unanswered, and the repeat is refused or gets a 500, that call is
-  given up. Any copy shows in my list, where I can delete it. The alternative is to repeat the call
-  at every sync, which could delete a task that I've been shown since.
+- **If I move a task under one that I delete, and someone moves it elsewhere, should it still be
+  deleted?** It isn't. Its move clashes, and the delete that only follows from that move is parked
+  too, until I retry or drop that task. The alternative is to treat it like a task that I deleted by
+  its own id, which goes wherever they've moved it.
 
 ## Rules that must always hold
 1. After a sync, the server has the list that I was shown, which is the list that sending every one
@@ -20,6 +20,10 @@
 8. No task is created twice if the server, asked again under the first key, says that it has it.
 9. A change that always gets a 500 doesn't hold up unrelated ones for good, and stays until I fix or
    drop it.
+10. No sync overwrites someone else's value in its fetched list, or deletes a task that they renamed
+    or reopened, unless I made, fixed or retried that change after fetching theirs.
+11. If nobody else changes the list and I drop no unanswered call, nothing clashes. If no call fails
+    either, looking for clashes adds no call and changes none.
 
 ## Other rules
 - A new task is one change, with all that was done to it offline. So a task that was added and then
@@ -49,28 +53,48 @@
 - `drop` takes a task's rejected changes, or if it has none, its waiting ones. It prints all that it
   dropped. An unanswered delete of a task that was moved under a deleted one takes that move with
   it.
-- A field that two people change gets the value of whoever syncs last.
+- A task's title, parent and completion clash separately. My change starts from the value that the
+  server was last known to have when I made it, including by my own accepted calls. It's parked
+  while the fetched list has neither that value nor mine, even if I had reversed it.
+- Retrying a change, or making it again, starts it from the value that was last fetched. A `pull`
+  doesn't, even one that shows my value.
+- A rejected change that clashes shows the clash. If the clash ends by itself, the change is still
+  rejected. A move that's parked as a loop keeps that reason.
 - If someone deletes a task that I edited or put others under, it's parked as a new task. `retry`
   adds it again.
 - If someone's move makes mine a loop, mine is parked, and becomes a move to the top level.
 - If someone puts a task under one that I deleted, at any depth, and it's in my list or I hadn't
   fetched it, my delete is parked. A `pull` doesn't change that. `retry` agrees to lose all that the
   delete holds by then, and it's parked again if more arrives.
+- My delete is parked in the same way if a fetch shows that someone has renamed or reopened a task
+  that it would take. It stays parked, and names that task, even if they then undo that.
+- A parked delete also names the subtasks of a task that was moved in. One that's parked because it
+  has come to hold another's tasks names what that one named. One that an earlier version parked
+  names all that it hides.
 - The tasks that such a delete hides still count as being in my list when others move or delete
   them. Any other delete of mine that comes to hold them is parked too.
 - A call is tried up to three times. One that's still unanswered is repeated first by the next
   `sync` or `pull`, so a new task that's deleted in the meantime is still created, and then deleted.
   Until then, only that call can be dropped. An unanswered delete isn't repeated first: if the
   server's list still has the task, it's sent or parked like any other delete.
+- An unanswered edit is only repeated if a fetch shows that each of its fields has the value that it
+  started from or the one that it sent. Otherwise each field is sent afresh or parked by itself.
+- The list is fetched again after that repeat, and the edit stays unanswered until it has been. A
+  field that then lacks the value that was sent is parked, since someone has undone it.
+- If I delete a new task while its call is unanswered, and the repeat is refused or gets a 500, that
+  call is given up. Any copy shows in my list, where I can delete it.
 - If a repeated call is refused, it stays unanswered unless the list can then be fetched, since a
   proxy or a sign-in page may have refused it.
 - Each change that always gets a 500 stops one sync, and one more after each `retry`. A `pull` may
   park an addition or an edit, and doesn't start the count again for a delete. An edit that's parked
   for a 500 stays parked even if the list shows that it landed.
 - A parked new task and the server's copy of it are listed as two tasks until a sync finds that
-  they're one. That task then has the changes and the subtasks of both, and **where they clash, the
-  parked task wins.** So a queued delete of the copy takes only the copy's subtasks, and deleting or
-  dropping the parked task leaves the copy. A move under its own copy is parked as a loop.
+  they're one. That task then has the changes and the subtasks of both, and **where I changed both,
+  the parked task wins.** So a queued delete of the copy takes only the copy's subtasks, and
+  deleting or dropping the parked task leaves the copy. A move under its own copy is parked as a
+  loop.
+- My changes to that parked task start from what its call sent. So they clash with what someone else
+  has done to the copy, even if I'd fetched that.
 - If that copy has already gone from the server, the task is parked as one that someone has deleted.
 - A new task's calls that may have landed are all repeated, oldest first, when its turn comes to be
   sent. If a later call for it is unanswered, they go ahead of that one too, unless no task has
