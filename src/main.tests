@@ -1026,11 +1026,12 @@ test "a pull shows the queued changes on top of the server's list" {
   })
 }
 
-test "changes that cancel out are still sent if the server has moved on" {
+test "changes that cancel out are sent after a retry if the server has moved on" {
   with_tool(() => {
     _ = ok("add Trip; sync; done 1; reopen 1")
     Peers.meddle(:mark("Trip", true))
-    expect ok("sync") == "Sent 1: reopen\nNothing is left to send.\n"
+    expect run_command("sync").exit_code == 4
+    expect ok("retry 1; sync") == "Sent 1: reopen\nNothing is left to send.\n"
   })
 }
 
@@ -1198,5 +1199,189 @@ test "a list that doesn't come, or stops coming, is given up after three tries" 
     set_peer_behavior("server", behavior)
     since = checkpoint()
     expect run_command("pull").exit_code == 3 and since.outgoing_calls("").size == 3
+  })
+}
+
+// ## Clashes
+
+// Gives the server these tasks, each with its parent's title or "", and pulls them.
+fn pull_tasks(items: [(Str, Str)]) {
+  for (title, parent) in items {
+    Peers.meddle(:add(title, if parent.is_empty() { none } else { parent }))
+  }
+
+  _ = ok("pull")
+}
+
+// Expects a sync to make no write, and it and `queue` to print these lines as parked.
+fn expect_parked(lines: [Str]) {
+  _ = Peers.take_keys()
+  parked = "Parked:\n{lines.map(line => "  {line}\n").join("")}"
+  expect run_command("sync") == CommandResult { exit_code: 4, stdout: parked }
+  expect Peers.take_keys().is_empty() and ok("queue") == parked
+}
+
+const rome_or_booked = `1: rename to "Rome"  (conflict: someone has renamed it to "Booked")`
+
+test "a field that someone else has changed is parked alone, and a drop takes theirs" {
+  with_tool(() => {
+    pull_tasks([("Hotel", ""), ("Milk", "")])
+    _ = ok("rename 1 Rome; done 1; rename 2 Cream")
+    Peers.meddle(:rename("Hotel", "Booked"))
+    Peers.meddle(:mark("Milk", true))
+    expect run_command("sync") == CommandResult {
+      exit_code: 4,
+      stdout: """
+        Sent 1: complete
+        Sent 2: rename to "Cream"
+        Parked:
+          1: rename to "Rome"  (conflict: someone has renamed it to "Booked")
+
+        """,
+    }
+
+    expect Peers.take_writes().size == 2 and Peers.list.lines() == ["Booked true", "Cream true"]
+    expect ok("list").starts_with("[x] 1 Rome  (parked)\n")
+    expect ok("drop 1; list") == "[x] 1 Booked\n[x] 2 Cream\n"
+
+    since = checkpoint()
+    _ = ok("sync")
+    expect since.outgoing_calls("").is_empty()
+  })
+}
+
+fn park_rome() {
+  pull_tasks([("Hotel", "")])
+  _ = ok("rename 1 Rome")
+  Peers.meddle(:rename("Hotel", "Booked"))
+  _ = ok("pull; pull")
+  expect_parked([rome_or_booked])
+}
+
+test "a retry or a fix only agrees to overwrite the value that was last fetched" {
+  release = each("retry 1", "rename 1 Rome")
+  later = each("Paid", "Hotel")
+  with_tool(() => {
+    park_rome()
+    _ = ok(release)
+    Peers.meddle(:rename("Booked", later))
+    expect_parked(["1: rename to \"Rome\"  (conflict: someone has renamed it to \"{later}\")"])
+    _ = ok("{release}; sync")
+    expect Peers.list.lines() == ["Rome false"]
+  })
+}
+
+test "a clash ends if the list has my value, or the one that I started from" {
+  (later, writes) = each(("Rome", 0), ("Hotel", 1))
+  with_tool(() => {
+    park_rome()
+    Peers.meddle(:rename("Booked", "Paid"))
+    expect_parked([`1: rename to "Rome"  (conflict: someone has renamed it to "Paid")`])
+
+    Peers.meddle(:rename("Paid", later))
+    _ = ok("sync")
+    expect Peers.take_writes().size == writes and Peers.list.lines() == ["Rome false"]
+  })
+}
+
+test "changing a parked field again releases that field alone" {
+  with_tool(() => {
+    pull_tasks([("Trip", ""), ("Home", ""), ("Keys", "")])
+    _ = ok("rename 3 Fob; move 3 --under 1")
+    Peers.meddle(:move("Keys", "Home"))
+    Peers.meddle(:rename("Keys", "Spare"))
+    expect_parked([
+      `3: rename to "Fob"  (conflict: someone has renamed it to "Spare")`,
+      "3: move under 1  (conflict: someone has moved it under 2)",
+    ])
+
+    expect ok("rename 3 'Spare fob'; pull; drop 3") == "Dropped 3: move under 1\n"
+    _ = ok("sync")
+    expect Peers.list.lines() == ["Trip false", "Home false", ">Spare fob false"]
+  })
+}
+
+test "a change that I reversed clashes only if someone has changed that field" {
+  has_meddled = each(true, false)
+  with_tool(() => {
+    pull_tasks([("Call", ""), ("Pay", "")])
+    _ = ok("done 1; reopen 1; rename 2 X; rename 2 Pay")
+    if has_meddled {
+      Peers.meddle(:mark("Call", true))
+      expect_parked(["1: reopen  (conflict: someone has completed it)"])
+    } else {
+      expect ok("sync") == "Nothing is left to send.\n" and Peers.take_keys().is_empty()
+    }
+  })
+}
+
+test "the reason says if they moved it to the top level or reopened it" {
+  with_tool(() => {
+    pull_tasks([("Trip", ""), ("Home", ""), ("Keys", "Home")])
+    _ = ok("done 3; sync; move 3 --under 1; reopen 3; done 3")
+    Peers.meddle(:move("Keys", none))
+    Peers.meddle(:mark("Keys", false))
+    expect_parked([
+      "3: move under 1  (conflict: someone has moved it to the top level)",
+      "3: complete  (conflict: someone has reopened it)",
+    ])
+  })
+}
+
+test "a delete waits for a subtask whose move clashes" {
+  with_tool(() => {
+    pull_tasks([("Trip", ""), ("Bags", "Trip"), ("Keys", "Trip")])
+    _ = ok("move 3; delete 1")
+    Peers.meddle(:move("Keys", "Bags"))
+    expect_parked([
+      "3: move to the top level  (conflict: someone has moved it under 2)",
+      "1: delete  (waits for a subtask to be moved out of it)",
+    ])
+
+    _ = ok("retry 3; sync")
+    expect Peers.list.lines() == ["Keys false"]
+  })
+}
+
+test "a rejected change shows a clash, and is still rejected once that ends" {
+  with_tool(() => {
+    pull_tasks([("Hotel", "")])
+    _ = ok("rename 1 Rome:bad")
+    expect run_command("sync").exit_code == 4
+
+    Peers.meddle(:rename("Hotel", "Booked"))
+    expect_parked([`1: rename to "Rome:bad"  (conflict: someone has renamed it to "Booked")`])
+    Peers.meddle(:rename("Booked", "Hotel"))
+    expect_parked([`1: rename to "Rome:bad"  (rejected: status 422: not allowed)`])
+  })
+}
+
+test "a move that clashes and makes a loop is parked as a loop" {
+  with_tool(() => {
+    pull_tasks([("Trip", ""), ("Home", ""), ("Keys", "")])
+    _ = ok("move 3 --under 1")
+    Peers.meddle(:move("Keys", "Home"))
+    Peers.meddle(:move("Trip", "Keys"))
+    _ = ok("pull")
+    expect_parked([
+      "3: move to the top level  (conflict: the parent that you chose is now inside it)",
+    ])
+  })
+}
+
+test "a change that's made after a pull showed my value starts from that" {
+  with_tool(() => {
+    pull_tasks([("Hotel", "")])
+    _ = ok("rename 1 Rome")
+    Peers.meddle(:rename("Hotel", "Rome"))
+    expect ok("pull; rename 1 Milan; sync; list") == "[ ] 1 Milan\n"
+  })
+}
+
+test "their title can't control the terminal" {
+  with_tool(() => {
+    park_rome()
+    Peers.meddle(:rename("Booked", "a\nb\u{1b}"))
+    expect ok("pull; queue").ends_with("renamed it to \"a\u{fffd}b\u{fffd}\")\n")
   })
 }

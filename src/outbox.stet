@@ -3,7 +3,7 @@
 // Changes are folded as they're queued, so the queue has at most one addition or one edit for each
 // task. A delete only hides a task and what's under it. Their other changes are kept until the
 // delete lands, since the server may reject it.
-part doubting, landing, parking, refreshing, resolving, proofs/outbox
+part clashing, doubting, landing, parking, refreshing, resolving, proofs/outbox
 
 import json { Json }
 import ./serving
@@ -16,6 +16,7 @@ pub type Outbox {
   pub readonly edits: Map<Id, Edit> = Map(),
   pub readonly deleted: Set<Id> = Set(),
   pub readonly rejections: Map<(Id, Part), Rejection> = Map(),
+  starts: Map<Id, Edit> = Map(),  // the values that edits started from, where `known` has others
   pub unanswered: Attempt? = none,  // a call that may have reached the server
   overdue: List<Call> = [],  // the changes still to be sent that an earlier run left unanswered
   doubts: List<Doubt> = [],  // the refused calls that may have created a task all the same
@@ -202,6 +203,7 @@ pub fn Outbox.change(edit self, named: Id, named_change: Edit) {
   }
 
   @fold_in(id, change)
+  @restart(id, change)
   @unpark_fixed(id, change)
 }
 

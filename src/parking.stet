@@ -11,6 +11,7 @@ pub type Rejection =
   | deleted_elsewhere(was: Id)
   | would_loop
   | holds_kept_task
+  | clash(theirs: Edit, rejected: Text?)  // with the server's reason, if it had rejected mine too
 
 // Returns the parts that a call carries.
 pub fn parts_of(call: Call) -> List<Part> {

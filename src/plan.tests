@@ -269,11 +269,22 @@ test "on a server that has moved on, the plan still does what every change would
   var expected = copy server
   for change in changes { expect expected.apply(change) }
 
-  // A delete needs a retry if it now holds one of their new tasks. Nothing else does.
-  box.refresh(server.fetch())
+  // A delete needs a retry if it now holds one of their new tasks, and an edit if they gave its
+  // field a third value. Nothing else does.
+  before = copy box.known
+  fetched = server.fetch()
+  box.refresh(fetched)
   draft = box.draft()
   arrivals = draft.keys().filter(id => draft[id].title.starts_with("other"))
-  for id in box.deleted.intersection(tree.ancestors(draft, arrivals)) { box.retry(id) }
+  var retried = box.deleted.intersection(tree.ancestors(draft, arrivals))
+  for id, was in before {
+    now = fetched[id]
+    if not [was.title, draft[id].title].has(now.title) { retried.add(id) }
+    if not [was.is_done, draft[id].is_done].has(now.is_done) { retried.add(id) }
+  }
+
+  expect Set.of(box.rejections.keys().map(key => key.0)) == retried
+  for id in retried { box.retry(id) }
 
   model.drain(edit box, edit server, is_strict: false)
   expect box.is_empty() and server.lines() == expected.lines()

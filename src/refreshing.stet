@@ -5,6 +5,8 @@ part of outbox
 pub fn Outbox.refresh(edit self, take fetched: Tree) {
   require @unanswered is none
 
+  @judge_edits(fetched)
+
   // Once its task has gone, a disputed delete mustn't pass to the work that's rescued from it.
   for id in @disputed_deletes() {
     if not fetched.has(id) { @withdraw(:delete(id)) }

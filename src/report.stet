@@ -55,12 +55,19 @@ pub fn queue(take box: Outbox) -> List<Text> {
   if lines.is_empty() { ["Nothing to send."] } else { lines }
 }
 
+fn describe_clash(theirs: Edit) -> Text {
+  if theirs.title is some(title) { return "renamed it to {quoted(title)}" }
+  if theirs.place is some(place) { return "moved it {describe_place(place)}" }
+  if theirs.is_done == true { "completed it" } else { "reopened it" }
+}
+
 fn describe_holdup(holdup: Holdup) -> Text {
   match holdup {
     :rejected(:by_server(reason)) => "rejected: {printf.replace_control_chars(reason)}"
     :rejected(:deleted_elsewhere(was)) => "conflict: it was task {was}, which someone has deleted"
     :rejected(:would_loop) => "conflict: the parent that you chose is now inside it"
     :rejected(:holds_kept_task) => "conflict: it now holds a task that you hadn't deleted"
+    :rejected(:clash(theirs, _)) => "conflict: someone has {describe_clash(theirs)}"
     :needs_parent(parent) => "waits for {parent} to be added"
     :contains(parent) => "waits for {parent} to be moved out of it"
     :has_subtasks => "waits for a subtask to be moved out of it"

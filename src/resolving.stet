@@ -1,12 +1,13 @@
 // How the user gets rid of a parked change, other than by fixing it.
 part of outbox
 
-// Lets the next sync send a task's rejected changes again, as they are.
+// Lets the next sync send a task's rejected changes again, as they are. They may overwrite what was
+// last fetched.
 pub fn Outbox.retry(edit self, named: Id) {
   // It releases that task's rejected changes, and touches nothing else.
   spec target = (old @current_id(named))
   claim succeeds == any piece: Part { (old self).is_rejected(target, piece) }
-  claim identical(self, Outbox { ..old self, rejections: @rejections })
+  claim identical(self, Outbox { ..old self, rejections: @rejections, starts: @starts })
   claim every other: Id, piece: Part {
     @is_rejected(other, piece) == ((old self).is_rejected(other, piece) and other != target)
   }
@@ -14,6 +15,7 @@ pub fn Outbox.retry(edit self, named: Id) {
   id = @current_id(named)
   if not Part.all.any(piece => @is_rejected(id, piece)) { fail Refusal.nothing_rejected(id) }
   for piece in Part.all { @rejections.swap_remove((id, piece)) }
+  @starts.swap_remove(id)
 }
 
 // Takes changes out of the queue, with those that can't stand without them. Returns them all.

@@ -85,6 +85,20 @@ pub fn Edit.without(self, done: Edit) -> Edit {
   }
 }
 
+// Returns the fields of this edit that `other` sets too, to any value.
+pub fn Edit.within(self, other: Edit) -> Edit {
+  Edit {
+    title: if other.title is none { none } else { @title },
+    place: if other.place is none { none } else { @place },
+    is_done: if other.is_done is none { none } else { @is_done },
+  }
+}
+
+// Returns the values that this edit would overwrite in a task, other than those it started from.
+pub fn Edit.clashes(self, start: Task, now: Task) -> Edit {
+  start.edit_toward(now).within(self).without(self)
+}
+
 // Returns an edit for each of its fields.
 pub fn Edit.split(self) -> List<Edit> {
   [Edit { title: @title }, Edit { place: @place }, Edit { is_done: @is_done }].filter(

@@ -1,0 +1,49 @@
+// What happens to a queued edit when someone else has changed the same field. It's parked for as
+// long as the server has neither the value that it started from nor the one that it sets.
+part of outbox
+
+// Returns a task that the server has, with the values that its queued edit started from.
+fn Outbox.start_of(self, id: Id) -> Task { @known[id].edited(@starts.get(id) else Edit {}) }
+
+// Starts these fields from the list that was last fetched.
+fn Outbox.restart(edit self, id: Id, fields: Edit) {
+  edit start = @starts.get(id) else return
+  start = start.without(start.within(fields))
+}
+
+// Parks each field that clashes with a list that's about to replace `known`, and releases each that
+// no longer does.
+fn Outbox.judge_edits(edit self, fetched: Tree) {
+  var starts = Map<Id, Edit>()
+  for id, mine in copy @edits {
+    now = fetched.get(id) else continue
+    start = @start_of(id)
+    theirs = mine.clashes(start, now)
+    @record_clash(id, :title, Edit { title: theirs.title })
+    @record_clash(id, :place, Edit { place: theirs.place })
+    @record_clash(id, :status, Edit { is_done: theirs.is_done })
+
+    replaced = now.edit_toward(start).within(mine)
+    if not replaced.is_empty() { starts[id] = replaced }
+  }
+
+  @starts = starts
+}
+
+// `theirs` is empty if the field doesn't clash. The server's rejection outlasts a clash.
+fn Outbox.record_clash(edit self, id: Id, piece: Part, theirs: Edit) {
+  rejected: Text? = match @rejections.get((id, piece)) {
+    none => none
+    some(:by_server(reason)) => reason
+    some(:clash(_, reason)) => reason
+    some(:would_loop | :deleted_elsewhere(_) | :holds_kept_task) => return
+  }
+
+  if not theirs.is_empty() {
+    @rejections[(id, piece)] = :clash(theirs, rejected)
+  } else if rejected is some(reason) {
+    @rejections[(id, piece)] = :by_server(reason)
+  } else {
+    @rejections.swap_remove((id, piece))
+  }
+}
