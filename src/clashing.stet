@@ -13,11 +13,11 @@ fn Outbox.restart(edit self, id: Id, fields: Edit) {
 
 // Parks each field that clashes with a list that's about to replace `known`, and releases each that
 // no longer does.
-fn Outbox.judge_edits(edit self, fetched: Tree) {
+fn Outbox.judge_edits(edit self, fetched: Tree, in_doubt: Call?) {
   var starts = Map<Id, Edit>()
   for id, mine in copy @edits {
     now = fetched.get(id) else continue
-    start = @start_of(id)
+    start = @start_of(id).edited(sent_to(id, in_doubt).found_in(now))
     theirs = mine.clashes(start, now)
     @record_clash(id, :title, Edit { title: theirs.title })
     @record_clash(id, :place, Edit { place: theirs.place })
@@ -28,6 +28,10 @@ fn Outbox.judge_edits(edit self, fetched: Tree) {
   }
 
   @starts = starts
+}
+
+fn sent_to(id: Id, call: Call?) -> Edit {
+  if call is some(:update(target, sent)) and target == id { sent } else { Edit {} }
 }
 
 // `theirs` is empty if the field doesn't clash. The server's rejection outlasts a clash.
@@ -46,4 +50,20 @@ fn Outbox.record_clash(edit self, id: Id, piece: Part, theirs: Edit) {
   } else {
     @rejections.swap_remove((id, piece))
   }
+}
+
+// Whether repeating an unanswered edit could overwrite someone else's value in this list.
+pub fn Outbox.would_overwrite(self, id: Id, sent: Edit, fetched: Tree) -> Bool {
+  fetched.get(id) is some(now) and not sent.clashes(@start_of(id), now).is_empty()
+}
+
+// Records that the unanswered edit was accepted, given a list that was fetched afterwards. It may
+// have landed long before, so a field that someone has changed since stays queued, and clashes.
+pub fn Outbox.land_repeated(edit self, id: Id, sent: Edit, take fetched: Tree) {
+  undone = fetched.get(id).map(now => sent.missing_from(now)) else Edit {}
+  still_wanted = @queued_edit(id).within(undone)
+  @unanswered = none
+  @land(:update(id, sent))
+  @fold_in(id, still_wanted)
+  @refresh(fetched)
 }

@@ -1385,3 +1385,115 @@ test "their title can't control the terminal" {
     expect ok("pull; queue").ends_with("renamed it to \"a\u{fffd}b\u{fffd}\")\n")
   })
 }
+
+// ## Clashes and lost replies
+
+// The sync fetches the list, but each try of its first write is cut off before the server acts.
+fn sync_without_arriving() { expect sync_against(0).exit_code == 3 }
+
+test "my own call's landing is no clash, whatever its repeat gets" {
+  status = each<u16?>(none, 403, 500)
+  later = each("Milan", "Hotel")
+  with_tool(() => {
+    pull_tasks([("Hotel", "")])
+    _ = ok("rename 1 Rome")
+    sync_without_reply()
+    _ = ok("rename 1 {later}")
+    Peers.intercept(status.map(code => FakeResponse { status: code }))
+    if status is not none { _ = ok("pull") }
+
+    Peers.intercept(none)
+    _ = ok("sync")
+    expect Peers.list.lines() == ["{later} false"]
+  })
+}
+
+test "it's a clash if I dropped that call" {
+  with_tool(() => {
+    pull_tasks([("Hotel", "")])
+    _ = ok("rename 1 Rome")
+    sync_without_reply()
+    _ = ok("drop 1; rename 1 Milan")
+    expect_parked([`1: rename to "Milan"  (conflict: someone has renamed it to "Rome")`])
+  })
+}
+
+test "an unanswered edit isn't repeated over their change" {
+  has_landed = each(true, false)
+  first = each("pull", "list")
+  with_tool(() => {
+    pull_tasks([("Hotel", "")])
+    _ = ok("rename 1 Rome")
+    if has_landed { sync_without_reply() } else { sync_without_arriving() }
+    Peers.meddle(:rename(if has_landed { "Rome" } else { "Hotel" }, "Booked"))
+    _ = ok(first)
+    expect_parked([rome_or_booked])
+    expect Peers.list.lines() == ["Booked false"]
+  })
+}
+
+test "its other fields still go, and are no clash if they had landed" {
+  has_landed = each(true, false)
+  with_tool(() => {
+    pull_tasks([("Hotel", ""), ("Trip", ""), ("Home", "")])
+    _ = ok("rename 1 Rome; move 1 --under 2; done 1")
+    if has_landed { sync_without_reply() } else { sync_without_arriving() }
+    Peers.meddle(:rename(if has_landed { "Rome" } else { "Hotel" }, "Booked"))
+    _ = ok("move 1 --under 3")
+    expect run_command("sync").stdout.ends_with("Parked:\n  {rome_or_booked}\n")
+    expect Peers.list.lines() == ["Trip false", "Home false", ">Booked true"]
+  })
+}
+
+test "an unanswered edit is parked if it landed and someone undid it" {
+  with_tool(() => {
+    pull_tasks([("Call", "")])
+    _ = ok("done 1; rename 1 Ring")
+    sync_without_reply()
+    Peers.meddle(:mark("Ring", false))
+    expect ok("pull").starts_with("Sent 1: ")
+    expect_parked(["1: complete  (conflict: someone has reopened it)"])
+    expect Peers.list.lines() == ["Ring false"]
+  })
+}
+
+test "an edit stays unanswered unless there's a list before its repeat, and one after" {
+  lists = each(0, 1)
+  with_tool(() => {
+    pull_tasks([("Call", "")])
+    _ = ok("done 1")
+    sync_without_arriving()
+    Peers.limit_lists(lists)
+    outcome = run_command("sync")
+    expect outcome.exit_code == 3 and outcome.stderr.contains("task 1")
+    expect Peers.take_keys().size == lists
+
+    Peers.limit_lists(none)
+    expect ok("pull") == "Sent 1: complete\n[x] 1 Call\n" and Peers.take_writes().size == 1
+  })
+}
+
+test "an edit to a new task whose reply was lost starts from what that call sent" {
+  with_tool(() => {
+    _ = ok("add Hotel")
+    sync_without_reply()
+    Peers.meddle(:rename("Hotel", "Booked"))
+    _ = ok("rename t1 Rome; pull")
+    expect_parked([rome_or_booked])
+  })
+}
+
+test "whatever fails during a sync, an edit doesn't overwrite what they do next" {
+  with_tool(() => {
+    pull_tasks([("Hotel:a", "")])
+    _ = ok("rename 1 Hotel:mine")
+    _ = simulate(() => run_command("sync"))
+    scenarios.wait(1m)  // A call may still be on its way.
+    Peers.meddle(:rename("Hotel", "Hotel:theirs"))
+
+    // A power cut can undo a save that failed, so another is made before the queue is read.
+    is_queued = ok("add Milk; queue").contains("rename")
+    expect run_command("sync").exit_code == if is_queued { 4 } else { 0 }
+    expect Peers.list.lines() == ["Hotel:theirs false", "Milk false"]
+  })
+}

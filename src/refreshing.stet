@@ -2,10 +2,11 @@
 // longer fits is parked, as if the server had rejected it.
 part of outbox
 
-pub fn Outbox.refresh(edit self, take fetched: Tree) {
+// `in_doubt` is a call that has just been given up. Any of its values in the list are the user's.
+pub fn Outbox.refresh(edit self, take fetched: Tree, in_doubt: Call? = none) {
   require @unanswered is none
 
-  @judge_edits(fetched)
+  @judge_edits(fetched, in_doubt)
 
   // Once its task has gone, a disputed delete mustn't pass to the work that's rescued from it.
   for id in @disputed_deletes() {

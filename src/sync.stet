@@ -5,7 +5,7 @@ import ./outbox { Outbox }
 import ./plan
 import ./report
 import ./storage { Storage }
-import ./task { Attempt, Call, Id }
+import ./task { Attempt, Call, Edit, Id }
 import ./tree { Tree }
 
 type Session { server: Server, storage: Storage }
@@ -41,17 +41,43 @@ fn Session.catch_up(self, edit box: Outbox) {
   // A delete isn't repeated, since the task may hold others by now. The list shows whether it
   // landed, and if it didn't, it's planned again.
   if box.unanswered?.call is some(:delete(_)) { box.requeue_unanswered() }
-  if copy box.unanswered is some(attempt) and @repeat(edit box, attempt) is some(reason) {
+  unanswered = copy box.unanswered
+  if unanswered is some(attempt) and attempt.call is :update(id, sent) {
+    @repeat_edit(edit box, attempt, id, sent)
+  } else if unanswered is some(attempt) and @repeat_addition(edit box, attempt) is some(reason) {
     @settle_by_list(edit box, attempt.call, reason)
   } else {
     box.refresh(@server.fetch())
   }
 }
 
+// If an unanswered edit didn't land, its repeat will, so the list has to show no clash first. That
+// list can't tell an edit that never landed from one that someone has undone, but the next can.
+fn Session.repeat_edit(self, edit box: Outbox, attempt: Attempt, id: Id, sent: Edit) {
+  call = attempt.call
+  fetched = @server.fetch() catch missing { fail NoAnswer { ..missing, about: id } }
+  if box.would_overwrite(id, sent, fetched) {
+    box.requeue_unanswered()
+    box.refresh(fetched, in_doubt: call)
+    return
+  }
+
+  @storage.save(box)
+  match @server.send(attempt) {
+    :accepted(_) => {
+      box.land_repeated(id, sent, @fetch_after(call, "it was accepted"))
+      @storage.save(box)
+      Console.print(report.sent(call, id))
+    }
+    :rejected(reason) | :failed(reason) | :not_found(reason) =>
+      @settle_by_list(edit box, call, reason)
+  }
+}
+
 // A call that got no answer may have landed. The server knows it by its key, so it's safe to ask
 // again, and nothing else can be planned until the answer is known. Returns the reason if it's
 // refused or gets a 500.
-fn Session.repeat(self, edit box: Outbox, unanswered: Attempt) -> Text? {
+fn Session.repeat_addition(self, edit box: Outbox, unanswered: Attempt) -> Text? {
   var refusal: Text? = none
   for attempt in box.attempts_ahead_of(unanswered) + [unanswered] {
     @storage.save(box)
@@ -73,7 +99,7 @@ fn Session.repeat(self, edit box: Outbox, unanswered: Attempt) -> Text? {
 fn Session.settle_by_list(self, edit box: Outbox, call: Call, reason: Str) {
   fetched = @fetch_after(call, reason)
   box.reject_unanswered(reason)
-  box.refresh(fetched)  // This forgets a delete whose task has gone.
+  box.refresh(fetched, in_doubt: call)  // This forgets a delete whose task has gone.
   if call is :delete(id) and not box.known.has(id) { Console.print(report.sent(call, id)) }
 }
 

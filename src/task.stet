@@ -94,6 +94,12 @@ pub fn Edit.within(self, other: Edit) -> Edit {
   }
 }
 
+// Returns the fields of this edit whose values the task lacks.
+pub fn Edit.missing_from(self, task: Task) -> Edit { task.edit_toward(task.edited(self)) }
+
+// Returns the fields of this edit whose values the task has.
+pub fn Edit.found_in(self, task: Task) -> Edit { @without(@missing_from(task)) }
+
 // Returns the values that this edit would overwrite in a task, other than those it started from.
 pub fn Edit.clashes(self, start: Task, now: Task) -> Edit {
   start.edit_toward(now).within(self).without(self)
