@@ -30,6 +30,17 @@ fn Outbox.judge_edits(edit self, fetched: Tree, in_doubt: Call?) {
   @starts = starts
 }
 
+// Returns the values that other people have given to tasks since the last fetch.
+fn Outbox.edits_by_others(self, fetched: Tree, in_doubt: Call?) -> Map<Id, Edit> {
+  var theirs = Map<Id, Edit>()
+  for id, was in @known {
+    change = was.edit_toward(fetched.get(id) else continue).without(sent_to(id, in_doubt))
+    if not change.is_empty() { theirs[id] = change }
+  }
+
+  theirs
+}
+
 fn sent_to(id: Id, call: Call?) -> Edit {
   if call is some(:update(target, sent)) and target == id { sent } else { Edit {} }
 }

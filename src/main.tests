@@ -404,7 +404,7 @@ test "a later delete spares a task that's in the list which was fetched after a 
     expect sync_against(404).stdout == """
       Parked:
         1: delete  (rejected: status 404)
-        2: delete  (conflict: it now holds a task that you hadn't deleted)
+        2: delete  (conflict: someone has changed what it would take)
 
       """
   })
@@ -1062,7 +1062,7 @@ test "a delete is parked if someone has put one of my tasks under it" {
   with_tool(() => {
     _ = ok("add Old; add Socks; sync; delete 1")
     Peers.meddle(:move("Socks", "Old"))
-    expect run_command("sync").stdout.contains("it now holds a task that you hadn't deleted")
+    expect run_command("sync").stdout.contains("someone has changed what it would take")
     expect Peers.list.items.size == 2
     expect ok("retry 1; sync; list") == "No tasks.\n"
   })
@@ -1080,7 +1080,7 @@ test "so is a delete that got no answer before they did" {
     _ = run_command(command)
     expect Peers.list.lines() == ["Old false", ">Socks false"]
     expect ok("queue")
-      == "Parked:\n  1: delete  (conflict: it now holds a task that you hadn't deleted)\n"
+      == "Parked:\n  1: delete  (conflict: someone has changed what it would take)\n"
   })
 }
 
@@ -1126,7 +1126,7 @@ test "a delete is parked if someone has added a task under it, however often I p
       stdout: """
         Sent 3: complete
         Parked:
-          1: delete  (conflict: it now holds a task that you hadn't deleted)
+          1: delete  (conflict: someone has changed what it would take)
 
         """,
     }
@@ -1495,5 +1495,80 @@ test "whatever fails during a sync, an edit doesn't overwrite what they do next"
     is_queued = ok("add Milk; queue").contains("rename")
     expect run_command("sync").exit_code == if is_queued { 4 } else { 0 }
     expect Peers.list.lines() == ["Hotel:theirs false", "Milk false"]
+  })
+}
+
+// ## Deletes of what someone else has changed
+
+const disputed_trip = "1: delete  (conflict: someone has changed what it would take)"
+
+// Queues the delete of 1 Trip, which holds 2 Bags, completed, and 3 Tickets, and was given 4 Hat.
+fn delete_trip() {
+  pull_tasks([("Trip", ""), ("Bags", "Trip"), ("Tickets", "Trip"), ("Hat", ""), ("Home", "")])
+  _ = ok("done 2; sync; move 4 --under 1; delete 1")
+}
+
+test "a delete is parked if someone renames or reopens a task that it would take" {
+  theirs = each(Change.rename(each("Trip", "Bags", "Hat"), "Locker"), Change.mark("Bags", false))
+  with_tool(() => {
+    delete_trip()
+    Peers.meddle(theirs)
+    _ = ok("pull; pull")
+    outcome = run_command("sync")
+    expect outcome.exit_code == 4 and outcome.stdout.contains(disputed_trip)
+    expect Peers.list.items.size == 5
+    expect ok("retry 1; sync; pull") == "[ ] 5 Home\n"
+  })
+}
+
+test "it isn't if they complete those tasks, move them about inside it, or change others" {
+  theirs = each(
+    Change.mark(each("Trip", "Tickets", "Hat"), true),
+    Change.move(each("Tickets", "Hat"), "Bags"),
+    Change.move("Trip", "Home"),
+    Change.rename("Home", "House"),
+  )
+  with_tool(() => {
+    delete_trip()
+    Peers.meddle(theirs)
+    _ = ok("pull; sync")
+    expect Peers.list.items.map(item => item.id) == [5]
+  })
+}
+
+test "nor if they rename a task that has been moved out of it" {
+  is_my_move = each(true, false)
+  with_tool(() => {
+    pull_tasks([("Trip", ""), ("Bags", "Trip")])
+    if is_my_move { _ = ok("move 2") } else { Peers.meddle(:move("Bags", none)) }
+    Peers.meddle(:rename("Bags", "Locker"))
+    expect ok("delete 1; sync; pull") == "[ ] 2 Locker\n"
+  })
+}
+
+test "nor for my own rename, whose reply was lost" {
+  status = each<u16?>(none, 403, 500)
+  with_tool(() => {
+    pull_tasks([("Trip", ""), ("Bags", "Trip")])
+    _ = ok("rename 2 Cases")
+    sync_without_reply()
+    Peers.intercept(status.map(code => FakeResponse { status: code }))
+    _ = ok("delete 1; pull")
+
+    Peers.intercept(none)
+    expect ok("sync; pull") == "No tasks.\n"
+  })
+}
+
+test "it stays parked if they undo the change, and a drop shows the tasks again" {
+  with_tool(() => {
+    pull_tasks([("Trip", "")])
+    _ = ok("delete 1")
+    sync_without_arriving()
+    Peers.meddle(:rename("Trip", "Holiday"))
+    _ = ok("pull")
+    Peers.meddle(:rename("Holiday", "Trip"))
+    expect run_command("sync").exit_code == 4
+    expect ok("drop 1; sync; pull") == "[ ] 1 Trip\n"
   })
 }

@@ -269,14 +269,18 @@ test "on a server that has moved on, the plan still does what every change would
   var expected = copy server
   for change in changes { expect expected.apply(change) }
 
-  // A delete needs a retry if it now holds one of their new tasks, and an edit if they gave its
-  // field a third value. Nothing else does.
+  // A delete needs a retry if it would take a task that they added, renamed or reopened, and an
+  // edit if they gave its field a third value. Nothing else does.
   before = copy box.known
   fetched = server.fetch()
   box.refresh(fetched)
   draft = box.draft()
-  arrivals = draft.keys().filter(id => draft[id].title.starts_with("other"))
-  var retried = box.deleted.intersection(tree.ancestors(draft, arrivals))
+  changed = fetched.keys().filter(id => {
+    was = before.get(id) else return true
+    was.title != fetched[id].title or (was.is_done and not fetched[id].is_done)
+  })
+
+  var retried = box.deleted.intersection(tree.ancestors(draft, changed).union(Set.of(changed)))
   for id, was in before {
     now = fetched[id]
     if not [was.title, draft[id].title].has(now.title) { retried.add(id) }

@@ -7,6 +7,8 @@ pub fn Outbox.refresh(edit self, take fetched: Tree, in_doubt: Call? = none) {
   require @unanswered is none
 
   @judge_edits(fetched, in_doubt)
+  theirs = @edits_by_others(fetched, in_doubt)
+  revived = theirs.keys().filter(id => is_sign_of_life(theirs[id]))
 
   // Once its task has gone, a disputed delete mustn't pass to the work that's rescued from it.
   for id in @disputed_deletes() {
@@ -20,8 +22,12 @@ pub fn Outbox.refresh(edit self, take fetched: Tree, in_doubt: Call? = none) {
   @real_ids.retain((_, id) => @known.has(id))
   @update_doubts(unseen)
   @park_conflicts(was_kept + unseen)
+  @dispute_deletes_of(revived)
   @overdue = @overdue.filter(change => @is_pending(change))
 }
+
+// Someone who renames or reopens a task still wants it.
+fn is_sign_of_life(theirs: Edit) -> Bool { theirs.title is not none or theirs.is_done == false }
 
 // Parks each move that makes a loop, and each delete that would take one of these tasks.
 fn Outbox.park_conflicts(edit self, spared: [Id]) {
@@ -38,7 +44,18 @@ fn Outbox.dispute_deletes_above(edit self, ids: [Id]) {
   for id in @deletes_above(@draft(), ids) { @rejections[(id, :deletion)] = :holds_kept_task }
 }
 
-// Returns the deletes that are parked because they would take a task that the user hadn't deleted.
+// Parks each delete of one of these tasks, or of a task that holds one.
+fn Outbox.dispute_deletes_of(edit self, ids: [Id]) {
+  if ids.is_empty() { return }
+  for id in ids {
+    if @deleted.has(id) { @rejections[(id, :deletion)] = :holds_kept_task }
+  }
+
+  @dispute_deletes_above(ids)
+}
+
+// Returns the deletes that are parked because they would take a task that the user hadn't deleted,
+// or that someone has renamed or reopened since.
 fn Outbox.disputed_deletes(self) -> Set<Id> {
   @deleted.filter(id => @rejections.get((id, :deletion)) is some(:holds_kept_task))
 }

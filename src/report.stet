@@ -66,7 +66,7 @@ fn describe_holdup(holdup: Holdup) -> Text {
     :rejected(:by_server(reason)) => "rejected: {printf.replace_control_chars(reason)}"
     :rejected(:deleted_elsewhere(was)) => "conflict: it was task {was}, which someone has deleted"
     :rejected(:would_loop) => "conflict: the parent that you chose is now inside it"
-    :rejected(:holds_kept_task) => "conflict: it now holds a task that you hadn't deleted"
+    :rejected(:holds_kept_task) => "conflict: someone has changed what it would take"
     :rejected(:clash(theirs, _)) => "conflict: someone has {describe_clash(theirs)}"
     :needs_parent(parent) => "waits for {parent} to be added"
     :contains(parent) => "waits for {parent} to be moved out of it"
