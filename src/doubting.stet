@@ -64,6 +64,7 @@ pub fn Outbox.land_late(edit self, call: Call) {
 fn Outbox.merge(edit self, temporary: Id, sent: Task, id: Id) {
   wanted = copy @added.get(temporary) else return  // Deleting one of the two leaves the other.
   var change = sent.edit_toward(wanted)
+  old_draft = @draft()
   kept = @kept()
   shown = @shown()
   if shown.has(temporary) and not shown.has(id) {
@@ -75,7 +76,7 @@ fn Outbox.merge(edit self, temporary: Id, sent: Task, id: Id) {
   @fold_in(id, change)
   @unpark(:update(id, change))
   @swap_id(temporary, id)
-  @park_conflicts(kept.keys().map(other => @current_id(other)))
+  @park_conflicts(kept.keys().map(other => @current_id(other)), old_draft, revived: Set())
 }
 
 // Takes back a task's delete, but not for the subtasks that the user deleted with it.

@@ -78,8 +78,9 @@ fn run(command: Command) -> u8 {
     :queue => print_lines(report.queue(storage.peek()))
     :pull => print_lines(report.task_list(sync.pull()))
     :sync => {
-      parked = plan.make(sync.run()).parked()
-      print_lines(report.parked_section(parked))
+      box = sync.run()
+      parked = plan.make(box).parked()
+      print_lines(report.parked_section(parked, box.known))
       if not parked.is_empty() { return 4 }
       Console.print("Nothing is left to send.")
     }

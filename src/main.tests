@@ -405,6 +405,7 @@ test "a later delete spares a task that's in the list which was fetched after a 
       Parked:
         1: delete  (rejected: status 404)
         2: delete  (conflict: someone has changed what it would take)
+          3 "Passport"
 
       """
   })
@@ -1080,7 +1081,7 @@ test "so is a delete that got no answer before they did" {
     _ = run_command(command)
     expect Peers.list.lines() == ["Old false", ">Socks false"]
     expect ok("queue")
-      == "Parked:\n  1: delete  (conflict: someone has changed what it would take)\n"
+      == "Parked:\n  1: delete  (conflict: someone has changed what it would take)\n    2 \"Socks\"\n"
   })
 }
 
@@ -1127,6 +1128,7 @@ test "a delete is parked if someone has added a task under it, however often I p
         Sent 3: complete
         Parked:
           1: delete  (conflict: someone has changed what it would take)
+            4 "Passport"
 
         """,
     }
@@ -1160,6 +1162,7 @@ test "dropping a move doesn't hand a task that I never saw to another delete" {
     Peers.pin([])
     _ = ok("drop 2")
     expect run_command("sync").exit_code == 4
+    expect ok("queue").contains("{disputed_trip}\n    4 \"Passport\"\n  3: delete")
     expect Peers.list.lines() == ["Trip false", ">Bags false", ">>Passport false", "Old false"]
   })
 }
@@ -1570,5 +1573,120 @@ test "it stays parked if they undo the change, and a drop shows the tasks again"
     Peers.meddle(:rename("Holiday", "Trip"))
     expect run_command("sync").exit_code == 4
     expect ok("drop 1; sync; pull") == "[ ] 1 Trip\n"
+  })
+}
+
+test "a parked delete names what has changed since I deleted or retried it" {
+  with_tool(() => {
+    pull_tasks([("Trip", ""), ("Bags", "Trip"), ("Tickets", "Trip"), ("Junk", "")])
+    _ = ok("delete 1; delete 4")
+    Peers.meddle(:rename("Bags", "Locker 4411"))
+    Peers.meddle(:mark("Tickets", true))
+    Peers.meddle(:mark("Junk", true))
+    Peers.meddle(:add("Passport", "Tickets"))
+    expect run_command("sync") == CommandResult {
+      exit_code: 4,
+      stdout: """
+        Sent 4: delete
+        Parked:
+          1: delete  (conflict: someone has changed what it would take)
+            2 "Locker 4411"
+            5 "Passport"
+
+        """,
+    }
+
+    expect ok("list") == "No tasks.\n1 change is parked. See `outbox queue`.\n"
+    _ = ok("retry 1")
+    Peers.meddle(:rename("Trip", "Holiday"))
+    expect_parked([disputed_trip, `  1 "Holiday"`])
+
+    _ = Peers.take_writes()
+    _ = ok("retry 1; sync")
+    expect Peers.take_writes().size == 1 and Peers.list.items.is_empty()
+  })
+}
+
+test "it names them over several pulls, by id, for as long as it would take them" {
+  with_tool(() => {
+    pull_tasks([("Trip", ""), ("Old", ""), ("Junk", "Old"), ("Hat", ""), ("Pin", "Hat")])
+    _ = ok("delete 1; delete 2")
+
+    // I had deleted this one too, so it parks nothing by itself.
+    Peers.meddle(:move("Junk", "Trip"))
+    Peers.meddle(:delete("Old"))
+    expect ok("pull; queue") == "1 call to send:\n  1: delete\n"
+
+    for number in 6..=10 { Peers.meddle(:add("New{number}", "Trip")) }
+    _ = ok("pull")
+    Peers.meddle(:move("Hat", "New10"))
+    Peers.meddle(:move("New6", none))
+    Peers.meddle(:delete("New7"))
+    Peers.meddle(:rename("New8", "a\nb"))
+    expect_parked([
+      disputed_trip,
+      `  3 "Junk"`,
+      `  4 "Hat"`,
+      `  5 "Pin"`,
+      "  8 \"a\u{fffd}b\"",
+      `  9 "New9"`,
+      `  10 "New10"`,
+    ])
+  })
+}
+
+test "it gives the server's title, and doesn't name my new tasks" {
+  with_tool(() => {
+    pull_tasks([("Trip", ""), ("Hat", "")])
+    _ = ok("delete 1; rename 2 Cap; add Pin --under 2")
+    Peers.meddle(:move("Hat", "Trip"))
+    expect ok("pull; queue").ends_with("{disputed_trip}\n    2 \"Hat\"\n")
+  })
+}
+
+test "a delete that holds a parked one names the same tasks, until it's retried itself" {
+  inner = "2: delete  (conflict: someone has changed what it would take)"
+  with_tool(() => {
+    pull_tasks([("Trip", ""), ("Bags", "Trip"), ("Hat", "Bags")])
+    _ = ok("delete 2")
+    Peers.meddle(:rename("Hat", "Cap"))
+    _ = ok("pull; delete 1")
+    expect_parked([disputed_trip, `  3 "Cap"`, inner, `  3 "Cap"`])
+
+    _ = ok("retry 1")
+    Peers.meddle(:rename("Trip", "Tour"))
+    expect_parked([disputed_trip, `  1 "Tour"`, inner, `  3 "Cap"`])
+  })
+}
+
+test "a delete that's dropped and made again starts afresh" {
+  with_tool(() => {
+    pull_tasks([("Trip", ""), ("Bags", "Trip")])
+    _ = ok("delete 1")
+    Peers.meddle(:rename("Bags", "Locker"))
+    _ = ok("pull; drop 1; delete 1")
+    Peers.meddle(:add("Passport", "Trip"))
+    expect_parked([disputed_trip, `  3 "Passport"`])
+  })
+}
+
+test "a file from before clashes has its changes start from its list" {
+  saved: [Str] = [
+    `{"known":{"1":{"title":"Trip","place":"top","is_done":false},`,
+    `"2":{"title":"Passport","place":{"under":"1"},"is_done":false},`,
+    `"3":{"title":"Hotel","place":"top","is_done":false}},"added":{},`,
+    `"edits":{"3":{"title":"Rome","is_done":true}},"deleted":["1"],`,
+    `"rejections":[[["1","deletion"],"holds_kept_task"]],`,
+    `"overdue":[],"doubts":[],"last_temporary":0,"real_ids":{}}`,
+  ]
+  hidden = "Parked:\n  {disputed_trip}\n    1 \"Trip\"\n    2 \"Passport\"\n"
+  with_tool(() => {
+    pull_tasks([("Trip", ""), ("Passport", "Trip"), ("Hotel", "")])
+    write_file("data/outbox.json", saved.join(""))
+    expect ok("queue").ends_with(hidden)
+
+    Peers.meddle(:rename("Hotel", "Booked"))
+    clash = `3: rename to "Rome"  (conflict: someone has renamed it to "Booked")`
+    expect run_command("sync").stdout == "Sent 3: complete\n{hidden}  {clash}\n"
   })
 }

@@ -3,7 +3,7 @@
 // Changes are folded as they're queued, so the queue has at most one addition or one edit for each
 // task. A delete only hides a task and what's under it. Their other changes are kept until the
 // delete lands, since the server may reject it.
-part clashing, doubting, landing, parking, refreshing, resolving, proofs/outbox
+part clashing, disputing, doubting, landing, parking, refreshing, resolving, proofs/outbox
 
 import json { Json }
 import ./serving
@@ -17,6 +17,7 @@ pub type Outbox {
   pub readonly deleted: Set<Id> = Set(),
   pub readonly rejections: Map<(Id, Part), Rejection> = Map(),
   starts: Map<Id, Edit> = Map(),  // the values that edits started from, where `known` has others
+  news: Map<Id, Set<Id>> = Map(),  // for each delete, the tasks that others have changed under it
   pub unanswered: Attempt? = none,  // a call that may have reached the server
   overdue: List<Call> = [],  // the changes still to be sent that an earlier run left unanswered
   doubts: List<Doubt> = [],  // the refused calls that may have created a task all the same
@@ -230,7 +231,7 @@ pub fn Outbox.delete(edit self, named: Id) {
   @prune(@draft(), gone: Set())
 
   // If the task holds a disputed delete, it holds tasks that the user neither deleted nor can see.
-  @dispute_deletes_above(@disputed_deletes().keys())
+  @dispute_deletes_above(@disputed_deletes().keys(), @all_news())
   proof if was_consistent { delete_is_shown(old self, marked, self, id, shown) }
 }
 

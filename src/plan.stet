@@ -335,7 +335,9 @@ pub fn drain<E>(edit box: Outbox, send: fn(edit Outbox, Call) -> Bool fails E) {
 }
 
 pub type Holdup = rejected(Rejection) | needs_parent(Id) | contains(Id) | has_subtasks
-pub data Parked { change: Call, holdup: Holdup, may_have_landed: Bool }
+
+// `news` has the tasks that a disputed delete would take, and that someone else has changed.
+pub data Parked { change: Call, holdup: Holdup, may_have_landed: Bool, news: List<Id> }
 
 // Returns the changes that the plan leaves behind, and why, with the rejected ones first.
 pub fn Plan.parked(self) -> List<Parked> {
@@ -349,10 +351,12 @@ pub fn Plan.parked(self) -> List<Parked> {
     if box.deleted.has(id) { changes.push(:delete(id)) }
   }
 
+  disputes = box.disputes()
   changes
     .map(change => {
       may_have_landed = not box.doubted_attempts(change.task()).is_empty()
-      Parked { change, holdup: holdup_of(box, change), may_have_landed }
+      news: List<Id> = if change is :delete(id) { disputes.get(id) else [] } else { [] }
+      Parked { change, holdup: holdup_of(box, change), may_have_landed, news }
     })
     .sorted_by(held => held.holdup is not :rejected(_))
 }

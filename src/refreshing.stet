@@ -8,7 +8,7 @@ pub fn Outbox.refresh(edit self, take fetched: Tree, in_doubt: Call? = none) {
 
   @judge_edits(fetched, in_doubt)
   theirs = @edits_by_others(fetched, in_doubt)
-  revived = theirs.keys().filter(id => is_sign_of_life(theirs[id]))
+  revived = Set.of(theirs.keys().filter(id => is_sign_of_life(theirs[id])))
 
   // Once its task has gone, a disputed delete mustn't pass to the work that's rescued from it.
   for id in @disputed_deletes() {
@@ -17,47 +17,26 @@ pub fn Outbox.refresh(edit self, take fetched: Tree, in_doubt: Call? = none) {
 
   @rescue_tasks_missing_from(fetched)
   was_kept = @kept().keys()
+  old_draft = @draft()
   unseen = fetched.keys().filter(id => not @known.has(id))
   @replace_known(fetched)
   @real_ids.retain((_, id) => @known.has(id))
   @update_doubts(unseen)
-  @park_conflicts(was_kept + unseen)
-  @dispute_deletes_of(revived)
+  @park_conflicts(was_kept + unseen, old_draft, revived)
   @overdue = @overdue.filter(change => @is_pending(change))
 }
 
-// Someone who renames or reopens a task still wants it.
-fn is_sign_of_life(theirs: Edit) -> Bool { theirs.title is not none or theirs.is_done == false }
-
-// Parks each move that makes a loop, and each delete that would take one of these tasks.
-fn Outbox.park_conflicts(edit self, spared: [Id]) {
+// Parks each move that makes a loop, and each delete that would take a task which is spared or
+// revived. `old_draft` is from before the list changed.
+fn Outbox.park_conflicts(edit self, spared: [Id], old_draft: Tree, revived: Set<Id>) {
   // A task at the top level can't be in a loop, and no delete can hide it.
   while @looping_move(@draft()) is some(id) {
     @fold_in(id, Edit { place: :top })
     @rejections[(id, :place)] = :would_loop
   }
 
-  @dispute_deletes_above(spared)
-}
-
-fn Outbox.dispute_deletes_above(edit self, ids: [Id]) {
-  for id in @deletes_above(@draft(), ids) { @rejections[(id, :deletion)] = :holds_kept_task }
-}
-
-// Parks each delete of one of these tasks, or of a task that holds one.
-fn Outbox.dispute_deletes_of(edit self, ids: [Id]) {
-  if ids.is_empty() { return }
-  for id in ids {
-    if @deleted.has(id) { @rejections[(id, :deletion)] = :holds_kept_task }
-  }
-
-  @dispute_deletes_above(ids)
-}
-
-// Returns the deletes that are parked because they would take a task that the user hadn't deleted,
-// or that someone has renamed or reopened since.
-fn Outbox.disputed_deletes(self) -> Set<Id> {
-  @deleted.filter(id => @rejections.get((id, :deletion)) is some(:holds_kept_task))
+  @record_news(old_draft, revived)
+  @dispute_deletes_above(spared, news: Set())
 }
 
 // Returns the tasks that the user may still want: those that are shown, and those that only a

@@ -3,7 +3,7 @@ import printf
 import ./outbox { Outbox }
 import ./plan { Holdup, Parked }
 import ./task { Call, Edit, Id, Place }
-import ./tree
+import ./tree { Tree }
 
 fn quoted(title: Str) -> Text { "\"{printf.replace_control_chars(title)}\"" }
 
@@ -51,7 +51,7 @@ pub fn queue(take box: Outbox) -> List<Text> {
   planned = plan.make(box)
   calls = planned.calls
   lines += section("{calls.size.with_noun("call", "calls")} to send", calls.map(describe))
-  lines += parked_section(planned.parked())
+  lines += parked_section(planned.parked(), box.known)
   if lines.is_empty() { ["Nothing to send."] } else { lines }
 }
 
@@ -74,10 +74,12 @@ fn describe_holdup(holdup: Holdup) -> Text {
   }
 }
 
-pub fn parked_section(parked: [Parked]) -> List<Text> {
-  section("Parked", parked.map(held => {
+// `known` is the server's list.
+pub fn parked_section(parked: [Parked], known: Tree) -> List<Text> {
+  section("Parked", parked.flat_map(held => {
     warning = if held.may_have_landed { "; the server may have it already" } else { "" }
-    "{describe(held.change)}  ({describe_holdup(held.holdup)}{warning})"
+    ["{describe(held.change)}  ({describe_holdup(held.holdup)}{warning})"]
+      + held.news.map(id => "  {id} {quoted(known[id].title)}")
   }))
 }
 

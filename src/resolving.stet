@@ -7,7 +7,13 @@ pub fn Outbox.retry(edit self, named: Id) {
   // It releases that task's rejected changes, and touches nothing else.
   spec target = (old @current_id(named))
   claim succeeds == any piece: Part { (old self).is_rejected(target, piece) }
-  claim identical(self, Outbox { ..old self, rejections: @rejections, starts: @starts })
+  claim identical(self, Outbox {
+    ..old self,
+    rejections: @rejections,
+    starts: @starts,
+    news: @news,
+  })
+
   claim every other: Id, piece: Part {
     @is_rejected(other, piece) == ((old self).is_rejected(other, piece) and other != target)
   }
@@ -16,6 +22,7 @@ pub fn Outbox.retry(edit self, named: Id) {
   if not Part.all.any(piece => @is_rejected(id, piece)) { fail Refusal.nothing_rejected(id) }
   for piece in Part.all { @rejections.swap_remove((id, piece)) }
   @starts.swap_remove(id)
+  @news.swap_remove(id)
 }
 
 // Takes changes out of the queue, with those that can't stand without them. Returns them all.
@@ -32,6 +39,7 @@ pub fn Outbox.drop(edit self, changes: [Call]) -> List<Call> {
   shown = @shown()
   was_shown = shown.keys()
   disputed = @disputed_deletes().keys() + @kept().keys().filter(id => not shown.has(id))
+  news = @all_news()
   var dropped = List<Call>(), next = copy changes
   while not next.is_empty() {
     invariant every change in changes {
@@ -60,7 +68,7 @@ pub fn Outbox.drop(edit self, changes: [Call]) -> List<Call> {
   }
 
   // What a disputed delete was sparing may now be back under another of the user's deletes.
-  @dispute_deletes_above(disputed)
+  @dispute_deletes_above(disputed, news)
 
   prove every list: Tree {
     if (old self).shows(list) and not changes.is_empty() { @hides_none_of(list.keys()) }
@@ -144,7 +152,10 @@ fn Outbox.withdraw(edit self, change: Call) {
   match change {
     :create(id, _) => @added.swap_remove(id)
     :update(id, fields) => @set_edit(id, @queued_edit(id).without(fields))
-    :delete(id) => @deleted.swap_remove(id)
+    :delete(id) => {
+      @deleted.swap_remove(id)
+      @news.swap_remove(id)
+    }
   }
 
   @unpark(change)

@@ -142,7 +142,7 @@ fn push_children(edit stack: List<Row>, children: Map<Place, List<Id>>, place: P
   }
 }
 
-table creation_order(id: Id) -> (Int, Int) {
+pub table creation_order(id: Id) -> (Int, Int) {
   :real(number)      => (0, number)
   :temporary(number) => (1, number)
 }
@@ -168,6 +168,21 @@ pub fn without(tree: Tree, removed: Set<Id>) -> Tree {
   prove every id, item in rest { tree.get(id) == item }
   proof listed_tree_is_proper(rest, rows)
   rest
+}
+
+// Returns each of these tasks that's in the tree, with a set of it and all that's under it.
+pub fn families(tree: Tree, roots: Set<Id>) -> Map<Id, Set<Id>> {
+  if roots.is_empty() { return Map() }
+
+  children = children_in(tree, Set())
+  Map.of(roots.keys().filter(root => tree.has(root)), root => {
+    var family = Set<Id>(), waiting: List<Id> = [root]
+    while waiting.pop() is some(id) {
+      if family.add(id) and children.get(:under(id)) is some(below) { waiting.extend(below) }
+    }
+
+    (root, family)
+  })
 }
 
 // Whether `place` is under `ancestor`, at any depth. It's safe to ask of a tree that isn't sound.
