@@ -63,6 +63,10 @@ fn Outbox.record_clash(edit self, id: Id, piece: Part, theirs: Edit) {
   }
 }
 
+fn Outbox.has_clashing_move(self, id: Id) -> Bool {
+  @rejections.get((id, :place)) is some(:clash(_, _)) and not @deleted.has(id)
+}
+
 // Whether repeating an unanswered edit could overwrite someone else's value in this list.
 pub fn Outbox.would_overwrite(self, id: Id, sent: Edit, fetched: Tree) -> Bool {
   fetched.get(id) is some(now) and not sent.clashes(@start_of(id), now).is_empty()

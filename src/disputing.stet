@@ -49,9 +49,25 @@ fn Outbox.record_news(edit self, old_draft: Tree, revived: Set<Id>) {
 
 // Disputes each delete that holds one of these tasks, and passes it the news of other deletes.
 fn Outbox.dispute_deletes_above(edit self, ids: [Id], news: Set<Id>) {
-  for id in @deletes_above(@draft(), ids) {
-    if not @is_disputed(id) and not @news.has(id) { @news[id] = Set() }
-    if edit @news.get(id) is some(own) { own.add_all(news) }
-    @rejections[(id, :deletion)] = :holds_kept_task
+  for id in @deletes_above(@draft(), ids) { @dispute(id, news) }
+}
+
+fn Outbox.dispute(edit self, id: Id, news: Set<Id>) {
+  if not @is_disputed(id) and not @news.has(id) { @news[id] = Set() }
+  if edit @news.get(id) is some(own) { own.add_all(news) }
+  @rejections[(id, :deletion)] = :holds_kept_task
+}
+
+// A move under a deleted task is carried out by a delete. So if that move has just clashed, and
+// their place for the task is one that stays, the delete is disputed.
+fn Outbox.dispute_implied_deletes(edit self, contested: [Id]) {
+  if contested.is_empty() { return }
+
+  kept = @kept()
+  for id in contested {
+    if not kept.has(id) and tree.has_place(kept, @known[id].place) {
+      @deleted.add(id)
+      @dispute(id, news: Set())
+    }
   }
 }

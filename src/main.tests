@@ -1690,3 +1690,33 @@ test "a file from before clashes has its changes start from its list" {
     expect run_command("sync").stdout == "Sent 3: complete\n{hidden}  {clash}\n"
   })
 }
+
+test "a task that I moved under a deleted one isn't deleted if that move clashes" {
+  (choice, left) = each(("drop 4", "[ ] 5 Home\n  [ ] 4 Hat\n"), ("retry 4", "[ ] 5 Home\n"))
+  is_trip_gone = each(true, false)
+  with_tool(() => {
+    delete_trip()
+    Peers.meddle(:move("Hat", "Home"))
+    if is_trip_gone { Peers.meddle(:delete("Trip")) }
+    _ = ok("pull")
+    expect run_command("sync").exit_code == 4
+    expect_parked([
+      "4: move to the top level  (conflict: someone has moved it under 5)",
+      "4: delete  (conflict: someone has changed what it would take)",
+    ])
+
+    expect Peers.list.lines() == ["Home false", ">Hat false"]
+    expect ok("{choice}; sync; pull") == left
+  })
+}
+
+test "it is if I deleted it by its own id, or after fetching their move" {
+  (before, after) = each(("delete 2", "list"), ("list", "delete 1"))
+  with_tool(() => {
+    pull_tasks([("Trip", ""), ("Hat", ""), ("Home", "")])
+    _ = ok("move 2 --under 1; {before}")
+    Peers.meddle(:move("Hat", "Home"))
+    _ = ok("pull; {after}; sync")
+    expect not Peers.list.has(2)
+  })
+}
