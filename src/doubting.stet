@@ -3,8 +3,8 @@
 part of outbox
 
 // `arrivals` has the tasks that have turned up in a fetch since the call. No other task in the list
-// can be the one that it made.
-data Doubt { attempt: Attempt, arrivals: Set<Id> = Set() }
+// can be the one that it made. If one of them is, `theirs` has what other people have done to it.
+data Doubt { attempt: Attempt, arrivals: Set<Id> = Set(), theirs: Map<Id, Edit> = Map() }
 
 // Returns the calls that may have created a task, oldest first.
 pub fn Outbox.doubted_attempts(self, id: Id) -> List<Attempt> {
@@ -35,13 +35,14 @@ pub fn Outbox.may_have_made(self, attempt: Attempt, id: Id) -> Bool {
 // Records that a doubted call made the task `id`. The list was fetched after the server said so.
 pub fn Outbox.adopt(edit self, attempt: Attempt, id: Id, take fetched: Tree) {
   :create(temporary, sent) = attempt.call else panic("only a new task's call is doubted")
+  theirs = @doubts.first_where(doubt => doubt.attempt == attempt)?.theirs.get(id) else Edit {}
   @doubts.retain(doubt => doubt.attempt != attempt)
   for edit doubt in @doubts { doubt.arrivals.swap_remove(id) }
 
   if not fetched.has(id) {
     if @added.has(temporary) { @rejections[(temporary, :addition)] = :deleted_elsewhere(id) }
   } else if @known.has(id) {
-    @merge(temporary, sent, id)
+    @merge(temporary, sent, id, theirs)
   } else {
     @land_late(attempt.call)
     @swap_id(temporary, id)
@@ -60,8 +61,9 @@ pub fn Outbox.land_late(edit self, call: Call) {
 }
 
 // Makes one task of a new one and the server's copy of it, which the user has had as two. It takes
-// the changes and the subtasks of both, and where they clash the new task wins.
-fn Outbox.merge(edit self, temporary: Id, sent: Task, id: Id) {
+// the changes and the subtasks of both, and where the user changed both the new task wins. Its
+// changes start from what was sent wherever the copy has one of `theirs`, other people's values.
+fn Outbox.merge(edit self, temporary: Id, sent: Task, id: Id, theirs: Edit) {
   wanted = copy @added.get(temporary) else return  // Deleting one of the two leaves the other.
   var change = sent.edit_toward(wanted)
   old_draft = @draft()
@@ -74,6 +76,10 @@ fn Outbox.merge(edit self, temporary: Id, sent: Task, id: Id) {
 
   @forget(temporary)
   @fold_in(id, change)
+  @restart(id, change)
+  held = @known[id]
+  replaced = held.edit_toward(sent).within(theirs.found_in(held)).within(change)
+  @starts[id] = (@starts.get(id) else Edit {}).then(replaced)
   @unpark(:update(id, change))
   @swap_id(temporary, id)
   @park_conflicts(kept.keys().map(other => @current_id(other)), old_draft, revived: Set())
@@ -90,8 +96,18 @@ fn Outbox.undelete_alone(edit self, id: Id, kept: Tree) {
   @prune(draft, gone: Set())
 }
 
-// Forgets the doubts about tasks that are no longer new, and tells the rest what has turned up.
-fn Outbox.update_doubts(edit self, arrivals: [Id]) {
+// Forgets the doubts about tasks that are no longer new, and tells the rest what has turned up and
+// what other people have changed.
+fn Outbox.update_doubts(edit self, arrivals: [Id], theirs: Map<Id, Edit>) {
   @doubts.retain(doubt => @added.has(doubt.attempt.call.task()))
-  for edit doubt in @doubts { doubt.arrivals.extend(arrivals) }
+  for edit doubt in @doubts {
+    :create(_, sent) = doubt.attempt.call else panic("only a new task's call is doubted")
+    doubt.arrivals.extend(arrivals)
+    for id in arrivals { doubt.theirs[id] = sent.edit_toward(@known[id]) }
+    for id, change in theirs {
+      if doubt.arrivals.has(id) {
+        doubt.theirs[id] = (doubt.theirs.get(id) else Edit {}).then(change)
+      }
+    }
+  }
 }

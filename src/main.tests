@@ -778,6 +778,34 @@ test "a task takes the changes to the server's copy too, and wins where they cla
   })
 }
 
+test "it doesn't win over what someone else has done to the copy, whenever they did it" {
+  when = each("before it's listed", "before a pull", "before the sync")
+  with_tool(() => {
+    _ = ok("add Shop; sync; add Milk --under 1")
+    sync_without_reply()
+    if when == "before it's listed" { Peers.meddle(:rename("Milk", "Oat")) }
+    expect sync_against(403).exit_code == 4
+    _ = ok("rename t2 Cream; done t2")
+    if when != "before it's listed" { Peers.meddle(:rename("Milk", "Oat")) }
+    if when == "before a pull" { _ = ok("pull") }
+
+    expect run_command("sync").stdout
+      .ends_with("2: rename to \"Cream\"  (conflict: someone has renamed it to \"Oat\")\n")
+    expect Peers.list.lines() == ["Shop false", ">Oat true"]
+  })
+}
+
+test "my own accepted change to the copy is no clash, even if it replaced theirs" {
+  has_meddled = each(true, false)
+  with_tool(() => {
+    park_beside_copy()
+    if has_meddled { Peers.meddle(:rename("Milk", "Soy")) }
+    _ = ok("pull; rename 2 Oat")
+    expect run_command("sync").exit_code == 4
+    expect ok("pull; rename t2 Cream; sync; list") == "[ ] 1 Shop\n  [ ] 2 Cream\n"
+  })
+}
+
 test "a task that was moved under its own copy is parked as a loop" {
   with_tool(() => {
     park_beside_copy()

@@ -22,7 +22,7 @@ pub fn Outbox.refresh(edit self, take fetched: Tree, in_doubt: Call? = none) {
   unseen = fetched.keys().filter(id => not @known.has(id))
   @replace_known(fetched)
   @real_ids.retain((_, id) => @known.has(id))
-  @update_doubts(unseen)
+  @update_doubts(unseen, theirs)
   @park_conflicts(was_kept + unseen, old_draft, revived)
   @dispute_implied_deletes(contested)
   @overdue = @overdue.filter(change => @is_pending(change))
