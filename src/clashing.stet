@@ -14,8 +14,35 @@ fn Outbox.restart(edit self, id: Id, fields: Edit) {
 // Parks each field that clashes with a list that's about to replace `known`, and releases each that
 // no longer does.
 fn Outbox.judge_edits(edit self, fetched: Tree, in_doubt: Call?) {
+  // A field is parked exactly if it clashes, or was parked for some other reason.
+  claim every id: Id, piece: Part {
+    if (old self).judges(id, piece, fetched) {
+      @is_rejected(id, piece)
+        == ((old self).meets_third_value(id, piece, fetched[id], sent_to(id, in_doubt))
+          or (old self).is_held_anyway(id, piece))
+    } else {
+      @rejections.get((id, piece)) == (old @rejections).get((id, piece))
+    }
+  }
+
+  // No change is lost or altered.
+  claim identical(self, Outbox { ..old self, rejections: @rejections, starts: @starts })
+
   var starts = Map<Id, Edit>()
-  for id, mine in copy @edits {
+  ids = @edits.keys()
+  for at, id in ids {
+    invariant identical(self, Outbox { ..old self, rejections: @rejections })
+    invariant every other: Id, piece: Part {
+      if ids[..at].has(other) and (old self).judges(other, piece, fetched) {
+        @is_rejected(other, piece)
+          == ((old self).meets_third_value(other, piece, fetched[other], sent_to(other, in_doubt))
+            or (old self).is_held_anyway(other, piece))
+      } else {
+        @rejections.get((other, piece)) == (old @rejections).get((other, piece))
+      }
+    }
+
+    mine = @edits[id]
     now = fetched.get(id) else continue
     start = @start_of(id).edited(sent_to(id, in_doubt).found_in(now))
     theirs = mine.clashes(start, now)
@@ -28,6 +55,28 @@ fn Outbox.judge_edits(edit self, fetched: Tree, in_doubt: Call?) {
   }
 
   @starts = starts
+}
+
+spec fn Outbox.judges(self, id: Id, piece: Part, fetched: Tree) -> Bool {
+  piece is :title | :place | :status and @edits.has(id) and fetched.has(id)
+}
+
+// The user has changed this field, and the server's task has a value there that's neither theirs,
+// nor the one that they started from, nor the one that they sent.
+spec fn Outbox.meets_third_value(self, id: Id, piece: Part, now: Task, sent: Edit) -> Bool {
+  mine = @queued_edit(id)
+  start = @start_of(id)
+  @is_queued(id, piece) and match piece {
+    :title => now.title != start.title and mine.title != now.title and sent.title != now.title
+    :place => now.place != start.place and mine.place != now.place and sent.place != now.place
+    :status =>
+      now.is_done != start.is_done and mine.is_done != now.is_done and sent.is_done != now.is_done
+    :addition | :deletion => false
+  }
+}
+
+spec fn Outbox.is_held_anyway(self, id: Id, piece: Part) -> Bool {
+  @rejections.get((id, piece)) is some(rejection) and rejection is not :clash(_, none)
 }
 
 // Returns the values that other people have given to tasks since the last fetch.
@@ -47,6 +96,11 @@ fn sent_to(id: Id, call: Call?) -> Edit {
 
 // `theirs` is empty if the field doesn't clash. The server's rejection outlasts a clash.
 fn Outbox.record_clash(edit self, id: Id, piece: Part, theirs: Edit) {
+  claim @is_rejected(id, piece) == (not theirs.is_empty() or (old self).is_held_anyway(id, piece))
+  claim every key: (Id, Part) {
+    key == (id, piece) or @rejections.get(key) == (old @rejections).get(key)
+  }
+
   rejected: Text? = match @rejections.get((id, piece)) {
     none => none
     some(:by_server(reason)) => reason

@@ -27,6 +27,11 @@ claim before api.Server.send(_, attempt) {
   attempt.call is not :delete(_) or outbox.Outbox.refresh returned _
 }
 
+// Nor is an edit, even a repeated one, sent until this run has fetched the list.
+claim before api.Server.send(_, attempt) {
+  attempt.call is not :update(_, _) or api.Server.fetch returned _
+}
+
 claim never uses network except [api.Server.send, api.Server.fetch]
 
 // A task list that queues your changes until the server can be reached.
