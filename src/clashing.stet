@@ -118,7 +118,7 @@ fn Outbox.record_clash(edit self, id: Id, piece: Part, theirs: Edit) {
 }
 
 fn Outbox.has_clashing_move(self, id: Id) -> Bool {
-  @rejections.get((id, :place)) is some(:clash(_, _)) and not @deleted.has(id)
+  @rejections.get((id, :place)) is some(:clash(_, _))
 }
 
 // Whether repeating an unanswered edit could overwrite someone else's value in this list.

@@ -9,7 +9,9 @@ pub fn Outbox.refresh(edit self, take fetched: Tree, in_doubt: Call? = none) {
   @judge_edits(fetched, in_doubt)
   theirs = @edits_by_others(fetched, in_doubt)
   revived = Set.of(theirs.keys().filter(id => is_sign_of_life(theirs[id])))
-  contested = theirs.keys().filter(id => theirs[id].place is not none and @has_clashing_move(id))
+  contested = theirs.keys().filter(id => {
+    theirs[id].place is not none and @has_clashing_move(id) and not @deleted.has(id)
+  })
 
   // Once its task has gone, a disputed delete mustn't pass to the work that's rescued from it.
   for id in @disputed_deletes() {
