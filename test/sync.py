@@ -71,3 +71,18 @@ outbox("sync")
 assert len(server.calls) == 1 + 200 and len(server.tasks) == before + 1 == 5000
 assert outbox("list") == outbox("pull")
 print(f"200 changes took {queued - started:.1f} s to queue, {time.monotonic() - queued:.1f} s to sync")
+
+# Someone renames every task, after I've renamed one and deleted another with its subtasks.
+outbox("rename", 5, "Mine")
+outbox("delete", 1)
+for task in server.tasks.values():
+    task["title"] = "Theirs"
+taken = sorted(number for number in server.tasks if server.is_inside(number, 1))
+server.calls.clear()
+assert outbox("sync", code=4).splitlines() == [
+    "Parked:",
+    "  1: delete  (conflict: someone has changed what it would take)",
+    *(f'    {number} "Theirs"' for number in taken),
+    '  5: rename to "Mine"  (conflict: someone has renamed it to "Theirs")',
+]
+assert server.calls == ["GET /tasks"] and len(taken) > 1000
