@@ -73,16 +73,17 @@
   names all that it hides.
 - The tasks that such a delete hides still count as being in my list when others move or delete
   them. Any other delete of mine that comes to hold them is parked too.
-- A call is tried up to three times. One that's still unanswered is repeated first by the next
-  `sync` or `pull`, so a new task that's deleted in the meantime is still created, and then deleted.
-  Until then, only that call can be dropped. An unanswered delete isn't repeated first: if the
-  server's list still has the task, it's sent or parked like any other delete.
+- A call is tried up to three times. One that's still unanswered is settled by the next `sync` or
+  `pull` before any other is sent, so a new task that's deleted in the meantime is still created,
+  and then deleted. Until then, only that call can be dropped. An unanswered delete isn't repeated:
+  if the server's list still has the task, it's sent or parked like any other delete.
 - An unanswered edit is only repeated if a fetch shows that each of its fields has the value that it
   started from or the one that it sent. Otherwise each field is sent afresh or parked by itself.
 - The list is fetched again after that repeat, and the edit stays unanswered until it has been. A
   field that then lacks the value that was sent is parked, since someone has undone it.
 - If I delete a new task while its call is unanswered, and the repeat is refused or gets a 500, that
-  call is given up. Any copy shows in my list, where I can delete it.
+  call is given up. Any copy shows in my list, where I can delete it. One that turns up under a task
+  that I've deleted parks that delete, as anyone's task would.
 - If a repeated call is refused, it stays unanswered unless the list can then be fetched, since a
   proxy or a sign-in page may have refused it.
 - Each change that always gets a 500 stops one sync, and one more after each `retry`. A `pull` may
