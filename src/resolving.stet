@@ -18,6 +18,13 @@ pub fn Outbox.retry(edit self, named: Id) {
     @is_rejected(other, piece) == ((old self).is_rejected(other, piece) and other != target)
   }
 
+  // It agrees to nothing that others have done to any other task.
+  claim every other: Id {
+    other == target
+      or (@starts.get(other) == (old @starts).get(other)
+        and @news.get(other) == (old @news).get(other))
+  }
+
   id = @current_id(named)
   if not Part.all.any(piece => @is_rejected(id, piece)) { fail Refusal.nothing_rejected(id) }
   for piece in Part.all { @rejections.swap_remove((id, piece)) }
