@@ -1,10 +1,10 @@
 # Notes
 
 ## Open questions
-- **If I move a task under one that I delete, and someone moves it elsewhere, should it still be
-  deleted?** It isn't. Its move clashes, and the delete that only follows from that move is parked
-  too, until I retry or drop that task. The alternative is to treat it like a task that I deleted by
-  its own id, which goes wherever they've moved it.
+- **Should `restore` take back a delete that was sent and got no answer?** It doesn't, until a `pull`
+  shows that the server still has the tasks. Otherwise it could show tasks that then vanish, against
+  rules 1 and 6. The alternative is to restore them at once, and park them as new tasks if they've
+  gone.
 
 ## Rules that must always hold
 1. After a sync, the server has the list that I was shown, which is the list that sending every one
@@ -24,6 +24,9 @@
     or reopened, unless I made, fixed or retried that change after fetching theirs.
 11. If nobody else changes the list and I drop no unanswered call, nothing clashes. If no call fails
     either, looking for clashes adds no call and changes none.
+12. If I delete one of the server's tasks and restore it straight away, the list and the next sync's
+    calls are as if I'd done neither.
+13. `restore` takes no task out of my list.
 
 ## Other rules
 - A new task is one change, with all that was done to it offline. So a task that was added and then
@@ -73,6 +76,18 @@
   names all that it hides.
 - The tasks that such a delete hides still count as being in my list when others move or delete
   them. Any other delete of mine that comes to hold them is parked too.
+- If I move a task under one that I delete, and someone moves it elsewhere, it isn't deleted. Its
+  move clashes, and the delete that only follows from that move is parked too, until I retry or drop
+  that task, or restore the one that I deleted.
+- `restore` also takes back the deletes that only followed from that one. If an earlier version
+  queued the delete, those have to be restored by their own ids.
+- If a task is under several that I've deleted, `restore` names the outermost.
+- A task that I moved under a deleted one can be restored by its own id once that one has gone or
+  been forgotten. It comes back in that one's place.
+- If someone has moved a task from one of my deletes to another, restoring the first parks the
+  second, unless I've retried that since.
+- A subtask that someone deleted while my delete hid it doesn't come back, even if I'd edited it.
+  What I had put under it takes its place.
 - A call is tried up to three times. One that's still unanswered is settled by the next `sync` or
   `pull` before any other is sent, so a new task that's deleted in the meantime is still created,
   and then deleted. Until then, only that call can be dropped. An unanswered delete isn't repeated:
