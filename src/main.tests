@@ -1687,6 +1687,15 @@ test "a delete that holds a parked one names the same tasks, until it's retried 
   })
 }
 
+test "an unrelated delete doesn't park one that I've retried" {
+  with_tool(() => {
+    pull_tasks([("Trip", ""), ("Bags", "Trip"), ("Junk", "")])
+    _ = ok("delete 2")
+    Peers.meddle(:rename("Bags", "Locker"))
+    expect ok("pull; delete 1; retry 1; delete 3; sync; pull") == "No tasks.\n"
+  })
+}
+
 test "a delete that's dropped and made again starts afresh" {
   with_tool(() => {
     pull_tasks([("Trip", ""), ("Bags", "Trip")])

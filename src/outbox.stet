@@ -231,7 +231,12 @@ pub fn Outbox.delete(edit self, named: Id) {
   @prune(@draft(), gone: Set())
 
   // If the task holds a disputed delete, it holds tasks that the user neither deleted nor can see.
-  @dispute_deletes_above(@disputed_deletes().keys(), @all_news())
+  // Earlier deletes hold no more than they did, so they're left as they are.
+  news = @all_news()
+  for holder in @deletes_above(@draft(), @disputed_deletes().keys()) {
+    if shown.has(holder) { @dispute(holder, news) }
+  }
+
   proof if was_consistent { delete_is_shown(old self, marked, self, id, shown) }
 }
 
