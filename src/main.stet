@@ -43,6 +43,7 @@ type Command =
   | done(id: Id)                  // complete a task
   | reopen(id: Id)                // mark a task as not done
   | delete(id: Id)                // delete a task and its subtasks
+  | restore(id: Id)               // take back a delete that is queued or parked
   | queue                         // show the calls that a sync would make, and what is parked
   | pull                          // fetch the server's list, and show it with the queued changes
   | sync                          // send the queued changes to the server
@@ -80,6 +81,10 @@ fn run(command: Command) -> u8 {
     :done(id) => change(id, Edit { is_done: true })
     :reopen(id) => change(id, Edit { is_done: false })
     :delete(id) => storage.update((edit box) => box.delete(id))
+    :restore(id) => Console.print(storage.update((edit box) => {
+      restored = box.restore(id)
+      report.restored(restored, box.wanted(restored) else panic("it has just been restored"))
+    }))
     :queue => print_lines(report.queue(storage.peek()))
     :pull => print_lines(report.task_list(sync.pull()))
     :sync => {

@@ -1758,6 +1758,154 @@ test "it is if I deleted it by its own id, or after fetching their move" {
   })
 }
 
+// ## Restoring
+
+fn expect_no_call() {
+  since = checkpoint()
+  expect ok("sync") == "Nothing is left to send.\n" and since.outgoing_calls("").is_empty()
+}
+
+fn expect_not_restored(id: Str, message: Str) {
+  saved = read_file("data/outbox.json")
+  expect run_command("restore {id}") == refusal(message)
+  expect read_file("data/outbox.json") == saved
+}
+
+fn no_task_to_restore(id: Str) -> Text {
+  "there's no task {id}: one that the server has deleted, or never had, can't be restored"
+}
+
+test "a restored task comes back with its subtasks, and needs no call" {
+  with_tool(() => {
+    pull_tasks([("Trip", ""), ("Bags", "Trip"), ("Tickets", "Trip")])
+    Peers.meddle(:mark("Tickets", true))
+    before = ok("pull")
+    expect ok("delete 1; restore 1") == "Restored 1 \"Trip\"\n" and ok("list") == before
+    expect_no_call()
+  })
+}
+
+test "it comes back with my other changes" {
+  with_tool(() => {
+    pull_tasks([("Trip", ""), ("Bags", "Trip")])
+    expect ok("rename 2 Cases; add Passport --under 1; delete 1; restore 1; list") == """
+      [ ] 1 Trip
+        [ ] 2 Cases  (queued)
+        [ ] t1 Passport  (queued)
+
+      """
+
+    _ = ok("sync")
+    expect Peers.take_writes().size == 2
+    expect Peers.list.lines() == ["Trip false", ">Cases false", ">Passport false"]
+  })
+}
+
+test "a subtask that I deleted separately stays deleted, and one that I moved out stays out" {
+  with_tool(() => {
+    pull_tasks([("Trip", ""), ("Bags", "Trip"), ("Tickets", "Trip"), ("Keys", "Trip")])
+    _ = ok("delete 2; move 4; delete 1")
+    expect_not_restored("2", "task 2 is under a deleted task, so restore 1 first")
+    expect_not_restored("3", "task 3 is under a deleted task, so restore 1 first")
+    expect ok("restore 1; list") == "[ ] 1 Trip\n  [ ] 3 Tickets\n[ ] 4 Keys  (queued)\n"
+
+    _ = ok("sync")
+    expect Peers.take_writes() == [`PATCH tasks 4 {"parent":null}`, "DELETE tasks 2"]
+  })
+}
+
+test "the outermost delete has to be taken back first" {
+  with_tool(() => {
+    pull_tasks([("Trip", ""), ("Bags", "Trip")])
+    before = ok("add Hat --under 2; list")
+    _ = ok("delete 2; delete 1")
+    expect_not_restored("t1", "task t1 is under a deleted task, so restore 1 first")
+    _ = ok("restore 1")
+    expect_not_restored("t1", "task t1 is under a deleted task, so restore 2 first")
+    expect ok("restore 2; list") == before
+  })
+}
+
+test "a parked delete can be taken back, which shows what has been fetched" {
+  with_tool(() => {
+    pull_tasks([("Trip", ""), ("Bags", "Trip")])
+    _ = ok("delete 1")
+    Peers.meddle(:rename("Bags", "Locker"))
+    expect_parked([disputed_trip, `  2 "Locker"`])
+    expect ok("restore 1; list") == "[ ] 1 Trip\n  [ ] 2 Locker\n"
+    expect ok("queue") == "Nothing to send.\n"
+    expect_no_call()
+  })
+}
+
+test "the task's other parked changes stay parked, and its title is the one in the list" {
+  with_tool(() => {
+    park_rome()
+    expect ok("delete 1; restore 1") == "Restored 1 \"Rome\"\n"
+    expect_parked([rome_or_booked])
+    expect ok("rename 1 'a\nb'; delete 1; restore 1") == "Restored 1 \"a\u{fffd}b\"\n"
+  })
+}
+
+test "a delete can be taken back after a sync that reached nobody, but not after one that sent it" {
+  with_tool(() => {
+    pull_tasks([("Trip", "")])
+    _ = ok("delete 1")
+    set_peer("server", :down)
+    expect run_command("sync").exit_code == 3
+    _ = ok("restore 1")
+
+    set_peer("server", :ok)
+    expect_no_call()
+    _ = ok("delete 1; sync")
+    expect_not_restored("1", no_task_to_restore("1"))
+    expect ok("list") == "No tasks.\n"
+  })
+}
+
+test "a swapped id can be restored, but not a task that's shown, forgotten or unknown" {
+  with_tool(() => {
+    expect ok("pull; add Milk; sync; delete t1; restore t1") == "Restored 1 \"Milk\"\n"
+    expect_not_restored("t1", "you haven't deleted task 1")
+    _ = ok("add Junk; delete t2")
+    expect_not_restored("t2", no_task_to_restore("t2"))
+    expect_no_call()
+    expect_not_restored("99", no_task_to_restore("99"))
+    expect run_command("restore").exit_code == 2 and run_command("restore x").exit_code == 2
+    expect ok("--help").contains("restore")
+  })
+}
+
+test "a task that I moved under a forgotten one is restored in that one's place" {
+  with_tool(() => {
+    pull_tasks([("Trip", ""), ("Hat", "")])
+    _ = ok("add Bags --under 1; move 2 --under t1; delete t1")
+    expect ok("delete 1; restore 1; list") == "[ ] 1 Trip\n"
+    expect ok("restore 2; sync; pull") == "[ ] 1 Trip\n  [ ] 2 Hat\n"
+  })
+}
+
+test "a subtask that someone has deleted meanwhile leaves its place to what I put under it" {
+  with_tool(() => {
+    pull_tasks([("Trip", ""), ("Bags", "Trip")])
+    _ = ok("rename 2 Cases; add Hat --under 2; delete 1")
+    Peers.meddle(:delete("Bags"))
+    expect ok("pull; restore 1; sync; pull") == "[ ] 1 Trip\n  [ ] 3 Hat\n"
+  })
+}
+
+test "a restore and a sync at once either keep the task or refuse" {
+  with_tool(() => {
+    pull_tasks([("Trip", "")])
+    _ = ok("delete 1")
+    commands = ["sync", "restore 1"]
+    outcomes = simulate(only: [], () => tasks.map_index(2, at => run_command(commands[at])))
+    is_kept = Peers.list.has(1)
+    expect outcomes[0].exit_code == 0 and outcomes[1].exit_code == if is_kept { 0 } else { 1 }
+    expect ok("list") == if is_kept { "[ ] 1 Trip\n" } else { "No tasks.\n" }
+  })
+}
+
 // ## Whole sessions with other people
 
 type Event =

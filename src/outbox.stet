@@ -3,7 +3,15 @@
 // Changes are folded as they're queued, so the queue has at most one addition or one edit for each
 // task. A delete only hides a task and what's under it. Their other changes are kept until the
 // delete lands, since the server may reject it.
-part clashing, disputing, doubting, landing, parking, refreshing, resolving, proofs/outbox
+part clashing
+part disputing
+part doubting
+part landing
+part parking
+part refreshing
+part resolving
+part restoring
+part proofs/outbox
 
 import json { Json }
 import ./serving
@@ -90,6 +98,9 @@ pub type Refusal =
   | nothing_rejected(Id)
   | nothing_parked(Id)
   | call_unanswered(Id)
+  | nothing_to_restore(Id)
+  | not_deleted(Id)
+  | under_deleted(id: Id, holder: Id)
 
 pub Refusal is Shown {
   fn text(self) -> LogLine {
@@ -99,6 +110,10 @@ pub Refusal is Shown {
       :nothing_rejected(id) => "no change to task {id} has been rejected"
       :nothing_parked(id) => "no change to task {id} is parked"
       :call_unanswered(id) => "a call for task {id} has had no answer, so sync first"
+      :nothing_to_restore(id) =>
+        "there's no task {id}: one that the server has deleted, or never had, can't be restored"
+      :not_deleted(id) => "you haven't deleted task {id}"
+      :under_deleted(id, holder) => "task {id} is under a deleted task, so restore {holder} first"
     }
   }
 }

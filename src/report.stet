@@ -2,7 +2,7 @@
 import printf
 import ./outbox { Outbox }
 import ./plan { Holdup, Parked }
-import ./task { Call, Edit, Id, Place }
+import ./task { Call, Edit, Id, Place, Task }
 import ./tree { Tree }
 
 fn quoted(title: Str) -> Text { "\"{printf.replace_control_chars(title)}\"" }
@@ -36,6 +36,8 @@ pub fn describe(call: Call) -> Text {
 pub fn sent(call: Call, id: Id) -> Text {
   "Sent {describe(call)}{if call.task() == id { "" } else { " (now {id})" }}"
 }
+
+pub fn restored(id: Id, item: Task) -> Text { "Restored {id} {quoted(item.title)}" }
 
 fn section(heading: Str, lines: [Text]) -> List<Text> {
   if lines.is_empty() { [] } else { ["{heading}:"] + lines.map(line => "  {line}") }
