@@ -1906,6 +1906,72 @@ test "a restore and a sync at once either keep the task or refuse" {
   })
 }
 
+test "a delete that got no answer is only taken back once a pull shows that it didn't land" {
+  has_landed = each(true, false)
+
+  // On the server 2 is still under 1, so the one call stands for both deletes.
+  (id, left) = each(("1", "[ ] 1 Trip\n"), ("2", "[ ] 2 Bags\n"))
+  with_tool(() => {
+    pull_tasks([("Trip", ""), ("Bags", "Trip")])
+    _ = ok("move 2; delete 2; delete 1")
+    if has_landed { sync_without_reply() } else { sync_without_arriving() }
+    expect_not_restored(id, "a call for task 1 has had no answer, so pull first")
+
+    _ = ok("pull")
+    if has_landed {
+      expect_not_restored(id, no_task_to_restore(id))
+    } else {
+      expect ok("restore {id}; sync; pull") == left
+    }
+  })
+}
+
+test "an unanswered call that can't have deleted the task doesn't hold up its restore" {
+  change = each("delete 3", "rename 1 Tour", "add Hat --under 2")
+  with_tool(() => {
+    pull_tasks([("Trip", ""), ("Bags", "Trip"), ("Junk", "")])
+    _ = ok(change)
+    sync_without_reply()
+    before = ok("list; queue")
+    expect ok("delete 1; restore 1; queue") == before
+    expect ok("sync; pull").contains("\n  [ ] 2 Bags\n") and Peers.take_writes().size == 1
+  })
+}
+
+test "a new task that I deleted while its call was unanswered can be restored after a pull" {
+  with_tool(() => {
+    _ = ok("add Milk")
+    sync_without_reply()
+    _ = ok("delete t1")
+    expect_not_restored("t1", "a call for task t1 has had no answer, so pull first")
+    expect ok("pull; restore t1; sync; pull") == "[ ] 1 Milk\n"
+  })
+}
+
+test "a delete that's restored and made again isn't parked for its first 500" {
+  with_tool(() => {
+    pull_tasks([("Trip", "")])
+    _ = ok("delete 1")
+    expect sync_against(500).exit_code == 3
+    _ = ok("pull; restore 1; delete 1")
+    expect sync_against(500).exit_code == 3
+  })
+}
+
+test "whatever fails during a sync, a task that's then restored is still on the server" {
+  with_tool(() => {
+    pull_tasks([("Trip", ""), ("Bags", "Trip")])
+    _ = ok("delete 1")
+    _ = simulate(() => run_command("sync"))
+    scenarios.wait(1m)  // A call may still be on its way.
+    if run_command("restore 1").exit_code == 0 {
+      expect ok("sync; pull") == "[ ] 1 Trip\n  [ ] 2 Bags\n"
+    } else {
+      expect ok("sync; pull") == "No tasks.\n"
+    }
+  })
+}
+
 // ## Whole sessions with other people
 
 type Event =

@@ -101,6 +101,7 @@ pub type Refusal =
   | nothing_to_restore(Id)
   | not_deleted(Id)
   | under_deleted(id: Id, holder: Id)
+  | outcome_unknown(Id)
 
 pub Refusal is Shown {
   fn text(self) -> LogLine {
@@ -114,6 +115,7 @@ pub Refusal is Shown {
         "there's no task {id}: one that the server has deleted, or never had, can't be restored"
       :not_deleted(id) => "you haven't deleted task {id}"
       :under_deleted(id, holder) => "task {id} is under a deleted task, so restore {holder} first"
+      :outcome_unknown(id) => "a call for task {id} has had no answer, so pull first"
     }
   }
 }
