@@ -83,7 +83,7 @@
   queued the delete, those have to be restored by their own ids.
 - `restore` waits for a `pull` if any unanswered delete may have taken a task that would come back.
   So it does for a new task that I deleted while its call was unanswered, which then comes back as
-  that call sent it.
+  that call sent it. The server's tasks that I had moved under it come back beside it.
 - If a task is under several that I've deleted, `restore` names the outermost.
 - A task that I moved under a deleted one can be restored by its own id once that one has gone or
   been forgotten. It comes back in that one's place.

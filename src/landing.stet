@@ -133,6 +133,7 @@ pub fn Outbox.swap_id(edit self, from: Id, to: Id) {
   if @known.swap_remove(from) is some(held) { @known[to] = held }
   if @edits.swap_remove(from) is some(change) { @edits[to] = change }
   if @deleted.swap_remove(from) { @deleted.add(to) }
+  @redirect_causes(from, to)
   @redirect_places(from, to)
   @real_ids[from] = to
 }

@@ -1972,6 +1972,92 @@ test "whatever fails during a sync, a task that's then restored is still on the 
   })
 }
 
+test "a restore takes back the parked delete that followed from a clashing move" {
+  with_tool(() => {
+    delete_trip()
+    Peers.meddle(:move("Hat", "Home"))
+    _ = ok("pull")
+    expect_not_restored("4", "task 4 is under a deleted task, so restore 1 first")
+    expect ok("restore 1; list").contains("\n  [ ] 4 Hat  (parked)\n")
+    expect_parked(["4: move under 1  (conflict: someone has moved it under 5)"])
+    expect ok("retry 4; sync; pull").contains("\n  [ ] 4 Hat\n[ ] 5 Home\n")
+  })
+}
+
+test "so it does if the task was new when I deleted it" {
+  with_tool(() => {
+    pull_tasks([("Trip", ""), ("Home", "")])
+    _ = ok("add Hat")
+    sync_without_reply()
+    _ = ok("move t1 --under 1; delete 1; pull")
+    Peers.meddle(:move("Hat", "Home"))
+    _ = ok("pull; restore 1")
+    expect_parked(["3: move under 1  (conflict: someone has moved it under 2)"])
+  })
+}
+
+test "it doesn't if I deleted that task by its own id" {
+  with_tool(() => {
+    pull_tasks([("Trip", ""), ("Hat", ""), ("Home", "")])
+    _ = ok("move 2 --under 1; delete 1; restore 1; delete 2; delete 1")
+    Peers.meddle(:move("Hat", "Home"))
+    expect ok("pull; restore 1; sync; pull") == "[ ] 1 Trip\n[ ] 3 Home\n"
+  })
+}
+
+test "it takes back one that followed from a move and was rejected" {
+  with_tool(() => {
+    pull_tasks([("Trip", ""), ("Bags", "Trip")])
+    Peers.pin(["Trip", "Bags"])
+    _ = ok("move 2; move 1 --under 2; delete 2")
+    expect run_command("sync").stdout.contains("1: delete  (rejected")
+
+    Peers.pin([])
+    expect ok("restore 2; retry 2; sync; pull") == "[ ] 2 Bags\n  [ ] 1 Trip\n"
+  })
+}
+
+test "once the deleted task has gone, each that I moved under it is restored with its subtasks" {
+  with_tool(() => {
+    pull_tasks([("Trip", ""), ("Bags", ""), ("Hat", ""), ("Keys", ""), ("Home", "")])
+    _ = ok("move 2 --under 1; move 3 --under 2; move 4 --under 1; delete 1")
+    Peers.meddle(:move("Hat", "Home"))
+    Peers.meddle(:delete("Trip"))
+    _ = ok("pull; restore 2")
+    expect run_command("sync").stdout == """
+      Sent 4: delete
+      Parked:
+        3: move under 2  (conflict: someone has moved it under 5)
+
+      """
+  })
+}
+
+test "a task that went with a new one whose call was unanswered comes back beside it" {
+  with_tool(() => {
+    pull_tasks([("Hat", "")])
+    _ = ok("add Trip")
+    sync_without_reply()
+    expect ok("move 1 --under t1; delete t1; pull; restore t1; sync; pull")
+      == "[ ] 1 Hat\n[ ] 2 Trip\n"
+  })
+}
+
+test "a delete that an earlier version queued can be restored" {
+  saved: [Str] = [
+    `{"known":{"1":{"title":"Trip","place":"top","is_done":false},`,
+    `"2":{"title":"Bags","place":{"under":"1"},"is_done":false},`,
+    `"3":{"title":"Junk","place":{"under":"1"},"is_done":false}},"added":{},"edits":{},`,
+    `"deleted":["3","1"],"rejections":[],"starts":{},"news":{},`,
+    `"overdue":[],"doubts":[],"last_temporary":0,"real_ids":{}}`,
+  ]
+  with_tool(() => {
+    pull_tasks([("Trip", ""), ("Bags", "Trip"), ("Junk", "Trip")])
+    write_file("data/outbox.json", saved.join(""))
+    expect ok("restore 1; sync; pull") == "[ ] 1 Trip\n  [ ] 2 Bags\n"
+  })
+}
+
 // ## Whole sessions with other people
 
 type Event =

@@ -26,6 +26,7 @@ pub type Outbox {
   pub readonly rejections: Map<(Id, Part), Rejection> = Map(),
   starts: Map<Id, Edit> = Map(),  // the values that edits started from, where `known` has others
   news: Map<Id, Set<Id>> = Map(),  // for each delete, the tasks that others have changed under it
+  causes: Map<Id, Id> = Map(),  // for each subtask that a delete took, the task that it named
   pub unanswered: Attempt? = none,  // a call that may have reached the server
   overdue: List<Call> = [],  // the changes still to be sent that an earlier run left unanswered
   doubts: List<Doubt> = [],  // the refused calls that may have created a task all the same
@@ -243,6 +244,7 @@ pub fn Outbox.delete(edit self, named: Id) {
   id = @current_id(named)
   shown = @shown()
   check_exists(shown, id)
+  @record_cause(id, shown)
   @deleted.add(id)
   spec marked = self
   @prune(@draft(), gone: Set())
@@ -397,5 +399,6 @@ fn Outbox.forget(edit self, id: Id) {
   @added.swap_remove(id)
   @edits.swap_remove(id)
   @deleted.swap_remove(id)
+  @causes.swap_remove(id)
   for piece in Part.all { @rejections.swap_remove((id, piece)) }
 }
