@@ -2058,6 +2058,30 @@ test "a delete that an earlier version queued can be restored" {
   })
 }
 
+test "a restore parks another delete that someone has moved one of its subtasks into" {
+  is_nested = each(true, false)
+  with_tool(() => {
+    pull_tasks([("Trip", ""), ("Bags", "Trip"), ("Junk", if is_nested { "Trip" } else { "" })])
+    _ = ok("delete 3; delete 1")
+    Peers.meddle(:move("Bags", "Junk"))
+    _ = ok("pull; pull; restore 1")
+    expect_parked(["3: delete  (conflict: someone has changed what it would take)", `  2 "Bags"`])
+    expect ok("restore 3; sync; pull").contains("2 Bags")
+  })
+}
+
+test "it doesn't if that subtask wasn't in the restored task, or I've agreed to lose it" {
+  commands = each("restore 4", "delete 5; restore 5", "retry 3; restore 1")
+  with_tool(() => {
+    pull_tasks([("Trip", ""), ("Bags", "Trip"), ("Junk", ""), ("Hat", ""), ("Home", "")])
+    _ = ok("delete 3; delete 1; delete 4")
+    Peers.meddle(:move("Bags", "Junk"))
+    if commands.starts_with("retry") { Peers.meddle(:rename("Bags", "Locker")) }
+    _ = ok("pull; {commands}; sync")
+    expect not Peers.list.has(2)
+  })
+}
+
 // ## Whole sessions with other people
 
 type Event =

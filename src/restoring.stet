@@ -46,9 +46,18 @@ pub fn Outbox.restore(edit self, named: Id) -> Id {
 
   @check_none_may_have_gone(draft, undone)
   for other in undone { @withdraw(:delete(other)) }
+  @dispute_deletes_given(draft, Set.of(@causes.keys().filter(other => @causes[other] == cause)))
   @causes.retain((_, named_task) => named_task != id)
   @overdue = @overdue.filter(change => change is not :delete(_) or @is_pending(change))
   id
+}
+
+// Disputes each delete that someone has moved one of these tasks into. That parked nothing at the
+// time, since the user had deleted them too.
+fn Outbox.dispute_deletes_given(edit self, draft: Tree, wanted_back: Set<Id>) {
+  for holder in @deletes_above(draft, wanted_back.keys()) {
+    if @news.get(holder) is some(news) and news.has_any(wanted_back) { @dispute(holder, Set()) }
+  }
 }
 
 // An unanswered delete may have landed, so what it would take isn't shown until a fetch has it.
