@@ -78,7 +78,8 @@
   them. Any other delete of mine that comes to hold them is parked too.
 - If I move a task under one that I delete, and someone moves it elsewhere, it isn't deleted. Its
   move clashes, and the delete that only follows from that move is parked too, until I retry or drop
-  that task, or restore the one that I deleted.
+  that task, or restore the one that I deleted. It's still deleted if they moved it into another
+  that I had deleted, even if I then restore that one.
 - `restore` also takes back the deletes that only followed from that one. If an earlier version
   queued the delete, those have to be restored by their own ids.
 - `restore` waits for a `pull` if any unanswered delete may have taken a task that would come back.

@@ -2092,6 +2092,7 @@ type Event =
   | sync(Trouble?)
   | retry(model.Pick)
   | drop(model.Pick)
+  | restore(model.Pick)
 
 // What the user has agreed to lose, going only by their commands and by what was fetched and
 // printed. A value is written as the command that would set it.
@@ -2167,6 +2168,15 @@ fn Consent.retry(edit self, id: Int) {
   @asked.add("move {id}")  // A move that made a loop has become this one.
 }
 
+// What comes back may no longer be deleted, and nothing leaves the list.
+fn Consent.restore(edit self, id: Int) {
+  before = listed_ids()
+  expect run_command("restore {id}").exit_code <= 1
+  after = listed_ids()
+  expect before.all(other => after.has(other))
+  @deletable.retain((other, _) => before.has(other) or not after.has(other))
+}
+
 // Runs a sync or a pull, and expects it to harm nothing that others have done.
 fn Consent.connect(edit self, connect: fn()) {
   before = copy Peers.list
@@ -2221,6 +2231,7 @@ fn Consent.play(edit self, events: [Event]) {
       :sync(none) => @connect(() => expect run_command("sync").exit_code is 0 | 4)
       :retry(pick) => @retry(pick % 4 + 1)
       :drop(pick) => expect run_command("drop {pick % 4 + 1}").exit_code <= 1
+      :restore(pick) => @restore(pick % 4 + 1)
     }
   }
 }

@@ -592,3 +592,130 @@ test "a delete that's parked for one task isn't released when another leaves" {
   var (box, server) = model.synced([:add(:a, none), :add(:a, 0), :add(:a, none)])
   check_conflicts(edit box, edit server, [:move(0, 2)], [:move(1, none), :delete(2)])
 }
+
+// ## Restoring
+
+test "a restore gives the list and the calls that leaving out the delete would" (
+  before: List<Step>,
+  deleted: Pick,
+  after: List<Step>,
+) {
+  var (box, server) = model.synced(model.five_tasks)
+  var list = copy server
+  _ = model.take_steps(edit box, edit list, before.first_items(8))
+  some(:delete(name)) = list.aim(:delete(deleted)) else return
+  id = model.id_in(box.shown(), name)
+
+  var undeleted = copy list
+  _ = model.take_steps(edit box, edit list, [:delete(deleted)])
+  if id is :temporary(_) {
+    expect box.restore(id) fails :nothing_to_restore(_)
+    return
+  }
+
+  for change in model.take_steps(edit box, edit list, after.first_items(8)) {
+    expect undeleted.apply(change)
+  }
+
+  if item_named(undeleted, name) is none { return }  // A later delete would have taken it.
+
+  expect box.restore(id) == id and model.lines(box.shown()) == undeleted.lines()
+  expect make(box).calls.size == model.fewest_calls(server, undeleted)
+  model.drain(edit box, edit server, is_strict: false)
+  expect box.is_empty() and server.lines() == undeleted.lines()
+}
+
+// Returns the calls that a sync makes, and what it leaves parked.
+fn sync_of(take box: Outbox, take server: Model) -> (List<Call>, List<Parked>) {
+  var calls = List<Call>()
+  box.refresh(server.fetch())
+  drain(edit box, (edit current, call) => {
+    calls.push(call)
+    is_rejected = server.objects_to(call)
+    if is_rejected {
+      current.reject(call, "no")
+    } else {
+      model.deliver(edit current, edit server, call)
+    }
+
+    not is_rejected
+  })
+
+  (calls, make(box).parked())
+}
+
+// Tries a restore of each task. One that's shown is deleted first.
+fn check_each_restore(box: Outbox, server: Model) {
+  shown = box.shown()
+  expected = sync_of(box, server)
+  for id in box.draft().keys() {
+    var tried = copy box
+    if shown.has(id) and box.known.has(id) {
+      tried.delete(id)
+      expect tried.restore(id) == id and tried.shown() == shown
+      expect make(tried).parked() == make(box).parked() and sync_of(tried, server) == expected
+      continue
+    }
+
+    _ = tried.restore(id) catch _ {
+      expect tried == box
+      continue
+    }
+
+    restored = tried.shown()
+    expect tried.is_sound() and restored.has(id)
+    expect shown.all((other, item) => restored.get(other) == item)
+
+    var later = copy server
+    tried.refresh(later.fetch())
+    model.drain(edit tried, edit later)
+    expect restored.all((other, _) => later.fetch().has(other) or not server.fetch().has(other))
+  }
+}
+
+fn check_restores(take box: Outbox, take server: Model, rounds: [Round]) {
+  for at, round in rounds {
+    queue_steps(edit box, round.ours, author: "{at}")
+    meddle(edit server, round.theirs)
+    server.pinned = if round.pinned is some(pick) { ["n{pick}"] } else { [] }
+    check_each_restore(box, server)
+
+    box.refresh(server.fetch())
+    if not round.is_pull { model.drain(edit box, edit server) }
+    if round.dropped is some(pick) and make(box).parked().get(pick) is some(held) {
+      _ = drop_parked(edit box, held.change.task())
+    }
+
+    if round.retried is some(pick) and box.rejections.keys().get(pick) is some((id, _)) {
+      box.retry(id)
+    }
+
+    check_each_restore(box, server)
+  }
+}
+
+test "a restore takes nothing out of the list, and leaves no trace of a delete just made" (
+  rounds: [Round; 4],
+) {
+  set_time_limit(120s)
+  (box, server) = model.synced(model.five_tasks)
+  check_restores(box, server, rounds.map(round => Round {
+    ..round,
+    ours: round.ours.first_items(4),
+    theirs: round.theirs.first_items(2),
+  }))
+}
+
+test "so it does after any step and a delete of ours, and any step of theirs" {
+  set_time_limit(120s)
+  (box, server) = model.synced([:add(:a, none), :add(:a, 0), :add(:a, none), :add(:a, none)])
+  deleted: Pick = each(0, 1, 2)
+  retried = each<Pick?>(none, 0)
+  steps = model.reshaping_steps(4) + [Step.rename(1, :b)]
+  for ours in steps {
+    for theirs in steps {
+      round = Round { ours: [ours, :delete(deleted)], theirs: [theirs], is_pull: true, retried }
+      check_restores(box, server, [round])
+    }
+  }
+}
