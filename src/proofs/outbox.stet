@@ -287,3 +287,22 @@ proof fn undeleted_is_shown(box: Outbox, draft: Tree, ancestors: Set<Id>, shown:
 
   if draft[id].place is :under(parent) { undeleted_is_shown(box, draft, ancestors, shown, parent) }
 }
+
+// ## Restoring
+
+proof fn fewer_deletes_hide_less(was: Outbox, now: Outbox, was_shown: Tree, shown: Tree) {
+  require was.shows(was_shown), now.shows(shown), now.differs_only_in_deletes(was)
+  claim every id, item in was_shown { shown.get(id) == item }
+
+  tree.has_every_task(was_shown, shown)
+}
+
+proof fn uncovered_is_shown(box: Outbox, draft: Tree, shown: Tree, id: Id) {
+  require every other: Id { draft.get(other) == box.wanted(other) }
+  require tree.is_proper(draft), box.shows(shown), draft.has(id), not box.deleted.has(id)
+  require every other in tree.above(draft, draft[id].place) { not box.deleted.has(other) }
+  claim shown.has(id)
+
+  tree.step_up(draft, :under(id))
+  tree.rest_has_place(shown, draft, box.deleted, draft[id].place)
+}
