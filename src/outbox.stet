@@ -241,6 +241,9 @@ pub fn Outbox.delete(edit self, named: Id) {
     every other, _ in @known { keeps_title_and_status(old self, self, other) }
   }
 
+  // For one of the server's tasks it adds just that delete, which is the cause of no other.
+  claim if succeeds and was_consistent and @known.has(target) { @adds_delete(old self, target) }
+
   id = @current_id(named)
   shown = @shown()
   check_exists(shown, id)
@@ -253,6 +256,8 @@ pub fn Outbox.delete(edit self, named: Id) {
   // Earlier deletes hold no more than they did, so they're left as they are.
   news = @all_news()
   for holder in @deletes_above(@draft(), @disputed_deletes().keys()) {
+    invariant if was_consistent and @known.has(id) { @adds_delete(old self, id) }
+
     if shown.has(holder) { @dispute(holder, news) }
   }
 
@@ -315,6 +320,9 @@ fn Outbox.prune(edit self, draft: Tree, gone: Set<Id>) {
     }
   }
 
+  spec is_idle = gone.is_empty() and every id in old @deleted { not (old @added).has(id) }
+  claim if is_idle { identical(self, old self) }
+
   claim identical(@known, old @known) and @has_nothing_new(old self)
   claim every id: Id {
     gone.has(id) or (old @added).has(id) or keeps_title_and_status(old self, self, id)
@@ -334,6 +342,7 @@ fn Outbox.prune(edit self, draft: Tree, gone: Set<Id>) {
       }
     }
 
+    invariant if is_idle { identical(self, old self) and forgotten.is_empty() }
     invariant if none_are_gone { @has_forgotten(forgotten) }
     invariant every later in rows[at..] {
       @wanted(later.id) == (old self).wanted(later.id)

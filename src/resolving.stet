@@ -208,7 +208,8 @@ fn Outbox.deletes_above(self, draft: Tree, ids: [Id]) -> List<Id> {
     @hides_none_of(ids)
   }
 
-  // Each of them would take one of those tasks.
+  // Each of them is queued, and would take one of those tasks.
+  claim every id in result { @deleted.has(id) }
   claim if tree.is_proper(draft) {
     every id in result { tree.is_above_any(draft, id, ids) }
   }

@@ -9,6 +9,10 @@ fn Outbox.cause_of(self, id: Id) -> Id { @causes.get(id) else id }
 
 // Records what a delete is about to take from the list shown, which has parents first.
 fn Outbox.record_cause(edit self, id: Id, shown: Tree) {
+  claim identical(self, Outbox { ..old self, causes: @causes })
+  claim every other, cause in @causes { cause != id or shown.has(other) }
+  claim if shown.has(id) { @cause_of(id) == id }
+
   @causes.retain((other, cause) => cause != id and not shown.has(other))
   for other, item in shown {
     if item.place is :under(parent) and @cause_of(parent) == id { @causes[other] = id }
@@ -36,7 +40,7 @@ pub fn Outbox.restore(edit self, named: Id) -> Id {
   }
 
   claim if tree.is_proper(tasks) and succeeds {
-    can_come_back and result == target and @shown().has(target)
+    can_come_back and result == target and not @deleted.has(target) and @shown().has(target)
   } by {
     uncovered_is_shown(self, tasks, @shown(), target)
   }

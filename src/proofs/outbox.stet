@@ -306,3 +306,44 @@ proof fn uncovered_is_shown(box: Outbox, draft: Tree, shown: Tree, id: Id) {
   tree.step_up(draft, :under(id))
   tree.rest_has_place(shown, draft, box.deleted, draft[id].place)
 }
+
+spec fn Outbox.adds_delete(self, was: Outbox, id: Id) -> Bool {
+  identical(self, Outbox {
+    ..was,
+    deleted: @deleted,
+    rejections: @rejections,
+    news: @news,
+    causes: @causes,
+  })
+    and (every other: Id {
+      @deleted.has(other) == (other == id or was.deleted.has(other))
+    })
+    and (every other: Id, piece: Part {
+      (other == id and piece is :deletion)
+        or @rejections.get((other, piece)) == was.rejections.get((other, piece))
+    })
+    and @cause_of(id) == id
+    and every other in was.deleted { @cause_of(other) != id }
+}
+
+// Deleting one of the server's tasks and restoring it straight away leaves the same changes queued,
+// and so the same list.
+pub fn restore_undoes_delete(take box: Outbox, id: Id) -> ProofOnly<Bool> {
+  require box.is_sound(), box.current_id(id) == id, box.known.has(id), box.shown().has(id)
+  claim if succeeds { result }
+  claim succeeds or (old box).unanswered?.call is some(:delete(_))
+
+  spec was = box
+  shown = box.shown()
+  draft = box.draft()
+  prove tree.is_proper(draft)
+  proof tree.rest_has_way_up(shown, draft, box.deleted, draft[id].place)
+  proof tree.is_not_above_itself(draft, id)
+  box.delete(id)
+  prove box.adds_delete(was, id)
+  prove identical(box.draft(), draft)
+  _ = box.restore(id)
+  prove box.differs_only_in_deletes(was)
+  prove every other: Id { box.deleted.has(other) == was.deleted.has(other) }
+  proof_only(box.differs_only_in_deletes(was) and box.deleted == was.deleted and box.shows(shown))
+}
