@@ -86,3 +86,14 @@ assert outbox("sync", code=4).splitlines() == [
     '  5: rename to "Mine"  (conflict: someone has renamed it to "Theirs")',
 ]
 assert server.calls == ["GET /tasks"] and len(taken) > 1000
+
+# Taking that delete back shows all its tasks again, with their titles, and costs no write.
+assert outbox("restore", 1) == 'Restored 1 "Theirs"'
+listed = outbox("list")
+assert listed.count("Theirs") == len(server.tasks) - 1
+outbox("delete", 1)
+assert "restore 1 first" in outbox("restore", taken[-1], code=1)
+outbox("restore", 1)
+server.calls.clear()
+outbox("sync", code=4)
+assert outbox("list") == listed and server.calls == ["GET /tasks"]
