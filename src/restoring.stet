@@ -139,7 +139,6 @@ fn Outbox.outermost_delete_above(self, draft: Tree, id: Id) -> Id? {
   }
 
   var outermost: Id? = none, place = draft[id].place
-  proof tree.step_up(draft, :under(id))
   while place is :under(parent) {
     invariant if tree.is_proper(draft) {
       tree.has_place(draft, place)
@@ -155,7 +154,6 @@ fn Outbox.outermost_delete_above(self, draft: Tree, id: Id) -> Id? {
         }
     }
 
-    proof tree.step_up(draft, place)
     if @deleted.has(parent) { outermost = parent }
     place = draft[parent].place
   }

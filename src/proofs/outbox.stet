@@ -303,7 +303,6 @@ proof fn uncovered_is_shown(box: Outbox, draft: Tree, shown: Tree, id: Id) {
   require every other in tree.above(draft, draft[id].place) { not box.deleted.has(other) }
   claim shown.has(id)
 
-  tree.step_up(draft, :under(id))
   tree.rest_has_place(shown, draft, box.deleted, draft[id].place)
 }
 
