@@ -75,7 +75,8 @@
   has come to hold another's tasks names what that one named. One that an earlier version parked
   names all that it hides.
 - The tasks that such a delete hides still count as being in my list when others move or delete
-  them. Any other delete of mine that comes to hold them is parked too.
+  them. Any other delete of mine that comes to hold them is parked too. A later `delete` leaves the
+  earlier ones as they are.
 - If I move a task under one that I delete, and someone moves it elsewhere, it isn't deleted. Its
   move clashes, and the delete that only follows from that move is parked too, until I retry or drop
   that task, or restore the one that I deleted. It's still deleted if they moved it into another
