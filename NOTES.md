@@ -1,10 +1,10 @@
 # Notes
 
 ## Open questions
-- **Should `restore` take back a delete that was sent and got no answer?** It doesn't, until a `pull`
-  shows that the server still has the tasks. Otherwise it could show tasks that then vanish, against
-  rules 1 and 6. The alternative is to restore them at once, and park them as new tasks if they've
-  gone.
+- **Should `restore` take back a delete that was sent and got no answer?** It doesn't, until a
+  `pull` shows that the server still has the tasks. Otherwise it could show tasks that then vanish,
+  against rules 1 and 6. The alternative is to restore them at once, and park them as new tasks if
+  they've gone.
 
 ## Rules that must always hold
 1. After a sync, the server has the list that I was shown, which is the list that sending every one
