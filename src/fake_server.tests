@@ -85,6 +85,7 @@ pub fn FakeServer.lose_receipts(edit self, loses: Bool) { @loses_receipts = lose
 pub fn FakeServer.take_writes(edit self) -> List<Text> { replace(edit @writes, []) }
 pub fn FakeServer.take_keys(edit self) -> List<Text> { replace(edit @keys, []) }
 pub fn FakeServer.pin(edit self, names: [Text]) { @list.pinned = names }
+pub fn FakeServer.lock(edit self, names: [Text]) { @list.locked = names }
 pub fn FakeServer.intercept(edit self, response: FakeResponse?) { @interception = response }
 
 // Makes a change as another user of the server.

@@ -1758,6 +1758,68 @@ test "it is if I deleted it by its own id, or after fetching their move" {
   })
 }
 
+// ## The subtasks of a parked delete
+
+test "a subtask that I moved about inside a task stays while that task's delete is parked" {
+  spared = "[ ] 5 Work\n  [ ] 2 Trip\n    [ ] 3 Bags\n      [ ] 4 Socks\n"
+  (choice, left) = each(("drop 2", spared), ("retry 2", "[ ] 5 Work\n"))
+  with_tool(() => {
+    pull_tasks([("Old", ""), ("Trip", ""), ("Bags", "Trip"), ("Socks", "Trip"), ("Work", "")])
+    _ = ok("move 4 --under 3; move 2 --under 1; delete 1")
+    Peers.meddle(:move("Trip", "Work"))
+    expect run_command("sync").exit_code == 4
+    expect Peers.list.items.map(item => item.id) == [2, 3, 4, 5]
+    expect ok("{choice}; sync; list") == left and ok("pull") == left
+  })
+}
+
+test "so does one that I moved in, if the server rejects that delete, whatever the ids" {
+  (socks, trip) = each((2, 3), (3, 2))
+  with_tool(() => {
+    (second, third) = if socks < trip { ("Socks", "Trip") } else { ("Trip", "Socks") }
+    pull_tasks([("Old", ""), (second, ""), (third, "")])
+    Peers.lock(["Trip"])
+    Peers.object_with(403)
+    _ = ok("move {socks} --under {trip}; move {trip} --under 1; delete 1")
+    expect run_command("sync").exit_code == 4
+    expect Peers.list.items.map(item => item.id) == [2, 3]
+    expect ok("queue") == "Parked:\n  {trip}: delete  (rejected: status 403: not allowed)\n"
+
+    left = "[ ] {trip} Trip\n  [ ] {socks} Socks\n"
+    expect ok("drop {trip}; sync; list") == left and ok("pull") == left
+  })
+}
+
+test "so does one that I moved in, if that delete waits for another to be moved out" {
+  with_tool(() => {
+    pull_tasks([("Old", ""), ("Trip", ""), ("Keys", "Trip"), ("Socks", "")])
+    Peers.pin(["Keys"])
+    _ = ok("move 3; move 4 --under 2; move 2 --under 1; delete 1")
+    expect run_command("sync").stdout.ends_with("(waits for a subtask to be moved out of it)\n")
+    expect Peers.list.lines() == ["Trip false", ">Keys false", ">Socks false"]
+  })
+}
+
+test "so does one that I moved out of a subtask which I deleted separately" {
+  with_tool(() => {
+    pull_tasks([("Old", ""), ("Trip", ""), ("Bags", "Trip"), ("Socks", "Bags"), ("Work", "")])
+    _ = ok("move 4 --under 2; delete 3; move 2 --under 1; delete 1")
+    Peers.meddle(:move("Trip", "Work"))
+    expect run_command("sync").exit_code == 4
+    expect Peers.list.lines() == ["Work false", ">Trip false", ">>Socks false"]
+  })
+}
+
+test "so does one whose own delete was rejected while it held that task" {
+  with_tool(() => {
+    pull_tasks([("Bags", ""), ("Trip", "Bags")])
+    Peers.lock(["Trip"])
+    _ = ok("move 2; move 1 --under 2; delete 2")
+    expect run_command("sync").exit_code == 4
+    expect Peers.list.lines() == ["Trip false", ">Bags false"]
+  })
+}
+
 // ## Restoring
 
 fn expect_no_call() {

@@ -14,6 +14,7 @@ pub data Model {
   items: List<Item> = [],
   last_id: task.Number = 0,
   pinned: List<Text> = [],  // the names of the tasks that it won't move, mark or delete
+  locked: List<Text> = [],  // the names of those that it only won't delete
 }
 
 pub fn Model.has(self, id: Int) -> Bool { @items.any(item => item.id == id) }
@@ -189,6 +190,7 @@ pub fn Model.serve(edit self, call: Call) -> Bool {
 }
 
 pub fn Model.is_pinned(self, id: Int) -> Bool { @pinned.any(name => @id_of(name) == id) }
+fn Model.is_locked(self, id: Int) -> Bool { @locked.any(name => @id_of(name) == id) }
 pub fn is_bad(title: Str) -> Bool { title.ends_with(":bad") }
 
 // Whether a strict server rejects a call.
@@ -199,7 +201,7 @@ pub fn Model.objects_to(self, call: Call) -> Bool {
       is_bad(change.title else "")
         or (@is_pinned(number_of(id)) and (change.place is not none or change.is_done is not none))
     }
-    :delete(id) => @family(number_of(id)).any(member => @is_pinned(member))
+    :delete(id) => @family(number_of(id)).any(member => @is_pinned(member) or @is_locked(member))
   }
 }
 
