@@ -483,6 +483,138 @@ test "nor does one take a task that's added after a step and two deletes, whatev
   }
 }
 
+// Queues the steps. For each task that a delete takes, `along` gets those above it that went too.
+fn queue_noting_deletes(
+  edit box: Outbox,
+  steps: [Step],
+  author: Str,
+  edit along: Map<Id, Set<Id>>,
+) {
+  for at, step in steps {
+    was_shown = box.shown()
+    queue_steps(edit box, [step], author: "{author}-{at}")
+    shown = box.shown()
+    taken = Set.of(was_shown.keys().filter(id => not shown.has(id)))
+    for id in taken {
+      along[id] = tree.ancestors(was_shown, [id]).intersection(taken)
+    }
+  }
+}
+
+// Syncs, and expects to leave no task's delete parked that a deleted subtask was only going with.
+fn drain_sparing_subtasks(edit box: Outbox, edit server: Model, along: Map<Id, Set<Id>>) {
+  var bereft = Set<Id>()
+  drain(edit box, (edit current, call) => {
+    if server.objects_to(call) {
+      current.reject(call, "no")
+      return false
+    }
+
+    if call is :delete(id) and along.get(id) is some(holders) {
+      shown = current.shown()
+      for holder in tree.ancestors(current.draft(), [id]).intersection(holders) {
+        // If the server has it inside another that's to go, that one's delete stands for its own.
+        has_own_call = current.known.has(holder)
+          and tree.ancestors(current.known, [holder]).all(other => shown.has(other))
+        if has_own_call or current.is_rejected(holder, :deletion) { bereft.add(holder) }
+      }
+    }
+
+    model.deliver(edit current, edit server, call)
+    true
+  })
+
+  expect not make(box).parked().any(held => held.change is :delete(id) and bereft.has(id))
+}
+
+fn check_subtasks(take box: Outbox, take server: Model, rounds: [Round]) {
+  var along = Map<Id, Set<Id>>()
+  for at, round in rounds {
+    queue_noting_deletes(edit box, round.ours, "{at}", edit along)
+    meddle(edit server, round.theirs)
+    server.pinned = if round.pinned is some(pick) { ["n{pick}"] } else { [] }
+    box.refresh(server.fetch())
+    if not round.is_pull { drain_sparing_subtasks(edit box, edit server, along) }
+
+    // A retry agrees to lose a task and its subtasks, whatever becomes of those above it.
+    if round.retried is some(pick) and box.rejections.keys().get(pick) is some((id, :deletion)) {
+      above = tree.ancestors(box.draft(), [id])
+      for other in tree.families(box.draft(), Set.of([id]))[id] {
+        if edit along.get(other) is some(holders) { holders.remove_all(above) }
+      }
+
+      box.retry(id)
+    }
+  }
+
+  drain_sparing_subtasks(edit box, edit server, along)
+  check_retrying(box, server)
+}
+
+// Generated steps seldom nest one move in another, so this puts some ahead of a round's own.
+data Clearout { moves: [(Pick, Pick); 4], deleted: Pick, rest: Round }
+
+fn Clearout.round(self) -> Round {
+  moves = @moves.map(((pick, parent)) => Step.move(pick, parent))
+  Round {
+    ..@rest,
+    ours: moves + @rest.ours.first_items(2) + [Step.delete(@deleted)],
+    theirs: @rest.theirs.first_items(2),
+  }
+}
+
+const seven_tasks: List<Step> = model.five_tasks + [Step.add(:a, none), :add(:a, none)]
+
+test "no subtask gets a delete of its own while the one that it goes with is parked" (
+  locked: Pick,
+  clearouts: [Clearout; 2],
+) {
+  var (box, server) = model.synced(seven_tasks)
+  server.locked = ["n{locked}"]
+  check_subtasks(box, server, clearouts.map(clearout => clearout.round()))
+}
+
+// What can park the delete of one of four tasks.
+type Obstacle = locked(Pick) | pinned(Pick) | theirs(Step)
+
+fn each_obstacle() -> Obstacle {
+  pick = Pick(each(0..4))
+  each(
+    Obstacle.locked(pick + 1),
+    :pinned(pick + 1),
+    :theirs(:rename(pick, :b)),
+    :theirs(:move(pick, 4)),
+  )
+}
+
+// Calls `check` for every two moves and a delete among four tasks. A fifth is left alone.
+fn after_two_moves_and_a_delete(obstacle: Obstacle, check: fn(Outbox, Model, Round)) {
+  top = Step.add(:a, none)
+  var (box, server) = model.synced([top, :add(:a, 0), top, top, top])
+  if obstacle is :locked(number) { server.locked = ["n{number}"] }
+  round = Round {
+    theirs: if obstacle is :theirs(step) { [step] } else { [] },
+    pinned: if obstacle is :pinned(number) { number } else { none },
+  }
+
+  steps = model.reshaping_steps(4)
+  moves = steps.filter(step => step is :move(_, _))
+  for first in moves {
+    for second in moves {
+      for last in steps.filter(step => step is :delete(_)) {
+        check(box, server, Round { ..round, ours: [first, second, last] })
+      }
+    }
+  }
+}
+
+test "nor does one after any two moves and a delete, whatever parks it" {
+  set_time_limit(120s)
+  after_two_moves_and_a_delete(each_obstacle(), (box, server, round) => {
+    check_subtasks(box, server, [round])
+  })
+}
+
 // The user and others change the list while a parked task and the server's copy are both in it.
 fn check_merge(ours: [Step], theirs: [Step], later: [Step]) {
   var (box, server) = model.synced(model.five_tasks[..2])
