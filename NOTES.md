@@ -27,6 +27,8 @@
 12. If I delete one of the server's tasks and restore it straight away, the list and the next sync's
     calls are as if I'd done neither.
 13. `restore` takes no task out of my list.
+14. While a task's delete is parked, no subtask that I was deleting only along with it gets a delete
+    of its own.
 
 ## Other rules
 - A new task is one change, with all that was done to it offline. So a task that was added and then
@@ -50,9 +52,11 @@
   that's moving. A delete waits for the subtasks that were moved out of it.
 - While a delete is parked, edits to the tasks that it hides are sent, but new tasks under it
   aren't. Dropping the delete shows them again.
-- A delete that the server rejected is sent again once one of its subtasks has been moved.
-- A task that was moved under a deleted one gets a delete of its own. If that's rejected, it takes
-  the deleted one's place.
+- A delete that the server rejected is sent again once one of its subtasks has been moved, unless it
+  only follows from another that hasn't landed.
+- A task that was moved under a deleted one gets a delete of its own, after those of the tasks above
+  it. If that's rejected, it takes the deleted one's place. If I retry it, it's sent even while a
+  delete above it is parked.
 - `drop` takes a task's rejected changes, or if it has none, its waiting ones. It prints all that it
   dropped. An unanswered delete of a task that was moved under a deleted one takes that move with
   it.

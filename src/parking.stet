@@ -142,9 +142,15 @@ fn Outbox.unpark(edit self, call: Call) {
 }
 
 // The server may have rejected a delete for the sake of a task inside it, which is now leaving.
+// One that only follows from a delete that's still here stays parked, since that one may be too.
 fn Outbox.unpark_deletes_above(edit self, leaving: Id) {
   place = @known[leaving].place
-  @rejections.retain(((id, piece), rejection) => {
-    not (piece is :deletion and rejection is :by_server(_) and tree.is_inside(@known, place, id))
-  })
+  released = Set.of(@rejections.keys().filter(((id, piece)) => {
+    piece is :deletion
+      and @rejections[(id, piece)] is :by_server(_)
+      and tree.is_inside(@known, place, id)
+      and not @follows_another_delete(id)
+  }))
+
+  @rejections.retain((key, _) => not released.has(key))
 }

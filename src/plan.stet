@@ -129,7 +129,7 @@ fn Plan.add_round(edit self, shown: Tree, start: ProofOnly<Outbox>) {
     }
 
     if not deletes.has_any(spared) {
-      @add_deletes(spared, proof_only(shown), start)
+      @add_deletes(draft, spared, proof_only(shown), start)
       proof if @calls.size == old @calls.size {
         other_deletes_have_to_wait(start, @outcome, deletes, spared)
       }
@@ -251,7 +251,13 @@ spec fn edit_in(call: Call?) -> Edit {
 
 // A delete takes all that's under the task on the server, so only the topmost ones need calls. A
 // task that was moved under a deleted one is still elsewhere there, and needs its own.
-fn Plan.add_deletes(edit self, spared: Set<Id>, shown: ProofOnly<Tree>, start: ProofOnly<Outbox>) {
+fn Plan.add_deletes(
+  edit self,
+  draft: Tree,
+  spared: Set<Id>,
+  shown: ProofOnly<Tree>,
+  start: ProofOnly<Outbox>,
+) {
   proved require @is_on_course(start, shown)
   proved require every id, _ in shown { spared.has(id) or not @outcome.known.has(id) }
   proved require every id in spared { tree.has_parent_in(@outcome.known, spared, id) }
@@ -261,20 +267,25 @@ fn Plan.add_deletes(edit self, spared: Set<Id>, shown: ProofOnly<Tree>, start: P
   }
 
   box = @outcome
-  targets = Set.of(box.known.keys().filter(id => {
+  candidates = Set.of(box.known.keys().filter(id => {
     not spared.has(id)
       and not box.is_rejected(id, :deletion)
       and (box.deleted.has(id) or box.queued_place(id) is not none)
   }))
 
-  prove every id: Id { targets.has(id) == is_target(box, spared, id) }
-  if targets.is_empty() { return }
+  prove every id: Id { candidates.has(id) == is_target(box, spared, id) }
+  if candidates.is_empty() { return }
 
-  // The deletes that the user asked for go before those that only follow from them.
+  turns = turns_of(candidates, draft, box, spared)
+  targets = Set.of(turns.keys())
+  prove every id: Id { targets.has(id) == turns.has(id) }
+
+  // The deletes that the user asked for go first. Each of the rest follows those of the tasks above
+  // it, so it isn't sent if one of them is rejected.
   survivors = tree.without(box.known, targets)
   topmost = topmost_of(targets, box.known, survivors)
   spec unsorted = topmost
-  ordered = topmost.sorted_by(target => not box.deleted.has(target))
+  ordered = topmost.sorted_by(id => if box.deleted.has(id) { 0 } else { turns[id] })
   prove every id: Id { ordered.has(id) == unsorted.has(id) }
   calls = ordered.map(id => Call.delete(id))
   prove every id: Id { calls.has(:delete(id)) == ordered.has(id) }
@@ -286,6 +297,34 @@ fn Plan.add_deletes(edit self, spared: Set<Id>, shown: ProofOnly<Tree>, start: P
   proof spared_tasks_survive(was.known, targets, spared, @outcome.known)
   prove @outcome.has_kept(was, shown)
   proof serving.one_more_step(start.known, old @calls, was.known, calls, @outcome.known)
+}
+
+// Returns the candidates that can be deleted now, each with how many it's under in the draft. Those
+// under a parked delete are left out. Once the deletes above that one have landed, the next round
+// keeps what it hides, unless it has gone with them.
+fn turns_of(candidates: Set<Id>, draft: Tree, box: Outbox, spared: Set<Id>) -> Map<Id, Int> {
+  claim every id, _ in result { candidates.has(id) }
+  claim result.is_empty() == candidates.is_empty()
+
+  var turns = Map.of(candidates.keys(), id => (id, 0))
+  var doomed = Map<Place, Int>(), held = Set<Place>()
+  for row in tree.outline(draft) {
+    id = row.id
+    place = draft[id].place
+    above = doomed.get(place) else 0
+    is_parked = spared.has(id) or box.is_rejected(id, :deletion)
+    if held.has(place) or (above > 0 and is_parked) {
+      held.add(:under(id))
+      turns.swap_remove(id)
+    } else if candidates.has(id) {
+      turns[id] = above
+      doomed[:under(id)] = above + 1
+    } else if above > 0 {
+      doomed[:under(id)] = above
+    }
+  }
+
+  turns
 }
 
 fn topmost_of(targets: Set<Id>, known: Tree, survivors: Tree) -> List<Id> {

@@ -7,6 +7,11 @@ part of outbox
 // Returns the task that the user named in the delete which took this one out of the list.
 fn Outbox.cause_of(self, id: Id) -> Id { @causes.get(id) else id }
 
+// Whether this task is only being deleted along with one above it, whose delete has yet to land.
+fn Outbox.follows_another_delete(self, id: Id) -> Bool {
+  @deletes_above(@draft(), [id]).any(holder => @cause_of(holder) == @cause_of(id))
+}
+
 // Records what a delete is about to take from the list shown, which has parents first.
 fn Outbox.record_cause(edit self, id: Id, shown: Tree) {
   claim identical(self, Outbox { ..old self, causes: @causes })
