@@ -1820,6 +1820,41 @@ test "so does one whose own delete was rejected while it held that task" {
   })
 }
 
+// ## Dropping what a deleted task holds
+
+test "a drop takes a clashing move under a deleted task, before that task has gone as after" {
+  with_tool(() => {
+    pull_tasks([("Old", ""), ("Keys", ""), ("Work", "")])
+    _ = ok("move 2 --under 1; delete 1")
+    Peers.meddle(:move("Keys", "Work"))
+    expect ok("pull; drop 2") == "Dropped 2: move under 1\nDropped 2: delete\n"
+    expect ok("list") == "[ ] 3 Work\n  [ ] 2 Keys\n"
+    expect ok("queue") == "1 call to send:\n  1: delete\n"
+    _ = ok("sync")
+    expect Peers.take_writes() == ["DELETE tasks 1"]
+  })
+}
+
+test "a parked delete that's dropped doesn't come back through a move under another" {
+  with_tool(() => {
+    pull_tasks([("Old", ""), ("Keys", "")])
+    _ = ok("move 2 --under 1; delete 2; delete 1")
+    Peers.meddle(:rename("Keys", "Fob"))
+    expect ok("pull; retry 1; drop 2") == "Dropped 2: delete\nDropped 2: move under 1\n"
+    expect ok("sync; pull") == "[ ] 2 Fob\n"
+  })
+}
+
+test "nor does a waiting one that only followed from such a move" {
+  with_tool(() => {
+    pull_tasks([("Old", ""), ("Trip", ""), ("Bags", "Trip"), ("Keys", "Trip")])
+    _ = ok("move 4; move 2 --under 1; delete 1")
+    Peers.meddle(:move("Keys", "Bags"))
+    expect ok("pull; drop 2") == "Dropped 2: delete\nDropped 2: move under 1\n"
+    expect ok("retry 4; sync; pull") == "[ ] 2 Trip\n  [ ] 3 Bags\n[ ] 4 Keys\n"
+  })
+}
+
 // ## Restoring
 
 fn expect_no_call() {
