@@ -615,6 +615,57 @@ test "nor does one after any two moves and a delete, whatever parks it" {
   })
 }
 
+// Whether two calls set the same field of one task, or both add it or delete it.
+fn overlap(one: Call, other: Call) -> Bool {
+  one.task() == other.task()
+    and outbox.parts_of(one).any(piece => outbox.parts_of(other).has(piece))
+}
+
+// Tries a drop of each task that has a parked change.
+fn check_each_drop(box: Outbox) {
+  for id in Set.of(make(box).parked().map(held => held.change.task())) {
+    var after = copy box
+    dropped = drop_parked(edit after, id)
+    planned = make(after)
+    left = planned.calls + planned.parked().map(held => held.change)
+    expect after.is_sound() and not dropped.is_empty()
+    expect not left.any(call => dropped.any(change => overlap(call, change)))
+  }
+}
+
+fn check_drops(take box: Outbox, take server: Model, rounds: [Round]) {
+  for at, round in rounds {
+    queue_steps(edit box, round.ours, author: "{at}")
+    meddle(edit server, round.theirs)
+    server.pinned = if round.pinned is some(pick) { ["n{pick}"] } else { [] }
+    box.refresh(server.fetch())
+    check_each_drop(box)
+
+    if not round.is_pull { model.drain(edit box, edit server) }
+    if round.retried is some(pick) and box.rejections.keys().get(pick) is some((id, _)) {
+      box.retry(id)
+    }
+
+    check_each_drop(box)
+  }
+}
+
+test "what a drop names is neither sent nor parked afterwards" (
+  locked: Pick,
+  clearouts: [Clearout; 3],
+) {
+  var (box, server) = model.synced(seven_tasks)
+  server.locked = ["n{locked}"]
+  check_drops(box, server, clearouts.map(clearout => clearout.round()))
+}
+
+test "nor is it after any two moves and a delete, whatever parks them" {
+  set_time_limit(120s)
+  after_two_moves_and_a_delete(each_obstacle(), (box, server, round) => {
+    check_drops(box, server, [round])
+  })
+}
+
 // The user and others change the list while a parked task and the server's copy are both in it.
 fn check_merge(ours: [Step], theirs: [Step], later: [Step]) {
   var (box, server) = model.synced(model.five_tasks[..2])
