@@ -29,6 +29,7 @@
 13. `restore` takes no task out of my list.
 14. While a task's delete is parked, no subtask that I was deleting only along with it gets a delete
     of its own.
+15. A change that `drop` says it dropped isn't sent afterwards.
 
 ## Other rules
 - A new task is one change, with all that was done to it offline. So a task that was added and then
@@ -58,8 +59,8 @@
   it. If that's rejected, it takes the deleted one's place. If I retry it, it's sent even while a
   delete above it is parked.
 - `drop` takes a task's rejected changes, or if it has none, its waiting ones. It prints all that it
-  dropped. An unanswered delete of a task that was moved under a deleted one takes that move with
-  it.
+  dropped. The delete of a task that was moved under a deleted one takes that move with it, if the
+  delete is unanswered or the other is about to be sent.
 - A task's title, parent and completion clash separately. My change starts from the value that the
   server was last known to have when I made it, including by my own accepted calls. It's parked
   while the fetched list has neither that value nor mine, even if I had reversed it.

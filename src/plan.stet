@@ -437,9 +437,14 @@ pub fn drop_parked(edit box: Outbox, named: Id) -> List<Call> {
     return box.drop(box.changes_behind(call))
   }
 
-  parked = make(box).parked().filter(held => held.change.task() == id)
+  planned = make(box)
+  parked = planned.parked().filter(held => held.change.task() == id)
   if parked.is_empty() { fail Refusal.nothing_parked(id) }
 
   rejected = parked.filter(held => held.holdup is :rejected(_))
-  box.drop((if rejected.is_empty() { parked } else { rejected }).map(held => held.change))
+  changes = (if rejected.is_empty() { parked } else { rejected }).map(held => held.change)
+
+  // Those are as the plan leaves them, and it may delete the task that this one was moved under.
+  loses_parent = planned.outcome.wanted(id)?.place != box.wanted(id)?.place
+  box.drop(if loses_parent { box.with_queued_move(changes) } else { changes })
 }

@@ -103,6 +103,21 @@ pub fn Outbox.changes_behind(self, call: Call) -> List<Call> {
   }
 }
 
+// Given the changes that are parked for a task once it has taken a deleted one's place, returns
+// those that are queued now. Both its move and its delete come from the move under that one.
+pub fn Outbox.with_queued_move(self, parked: [Call]) -> List<Call> {
+  claim every change in result { parked.any(held => held.task() == change.task()) }
+
+  var changes = List<Call>()
+  for held in parked {
+    is_move = held is :update(_, Edit { place: some(_), .. })
+    if not is_move { changes.push(held) }
+    if is_move or held is :delete(_) { changes.push_unique(@placing(held.task())) }
+  }
+
+  changes
+}
+
 // The queue no longer has this change.
 spec fn Outbox.lacks(self, change: Call) -> Bool {
   match change {
