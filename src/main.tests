@@ -2045,6 +2045,93 @@ test "a new task that I deleted while its call was unanswered can be restored af
   })
 }
 
+// The server has Trip, but its reply was lost. I've since renamed it and deleted it.
+fn delete_unanswered_trip() {
+  _ = ok("pull; add Trip; add Bags --under t1; add Tickets --under t1")
+  sync_without_reply()
+  _ = Peers.take_writes()
+  expect ok("rename t1 Rome; delete t1; list") == "No tasks.\n"
+  expect_not_restored("t1", "a call for task t1 has had no answer, so pull first")
+}
+
+test "it comes back with my changes and its new subtasks" {
+  with_tool(() => {
+    delete_unanswered_trip()
+    expect ok("pull; restore t1") == "Restored 1 \"Rome\"\n"
+    expect ok("list") == """
+      [ ] 1 Rome  (queued)
+        [ ] t2 Bags  (queued)
+        [ ] t3 Tickets  (queued)
+
+      """
+
+    _ = ok("sync")
+    expect Peers.take_writes().size == 3
+    expect Peers.list.lines() == ["Rome false", ">Bags false", ">Tickets false"]
+  })
+}
+
+test "if I don't restore it, the server never hears of those" {
+  first = each("pull", "list")
+  with_tool(() => {
+    delete_unanswered_trip()
+    _ = ok("{first}; sync")
+    expect Peers.take_writes() == ["DELETE tasks 1"] and Peers.list.items.is_empty()
+  })
+}
+
+test "it keeps them if it went with a new task that was never sent" {
+  with_tool(() => {
+    _ = ok("add Trip; add Bags --under t1")
+    sync_without_reply()
+    _ = ok("done t1; add Junk; move t1 --under t3; delete t3; pull; restore t1")
+    expect ok("sync; pull") == "[x] 1 Trip\n  [ ] 2 Bags\n"
+  })
+}
+
+test "if its call is given up, it's forgotten, and what I moved under it is still deleted" {
+  is_dropped = each(true, false)
+  with_tool(() => {
+    pull_tasks([("Hat", "")])
+    _ = ok("add Trip:bad; add Bags --under t1")
+    sync_without_reply()
+    _ = ok("move 1 --under t2; delete t1")
+    if is_dropped {
+      expect ok("drop t1").starts_with("Dropped t1: add \"Trip:bad\"\nThe server")
+    }
+
+    expect ok("pull; queue") == "1 call to send:\n  1: delete\n"
+    expect_not_restored("t1", no_task_to_restore("t1"))
+  })
+}
+
+test "its delete takes no task that I never saw, whatever becomes of its call" {
+  (title, command) = each(("Trip", "pull"), ("Trip:bad", "pull"), ("Trip", "drop t1"))
+  with_tool(() => {
+    pull_tasks([("Home", ""), ("Old", "Home")])
+    _ = ok("delete 2; add {title}")
+    Peers.meddle(:add("Passport", "Old"))
+    sync_without_reply()
+    _ = ok("move 1 --under t1; delete t1; {command}")
+    outcome = run_command("sync")
+    expect outcome.exit_code == 4 and outcome.stdout.count("    3 \"Passport\"\n") == 2
+    expect Peers.list.has(3)
+  })
+}
+
+test "one that an earlier version forgot comes back as its call sent it" {
+  saved: [Str] = [
+    `{"unanswered":{"call":{"create":["t1",{"title":"Trip","place":"top","is_done":false}]},`,
+    `"key":"first"},"last_temporary":1}`,
+  ]
+  with_tool(() => {
+    _ = ok("pull")
+    write_file("data/outbox.json", saved.join(""))
+    expect_not_restored("t1", "a call for task t1 has had no answer, so pull first")
+    expect ok("pull; restore t1; sync; pull") == "[ ] 1 Trip\n"
+  })
+}
+
 test "a delete that's restored and made again isn't parked for its first 500" {
   with_tool(() => {
     pull_tasks([("Trip", "")])
@@ -2130,13 +2217,13 @@ test "once the deleted task has gone, each that I moved under it is restored wit
   })
 }
 
-test "a task that went with a new one whose call was unanswered comes back beside it" {
+test "a task that went with a new one whose call was unanswered comes back under it" {
   with_tool(() => {
     pull_tasks([("Hat", "")])
     _ = ok("add Trip")
     sync_without_reply()
     expect ok("move 1 --under t1; delete t1; pull; restore t1; sync; pull")
-      == "[ ] 1 Hat\n[ ] 2 Trip\n"
+      == "[ ] 2 Trip\n  [ ] 1 Hat\n"
   })
 }
 
