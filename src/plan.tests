@@ -902,3 +902,54 @@ test "so it does after any step and a delete of ours, and any step of theirs" {
     }
   }
 }
+
+// Returns the outbox after a pull that finds the server to have accepted the unanswered call.
+fn settled(take box: Outbox, take server: Model) -> Outbox {
+  attempt = box.unanswered.take() else panic("no call is unanswered")
+  model.deliver(edit box, edit server, attempt.call)
+  box.refresh(server.fetch())
+  box
+}
+
+// Leaves each call of a plan unanswered in turn. Then deletes each task that the server may have,
+// pulls and restores it, and compares that with only pulling.
+fn check_restores_in_doubt(take box: Outbox, take server: Model, steps: [Step], meanwhile: [Step]) {
+  queue_steps(edit box, steps, author: "0")
+  for planned in make(box).calls {
+    call = box.with_real_ids(planned)
+    var doubting = copy box
+    doubting.unanswered = task.Attempt { call, key: "key" }
+    queue_steps(edit doubting, meanwhile, author: "1")
+    expected = settled(doubting, server)
+    for id in doubting.shown().keys().filter(shown => shown is :real(_) or shown == call.task()) {
+      var tried = copy doubting
+      tried.delete(id)
+      expect tried.is_sound()
+
+      var restored = settled(tried, server)
+      _ = restored.restore(id)
+      expect restored.shown() == expected.shown() and make(restored).calls == make(expected).calls
+    }
+
+    model.deliver(edit box, edit server, planned)
+  }
+}
+
+test "a restored task has all that was queued for it, whichever call was unanswered" (
+  steps: [Step; 6],
+  meanwhile: [Step; 4],
+) {
+  (box, server) = model.synced(model.five_tasks[..3])
+  check_restores_in_doubt(box, server, steps, meanwhile)
+}
+
+test "so it has with a new task, and any step on either side of the call" {
+  set_time_limit(120s)
+  (box, server) = model.synced(model.five_tasks[..2])
+  steps = model.reshaping_steps(4) + [Step.rename(2, :b), :mark(2, true)]
+  for before in steps {
+    for after in steps {
+      check_restores_in_doubt(box, server, [:add(:a, none), before], [after])
+    }
+  }
+}
