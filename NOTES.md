@@ -30,6 +30,8 @@
 14. While a task's delete is parked, no subtask that I was deleting only along with it gets a delete
     of its own.
 15. A change that `drop` says it dropped isn't sent afterwards.
+16. A task that `restore` brings back has all the changes and new subtasks that I had queued for it,
+    unless someone has deleted what they belong to.
 
 ## Other rules
 - A new task is one change, with all that was done to it offline. So a task that was added and then
@@ -89,8 +91,8 @@
 - `restore` also takes back the deletes that only followed from that one. If an earlier version
   queued the delete, those have to be restored by their own ids.
 - `restore` waits for a `pull` if any unanswered delete may have taken a task that would come back.
-  So it does for a new task that I deleted while its call was unanswered, which then comes back as
-  that call sent it. The server's tasks that I had moved under it come back beside it.
+  So it does for a new task that I deleted while its call was unanswered. If an earlier version took
+  that delete, the task comes back as that call sent it.
 - If a task is under several that I've deleted, `restore` names the outermost.
 - A task that I moved under a deleted one can be restored by its own id once that one has gone or
   been forgotten. It comes back in that one's place.
@@ -107,8 +109,9 @@
 - The list is fetched again after that repeat, and the edit stays unanswered until it has been. A
   field that then lacks the value that was sent is parked, since someone has undone it.
 - If I delete a new task while its call is unanswered, and the repeat is refused or gets a 500, that
-  call is given up. Any copy shows in my list, where I can delete it. One that turns up under a task
-  that I've deleted parks that delete, as anyone's task would.
+  call is given up. The task is then forgotten, as it is if I drop the call. Any copy shows in my
+  list, where I can delete it. One that turns up under a task that I've deleted parks that delete,
+  as anyone's task would.
 - If a repeated call is refused, it stays unanswered unless the list can then be fetched, since a
   proxy or a sign-in page may have refused it.
 - Each change that always gets a 500 stops one sync, and one more after each `retry`. A `pull` may

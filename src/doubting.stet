@@ -15,7 +15,7 @@ pub fn Outbox.doubted_attempts(self, id: Id) -> List<Attempt> {
 // ahead of them could make a second one.
 pub fn Outbox.attempts_ahead_of(self, attempt: Attempt) -> List<Attempt> {
   id = attempt.call.task()
-  if not @added.has(id) { return [] }
+  if not @added.has(id) or @deleted.has(id) { return [] }
 
   older = @doubts[..@doubts.find_where(doubt => doubt.attempt == attempt) else @doubts.size]
   older
@@ -64,7 +64,8 @@ pub fn Outbox.land_late(edit self, call: Call) {
 // the changes and the subtasks of both, and where the user changed both the new task wins. Its
 // changes start from what was sent wherever the copy has one of `theirs`, other people's values.
 fn Outbox.merge(edit self, temporary: Id, sent: Task, id: Id, theirs: Edit) {
-  wanted = copy @added.get(temporary) else return  // Deleting one of the two leaves the other.
+  if @deleted.has(temporary) { return }  // Deleting one of the two leaves the other.
+  wanted = copy @added.get(temporary) else return
   var change = sent.edit_toward(wanted)
   old_draft = @draft()
   kept = @kept()

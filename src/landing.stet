@@ -14,7 +14,8 @@ pub fn Outbox.land(edit self, call: Call) {
     every other: Id { @wanted(other) == (old self).wanted(other) }
   }
 
-  // A new task that was deleted while its call was in doubt gets a delete, and no other task does.
+  // Every delete stays. An earlier version forgot a new task that was deleted while its call was in
+  // doubt, so that one gets a delete, and no other task does.
   claim if call is not :delete(_) {
     every other: Id {
       @deleted.has(other)
@@ -123,7 +124,14 @@ pub fn Outbox.swap_id(edit self, from: Id, to: Id) {
       and every id: Id { id == to or is_renamed(old self, self, id, from, to) }
   }
 
-  claim identical(@rejections, old @rejections)
+  // Nothing is parked or released, and its delete may have been parked while it was landing.
+  claim every id: Id, piece: Part {
+    (piece is :deletion and (id == from or id == to))
+      or @rejections.get((id, piece)) == (old @rejections).get((id, piece))
+  }
+
+  claim @rejections.get((to, :deletion))
+    == ((old @rejections).get((from, :deletion)) else (old @rejections).get((to, :deletion)))
 
   // The old id still finds it.
   claim every id: Id {
@@ -133,6 +141,8 @@ pub fn Outbox.swap_id(edit self, from: Id, to: Id) {
   if @known.swap_remove(from) is some(held) { @known[to] = held }
   if @edits.swap_remove(from) is some(change) { @edits[to] = change }
   if @deleted.swap_remove(from) { @deleted.add(to) }
+  if @rejections.swap_remove((from, :deletion)) is some(why) { @rejections[(to, :deletion)] = why }
+  if @news.swap_remove(from) is some(news) { @news[to] = news }
   @redirect_causes(from, to)
   @redirect_places(from, to)
   @real_ids[from] = to

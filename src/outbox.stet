@@ -2,7 +2,8 @@
 //
 // Changes are folded as they're queued, so the queue has at most one addition or one edit for each
 // task. A delete only hides a task and what's under it. Their other changes are kept until the
-// delete lands, since the server may reject it.
+// delete lands, since the server may reject it or the user restore it. A new task that's deleted is
+// forgotten at once, unless the call that adds it is unanswered.
 part clashing
 part disputing
 part doubting
@@ -53,9 +54,14 @@ pub fn Outbox.is_sound(self) -> Bool {
     and @known.all((id, _) => id is :real(_))
     and @added.all((id, _) => id is :temporary(number) and number <= @last_temporary)
     and @edits.all((id, _) => @known.has(id))
-    and @deleted.all(id => @known.has(id))
+    and @deleted.all(id => @known.has(id) or (@added.has(id) and @may_be_landing(id)))
     and @doubts.all(doubt => @can_doubt(doubt.attempt.call))
     and (@unanswered.map(attempt => @can_send(attempt.call) or @is_doubted(attempt)) else true)
+}
+
+// Whether the unanswered call is the one that adds this task.
+pub fn Outbox.may_be_landing(self, id: Id) -> Bool {
+  @unanswered?.call is some(:create(sent, _)) and sent == id
 }
 
 fn Outbox.can_send(self, call: Call) -> Bool {
@@ -84,7 +90,7 @@ pub spec fn Outbox.is_consistent(self) -> Bool {
 spec fn Outbox.keeps_ids_apart(self) -> Bool {
   (every id, _ in @known { id is :real(_) })
     and (every id, _ in @added { id is :temporary(number) and number <= @last_temporary })
-    and every id in @deleted { @known.has(id) }
+    and every id in @deleted { @known.has(id) or @added.has(id) }
 }
 
 spec fn Outbox.has_every_parent(self) -> Bool {
@@ -304,9 +310,9 @@ pub fn Outbox.queued_place(self, id: Id) -> Place? {
 // What a task that's been forgotten leaves to the tasks that were under it.
 data Legacy { place: Place, is_deleted: Bool }
 
-// Forgets the tasks in `gone`, which the server no longer has, and the new tasks that are deleted,
-// which it never needs to see. A task that was to go under one of them takes over its place, and
-// its delete. `draft` is from before they went.
+// Forgets the tasks in `gone`, which the server no longer has, and the deleted new tasks that it
+// never needs to see. A task that was to go under one of them takes over its place, and its delete.
+// `draft` is from before they went.
 fn Outbox.prune(edit self, draft: Tree, gone: Set<Id>) {
   // If only hidden tasks have gone, the list shown stays as it was.
   claim every list: Tree {
@@ -387,12 +393,33 @@ fn Outbox.prune(edit self, draft: Tree, gone: Set<Id>) {
       }
     }
 
-    if gone.has(id) or (@added.has(id) and @deleted.has(id)) {
+    if gone.has(id) or (@added.has(id) and @deleted.has(id) and not @may_be_landing(id)) {
       legacy = Legacy { place: @queued_place(id) else place, is_deleted: @deleted.has(id) }
       forgotten[:under(id)] = legacy
       @forget(id)
     }
   }
+}
+
+// Forgets a deleted new task whose unanswered call has been given up.
+pub fn Outbox.forget_deleted_addition(edit self) {
+  claim if not (old self).has_deleted_addition() { identical(self, old self) }
+
+  id = copy @deleted.keys().first_where(deleted => @added.has(deleted)) else return
+  was_disputed = @is_disputed(id)
+  earlier = copy @deleted
+  @prune(@draft(), gone: Set())
+  if not was_disputed { return }
+
+  // The tasks that took over its delete take over the dispute too.
+  news = @all_news()
+  for holder in @deletes_above(@draft(), @disputed_deletes().keys()) {
+    if not earlier.has(holder) { @dispute(holder, news) }
+  }
+}
+
+pub spec fn Outbox.has_deleted_addition(self) -> Bool {
+  any id in @deleted { @added.has(id) }
 }
 
 fn Outbox.forget(edit self, id: Id) {

@@ -13,6 +13,7 @@ pub data Plan { calls: List<Call> = [], outcome: Outbox }
 
 pub fn make(box: Outbox) -> Plan {
   require tree.is_sound(box.known) and box.added.all((id, _) => not box.known.has(id))
+  require box.deleted.all(id => box.known.has(id))
 
   // Each call fits the server's list when its turn comes, so parents go first and no move makes a
   // loop. Together they turn that list into the outcome's.
@@ -416,10 +417,11 @@ fn holdup_of(box: Outbox, change: Call) -> Holdup {
 // what was dropped with them.
 pub fn drop_parked(edit box: Outbox, named: Id) -> List<Call> {
   // All that's dropped is reported. No other task loses a rename or a completion, and no other new
-  // task goes unless its parent does.
+  // task goes unless its parent does. A deleted new task takes its changes with it unreported.
   spec target = (old box).current_id(named)
-  claim if succeeds { box.reports_losses(old box, result) }
-  claim if (old box).has_each_task_once() {
+  spec forgets_none = not (old box).has_deleted_addition()
+  claim if succeeds and forgets_none { box.reports_losses(old box, result) }
+  claim if (old box).has_each_task_once() and forgets_none {
     every other: Id, piece: outbox.Part {
       other == target or box.keeps_unless_dependent(old box, other, piece)
     }
@@ -434,6 +436,7 @@ pub fn drop_parked(edit box: Outbox, named: Id) -> List<Call> {
   if copy box.unanswered?.call is some(call) {
     if call.task() != id { fail Refusal.call_unanswered(call.task()) }
     box.unanswered = none
+    box.forget_deleted_addition()
     return box.drop(box.changes_behind(call))
   }
 

@@ -103,7 +103,11 @@ fn check_giving_up(take box: Outbox, take server: Model, steps: [Step], meanwhil
       expect model.queue(edit doubting, change) == later.apply(change)
     }
 
-    before = copy doubting
+    // A new task that the user has deleted goes unreported, with the new tasks that it took.
+    var before = copy doubting
+    before.unanswered = none
+    before.forget_deleted_addition()
+
     dropped = drop_parked(edit doubting, call.task())
     expect doubting.is_sound() and not make(doubting).calls.has(call)
     for id, new in before.added {

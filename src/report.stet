@@ -85,7 +85,12 @@ pub fn parked_section(parked: [Parked], known: Tree) -> List<Text> {
   }))
 }
 
-pub fn task_list(box: Outbox) -> List<Text> {
+pub fn task_list(take box: Outbox) -> List<Text> {
+  // A new task's delete can only be planned once the task has landed.
+  if copy box.unanswered?.call is some(call) and call is :create(id, _) and box.deleted.has(id) {
+    box.land_late(call)
+  }
+
   parked = plan.make(box).parked()
   parked_tasks = Set.of(parked.map(held => held.change.task()))
   shown = box.shown()

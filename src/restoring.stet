@@ -33,15 +33,15 @@ fn Outbox.redirect_causes(edit self, from: Id, to: Id) {
 
 // Takes back a task's delete, whether it's queued or parked. Returns the id that the task has now.
 pub fn Outbox.restore(edit self, named: Id) -> Id {
-  // It works exactly if the task is deleted and none above it is, unless an unanswered delete may
-  // have taken something. The task is then shown.
+  // It works exactly if the task is deleted and none above it is, unless its own addition is
+  // unanswered, or a delete that may have taken something. The task is then shown.
   spec target = (old @current_id(named))
   spec tasks = (old self).draft()
   spec can_come_back = (old @deleted).has(target)
     and tasks.get(target) is some(item)
     and every other in tree.above(tasks, item.place) { not (old @deleted).has(other) }
   claim if tree.is_proper(tasks) and (old @unanswered)?.call is not some(:delete(_)) {
-    succeeds == can_come_back
+    succeeds == (can_come_back and not (old self).may_be_landing(target))
   }
 
   claim if tree.is_proper(tasks) and succeeds {
@@ -65,15 +65,11 @@ pub fn Outbox.restore(edit self, named: Id) -> Id {
 
   id = @current_id(named)
   draft = @draft()
-  if not draft.has(id) {
-    // A new task whose call is unanswered has been forgotten, but that call will bring it back.
-    if @unanswered?.call is some(:create(sent, _)) and sent == id {
-      fail Refusal.outcome_unknown(id)
-    }
 
-    fail Refusal.nothing_to_restore(id)
-  }
-
+  // An earlier version forgot such a task when it was deleted, but its call will bring it back.
+  is_deleted = @deleted.has(id) or not draft.has(id)
+  if is_deleted and @may_be_landing(id) { fail Refusal.outcome_unknown(id) }
+  if not draft.has(id) { fail Refusal.nothing_to_restore(id) }
   if @outermost_delete_above(draft, id) is some(holder) { fail Refusal.under_deleted(id, holder) }
   if not @deleted.has(id) { fail Refusal.not_deleted(id) }
 
