@@ -11,6 +11,7 @@ pub shared type FakeServer {
   pub keys: List<Text> = [],  // of each write that has reached it, including repeats
   pub is_strict: Bool = true,  // whether it rejects the calls that the model objects to
   pub objection: Int = 422,  // the status that those calls get
+  pub trims_titles: Bool = false,
   pub loses_replies: Bool = false,
   pub loses_receipts: Bool = false,  // whether it loses just the replies that give a new task's id
   pub lists_left: Int? = none,  // how many more fetches will work, if not all
@@ -70,16 +71,21 @@ fn FakeServer.write(edit self, call: Call) -> FakeResponse {
   }
 
   if not @list.serve(call) { return FakeResponse { status: 404 } }
-  match call {
-    :create(_, _) => FakeResponse { status: 201, body: "\{\"id\":{@list.last_id}\}" }
-    :update(id, _) => FakeResponse { body: "\{\"id\":{id}\}" }
-    :delete(_) => FakeResponse { status: 204 }
+  if call is :delete(_) { return FakeResponse { status: 204 } }
+
+  id = if call is :update(edited, _) { edited } else { Id.real(@list.last_id) }
+  edit item = @list.items.first_where(other => Id.real(other.id) == id) else panic("it was served")
+  if @trims_titles { item.title = "{item.title.trim()}" }
+  FakeResponse {
+    status: if call is :create(_, _) { 201 } else { 200 },
+    body: json.encode(listed(item)),
   }
 }
 
 pub fn FakeServer.set_strict(edit self, is_strict: Bool) { @is_strict = is_strict }
 pub fn FakeServer.object_with(edit self, status: Int) { @objection = status }
 pub fn FakeServer.limit_lists(edit self, count: Int?) { @lists_left = count }
+pub fn FakeServer.trim_titles(edit self) { @trims_titles = true }
 pub fn FakeServer.lose_replies(edit self, loses: Bool) { @loses_replies = loses }
 pub fn FakeServer.lose_receipts(edit self, loses: Bool) { @loses_receipts = loses }
 pub fn FakeServer.take_writes(edit self) -> List<Text> { replace(edit @writes, []) }

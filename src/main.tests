@@ -1529,6 +1529,51 @@ test "whatever fails during a sync, an edit doesn't overwrite what they do next"
   })
 }
 
+// ## Titles that the server tidies
+
+test "the title in the reply to mine isn't someone else's change, but a later one is" {
+  with_tool(() => {
+    Peers.trim_titles()
+    _ = ok("pull; add 'Milk '; sync; rename 1 Cream; sync")
+    expect Peers.list.lines() == ["Cream false"]
+    _ = ok("rename 1 'Tea '; sync; delete 1; sync")
+    expect Peers.list.items.is_empty()
+
+    expect ok("add 'Jam '; sync; list") == "[ ] 2 Jam\n"
+    _ = ok("rename 2 Honey")
+    Peers.meddle(:rename("Jam", "Figs"))
+    expect_parked([`2: rename to "Honey"  (conflict: someone has renamed it to "Figs")`])
+    expect Peers.list.lines() == ["Figs false"]
+  })
+}
+
+test "a title in the reply to another field is theirs" {
+  with_tool(() => {
+    pull_tasks([("Hotel", "")])
+    Peers.meddle_later([Change.rename("Hotel", "Booked")])
+    _ = ok("done 1; sync; rename 1 Rome")
+    expect_parked([rome_or_booked])
+  })
+}
+
+test "a reply is accepted without a title that can be read" {
+  body = each(`{"id":1}`, `{"id":1,"title":null}`, `{"id":1,"title":7}`)
+  with_tool(() => {
+    Peers.intercept(FakeResponse { body })
+    expect ok("add Milk; sync; list") == "[ ] 1 Milk\n"
+  })
+}
+
+test "a tidied rename whose reply never arrives is parked" {
+  with_tool(() => {
+    Peers.trim_titles()
+    pull_tasks([("Milk", "")])
+    _ = ok("rename 1 'Tea '")
+    sync_without_reply()
+    expect_parked([`1: rename to "Tea "  (conflict: someone has renamed it to "Tea")`])
+  })
+}
+
 // ## Deletes of what someone else has changed
 
 const disputed_trip = "1: delete  (conflict: someone has changed what it would take)"
