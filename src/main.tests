@@ -2530,3 +2530,34 @@ test "nor if I change one task again after each lost reply" {
     consent.play_alone(first, none)
   })
 }
+
+// Runs a sync through a trouble or none, and releases what the server has rejected.
+fn sync_alone(trouble: Trouble?) {
+  if trouble is some(kind) { sync_through(kind) } else { _ = run_command("sync") }
+  expect not ok("queue").contains("conflict")
+  _ = run_command("retry t1")
+}
+
+test "nor if the server tidies my titles, by whichever call its reply comes" {
+  set_time_limit(120s)
+  is_new = each(true, false)
+  first = each<Trouble?>(none, each(Trouble.all))
+  second = each<Trouble?>(none, :refusing, :failing)
+  (next, left) =
+    each(("rename t1 ' Cream'", "Cream false"), ("done t1", "Tea true"), ("delete t1", ""))
+  is_next_early = each(true, false)
+
+  // The next fetch shows this rename before its reply can be asked for. And a task that's deleted
+  // while it's parked leaves its copy.
+  if not is_new and first == Trouble.replies_lost { return }
+  if is_new and is_next_early and second is not none and left.is_empty() { return }
+
+  with_tool(() => {
+    Peers.trim_titles()
+    _ = ok(if is_new { "add 'Tea '" } else { "add Milk; sync; rename t1 'Tea '" })
+    sync_alone(first)
+    if second is not none { sync_alone(second) }
+    if not is_next_early { sync_alone(none) }
+    expect ok("{next}; sync; list") == ok("pull") and Peers.list.lines().join("") == left
+  })
+}
