@@ -66,6 +66,7 @@
 - A task's title, parent and completion clash separately. My change starts from the value that the
   server was last known to have when I made it, including by my own accepted calls. It's parked
   while the fetched list has neither that value nor mine, even if I had reversed it.
+- If the reply to a title that I sent gives another, that one counts as mine, and the list shows it.
 - Retrying a change, or making it again, starts it from the value that was last fetched. A `pull`
   doesn't, even one that shows my value.
 - A rejected change that clashes shows the clash. If the clash ends by itself, the change is still

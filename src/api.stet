@@ -18,7 +18,7 @@ pub fn configured_server() -> Server {
 }
 
 pub type Answer =
-  | accepted(id: Id)  // the real id of the task that the call was about
+  | accepted(id: Id, title: Text?)  // the task's real id, and its title if the reply gives one
   | rejected(reason: Text)
   | failed(reason: Text)     // a 500, after which the call may or may not have been carried out
   | not_found(reason: Text)  // a 404 or 410 to a delete, which any web page can give
@@ -78,6 +78,7 @@ fn tasks_in(response: web.Response) -> Tree? {
 data Fields is Json { title: Text? = none, parent: Number?? = none, done: Bool? = none }
 data Complaint is Json { error: Text }
 data Receipt is Json { id: Number }
+data Titled is Json { title: Text }  // This is read apart, so a receipt doesn't depend on it.
 
 fn number_of(id: Id) -> Number {
   :real(number) = id else panic("temporary ids are swapped before a call is sent")
@@ -119,15 +120,17 @@ pub fn Server.send(self, attempt: Attempt) -> Answer {
 
 // A 200 isn't enough by itself, since the sign-in page of a train's Wi-Fi has one too.
 fn answer_in(response: web.Response, call: Call) -> Answer? {
-  if call is :delete(id) and response.status == 204 { return :accepted(id) }
+  if call is :delete(id) and response.status == 204 { return :accepted(id, none) }
   if response.header("retry-after") is not none and not response.ok() { return none }
   if call is :delete(_) and response.status is 404 | 410 { return :not_found(reason_in(response)) }
   if response.status == 500 { return :failed(reason_in(response)) }
   if is_rejection(response) { return :rejected(reason_in(response)) }
   if not response.ok() { return none }
 
-  id = Id.real((try json.try_decode<Receipt>(try response.body.utf8())).id)
-  if call is :create(_, _) or call.task() == id { :accepted(id) } else { none }
+  body = try response.body.utf8()
+  id = Id.real((try json.try_decode<Receipt>(body)).id)
+  if call is not :create(_, _) and call.task() != id { return none }
+  :accepted(id, json.try_decode<Titled>(body)?.title)
 }
 
 // The statuses that are left out are about the connection or the moment, and not the change.

@@ -128,7 +128,8 @@ pub fn Outbox.would_overwrite(self, id: Id, sent: Edit, fetched: Tree) -> Bool {
 
 // Records that the unanswered edit was accepted, given a list that was fetched afterwards. It may
 // have landed long before, so a field that someone has changed since stays queued, and clashes.
-pub fn Outbox.land_repeated(edit self, id: Id, sent: Edit, take fetched: Tree) {
+pub fn Outbox.land_repeated(edit self, id: Id, change: Edit, title: Text?, take fetched: Tree) {
+  :update(_, sent) = @take_title(:update(id, change), title) else panic("only its title changes")
   undone = fetched.get(id).map(now => sent.missing_from(now)) else Edit {}
   still_wanted = @queued_edit(id).within(undone)
   @unanswered = none

@@ -33,8 +33,9 @@ pub fn Outbox.may_have_made(self, attempt: Attempt, id: Id) -> Bool {
 }
 
 // Records that a doubted call made the task `id`. The list was fetched after the server said so.
-pub fn Outbox.adopt(edit self, attempt: Attempt, id: Id, take fetched: Tree) {
-  :create(temporary, sent) = attempt.call else panic("only a new task's call is doubted")
+pub fn Outbox.adopt(edit self, attempt: Attempt, id: Id, title: Text?, take fetched: Tree) {
+  call = @take_title(attempt.call, title)
+  :create(temporary, sent) = call else panic("only a new task's call is doubted")
   theirs = @doubts.first_where(doubt => doubt.attempt == attempt)?.theirs.get(id) else Edit {}
   @doubts.retain(doubt => doubt.attempt != attempt)
   for edit doubt in @doubts { doubt.arrivals.swap_remove(id) }
@@ -44,7 +45,7 @@ pub fn Outbox.adopt(edit self, attempt: Attempt, id: Id, take fetched: Tree) {
   } else if @known.has(id) {
     @merge(temporary, sent, id, theirs)
   } else {
-    @land_late(attempt.call)
+    @land_late(call)
     @swap_id(temporary, id)
   }
 

@@ -59,6 +59,22 @@ pub fn Outbox.land(edit self, call: Call) {
   }
 }
 
+// A server may tidy a title that it accepts, and `replied` is the one in its reply. That takes the
+// place of the one that was sent, unless the user has renamed the task since. Returns the call as
+// the server carried it out.
+pub fn Outbox.take_title(edit self, call: Call, replied: Text?) -> Call {
+  title = replied else return call
+  (sent, stored) = match call {
+    :create(id, new) => (new.title, Call.create(id, Task { ..new, title }))
+    :update(id, change) =>
+      (change.title else return call, Call.update(id, Edit { ..change, title }))
+    :delete(_) => return call
+  }
+
+  if @wanted(call.task())?.title == sent { @fold_in(call.task(), Edit { title }) }
+  stored
+}
+
 pub fn Outbox.land_deletes(edit self, ids: Set<Id>) {
   // If the server has lost no task that's shown, the list shown stays as it was.
   claim every list: Tree {

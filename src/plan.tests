@@ -697,7 +697,7 @@ fn check_merge(ours: [Step], theirs: [Step], later: [Step]) {
   agreed.extend(was_shown.keys())
   agreed.retain(id => not wanted.has(id) and not (id == made and wanted.has(parked)))
 
-  box.adopt(attempt, made, fetched)
+  box.adopt(attempt, made, title: none, fetched)
   expect box.is_sound()
   draft = box.draft()
   expect wanted.all((id, _) => draft.has(box.current_id(id)))

@@ -64,8 +64,8 @@ fn Session.repeat_edit(self, edit box: Outbox, attempt: Attempt, id: Id, sent: E
 
   @storage.save(box)
   match @server.send(attempt) {
-    :accepted(_) => {
-      box.land_repeated(id, sent, @fetch_after(call, "it was accepted"))
+    :accepted(_, title) => {
+      box.land_repeated(id, sent, title, @fetch_after(call, "it was accepted"))
       @storage.save(box)
       Console.print(report.sent(call, id))
     }
@@ -82,8 +82,8 @@ fn Session.repeat_addition(self, edit box: Outbox, unanswered: Attempt) -> Text?
   for attempt in box.attempts_ahead_of(unanswered) + [unanswered] {
     @storage.save(box)
     match @server.send(attempt) {
-      :accepted(id) => {
-        @accept(edit box, attempt, id)
+      :accepted(id, title) => {
+        @accept(edit box, attempt, id, title)
         @storage.save(box)
         return none
       }
@@ -114,8 +114,8 @@ fn Session.fetch_after(self, call: Call, reply: Str) -> Tree {
 fn Session.send(self, edit box: Outbox, call: Call, repeated: Attempt?) -> Bool {
   // A task only gets a new key once the server has been asked under each of its old ones.
   for earlier in box.doubted_attempts(call.task()) {
-    if earlier != repeated and @ask(edit box, earlier) is :accepted(id) {
-      @accept(edit box, earlier, id)
+    if earlier != repeated and @ask(edit box, earlier) is :accepted(id, title) {
+      @accept(edit box, earlier, id, title)
       return false
     }
   }
@@ -123,7 +123,7 @@ fn Session.send(self, edit box: Outbox, call: Call, repeated: Attempt?) -> Bool 
   attempt = Attempt { call, key: "{uuid.v4(Random.bytes(16))}" }
   answer = @ask(edit box, attempt)
   match answer {
-    :accepted(id) => @accept(edit box, attempt, id)
+    :accepted(id, title) => @accept(edit box, attempt, id, title)
     :rejected(reason) => {
       box.reject(call, reason)
       box.unanswered = none
@@ -132,7 +132,7 @@ fn Session.send(self, edit box: Outbox, call: Call, repeated: Attempt?) -> Bool 
     :failed(reason) | :not_found(reason) => @settle_by_list(edit box, call, reason)
   }
 
-  answer is :accepted(_)
+  answer is :accepted(_, _)
 }
 
 // Saves a call as unanswered, and sends it. The save also records the answer to the call before it.
@@ -150,7 +150,7 @@ fn Session.ask(self, edit box: Outbox, attempt: Attempt) -> Answer {
   }
 }
 
-fn Session.accept(self, edit box: Outbox, attempt: Attempt, id: Id) {
+fn Session.accept(self, edit box: Outbox, attempt: Attempt, id: Id, title: Text?) {
   call = attempt.call
   if call is :create(_, _) and not box.may_have_made(attempt, id) {
     fail NoAnswer { why: "it gave a new task the id of task {id}", about: call.task() }
@@ -158,9 +158,10 @@ fn Session.accept(self, edit box: Outbox, attempt: Attempt, id: Id) {
 
   box.unanswered = none
   if box.is_doubted(attempt) {
-    box.adopt(attempt, id, @fetch_after(call, "it was accepted"))
+    box.adopt(attempt, id, title, @fetch_after(call, "it was accepted"))
   } else {
-    box.land(call)
+    stored = box.take_title(call, title)
+    box.land(stored)
     if call is :create(temporary, _) { box.swap_id(temporary, id) }
   }
 
