@@ -1741,6 +1741,17 @@ test "an unrelated delete doesn't park one that I've retried" {
   })
 }
 
+test "nor does dropping an unrelated change" {
+  with_tool(() => {
+    pull_tasks([("Trip", ""), ("Bags", "Trip"), ("Other", "")])
+    _ = ok("delete 2; delete 1; rename 3 Other:bad")
+    Peers.meddle(:add("New", "Bags"))
+    expect run_command("sync").stdout.lines().count(line => line.ends_with(")")) == 3
+    expect ok("retry 1; drop 3; queue") == "1 call to send:\n  1: delete\n"
+    expect ok("sync; pull") == "[ ] 3 Other\n"
+  })
+}
+
 test "a delete that's dropped and made again starts afresh" {
   with_tool(() => {
     pull_tasks([("Trip", ""), ("Bags", "Trip")])
