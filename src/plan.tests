@@ -634,6 +634,24 @@ fn check_each_drop(box: Outbox) {
     left = planned.calls + planned.parked().map(held => held.change)
     expect after.is_sound() and not dropped.is_empty()
     expect not left.any(call => dropped.any(change => overlap(call, change)))
+
+    // Nothing else is parked or released, except for a delete that holds other tasks than it did.
+    held = tree.families(box.draft(), box.deleted)
+    holds = tree.families(after.draft(), after.deleted)
+    for other in after.draft().keys() {
+      for piece in outbox.Part.all {
+        if dropped.any(change => change.task() == other and outbox.parts_of(change).has(piece)) {
+          continue
+        }
+
+        if piece is :deletion and holds.get(other) != held.get(other) { continue }
+
+        expect after.rejections.get((other, piece)) == box.rejections.get((other, piece))
+        if piece is :deletion {
+          expect after.disputes().get(other) == box.disputes().get(other)
+        }
+      }
+    }
   }
 }
 
@@ -654,7 +672,7 @@ fn check_drops(take box: Outbox, take server: Model, rounds: [Round]) {
   }
 }
 
-test "what a drop names is neither sent nor parked afterwards" (
+test "what a drop names is neither sent nor parked afterwards, and the rest is as it was" (
   locked: Pick,
   clearouts: [Clearout; 3],
 ) {
@@ -663,11 +681,21 @@ test "what a drop names is neither sent nor parked afterwards" (
   check_drops(box, server, clearouts.map(clearout => clearout.round()))
 }
 
-test "nor is it after any two moves and a delete, whatever parks them" {
+test "so it is after any two moves and a delete, whatever parks them" {
   set_time_limit(120s)
   after_two_moves_and_a_delete(each_obstacle(), (box, server, round) => {
     check_drops(box, server, [round])
   })
+}
+
+test "so it is after two deletes, any step of theirs and any retry, beside a rejected rename" {
+  set_time_limit(120s)
+  (box, server) = model.synced(model.five_tasks)
+  ours: List<Step> = [:rename(4, :bad), :delete(each(0, 1, 2)), :delete(each(0, 1))]
+  retried: Pick = each(0, 1, 2)
+  for theirs in model.reshaping_steps(5) + [Step.rename(1, :b), :rename(2, :b)] {
+    check_drops(box, server, [Round { ours, theirs: [theirs], retried }])
+  }
 }
 
 // The user and others change the list while a parked task and the server's copy are both in it.
