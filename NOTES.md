@@ -29,7 +29,8 @@
 13. `restore` takes no task out of my list.
 14. While a task's delete is parked, no subtask that I was deleting only along with it gets a delete
     of its own.
-15. A change that `drop` says it dropped isn't sent afterwards.
+15. A change that `drop` says it dropped isn't sent afterwards, and `drop` leaves unrelated changes
+    as they were.
 16. A task that `restore` brings back has all the changes and new subtasks that I had queued for it,
     unless someone has deleted what they belong to.
 

@@ -47,9 +47,13 @@ fn Outbox.record_news(edit self, old_draft: Tree, revived: Set<Id>) {
   @news = news
 }
 
-// Disputes each delete that holds one of these tasks, and passes it the news of other deletes.
-fn Outbox.dispute_deletes_above(edit self, ids: [Id], news: Set<Id>) {
-  for id in @deletes_above(@draft(), ids) { @dispute(id, news) }
+// Disputes each delete that has come to hold one of these tasks, and passes it the news of other
+// deletes. One that holds no more of them than in `was_taken` may have been retried, and is left.
+fn Outbox.dispute_new_holders(edit self, ids: Set<Id>, was_taken: Map<Id, Set<Id>>, news: Set<Id>) {
+  for deleted, taken in @taken_by(@deleted) {
+    gained = if was_taken.get(deleted) is some(before) { taken.difference(before) } else { taken }
+    if gained.has_any(ids) { @dispute(deleted, news) }
+  }
 }
 
 fn Outbox.dispute(edit self, id: Id, news: Set<Id>) {

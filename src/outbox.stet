@@ -407,14 +407,12 @@ pub fn Outbox.forget_deleted_addition(edit self) {
 
   id = copy @deleted.keys().first_where(deleted => @added.has(deleted)) else return
   was_disputed = @is_disputed(id)
-  earlier = copy @deleted
+  was_taken = @taken_by(@deleted)
   @prune(@draft(), gone: Set())
-  if not was_disputed { return }
 
   // The tasks that took over its delete take over the dispute too.
-  news = @all_news()
-  for holder in @deletes_above(@draft(), @disputed_deletes().keys()) {
-    if not earlier.has(holder) { @dispute(holder, news) }
+  if was_disputed {
+    @dispute_new_holders(@disputed_deletes(), was_taken, @all_news())
   }
 }
 

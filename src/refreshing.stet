@@ -41,7 +41,7 @@ fn Outbox.park_conflicts(edit self, spared: [Id], old_draft: Tree, revived: Set<
   }
 
   @record_news(old_draft, revived)
-  @dispute_deletes_above(spared, news: Set())
+  for id in @deletes_above(@draft(), spared) { @dispute(id, news: Set()) }
 }
 
 // Returns the tasks that the user may still want: those that are shown, and those that only a

@@ -45,7 +45,8 @@ pub fn Outbox.drop(edit self, changes: [Call]) -> List<Call> {
 
   shown = @shown()
   was_shown = shown.keys()
-  disputed = @disputed_deletes().keys() + @kept().keys().filter(id => not shown.has(id))
+  disputed = @disputed_deletes().union(Set.of(@kept().keys().filter(id => not shown.has(id))))
+  was_taken = @taken_by(@deleted)
   news = @all_news()
   var dropped = List<Call>(), next = copy changes
   while not next.is_empty() {
@@ -75,7 +76,7 @@ pub fn Outbox.drop(edit self, changes: [Call]) -> List<Call> {
   }
 
   // What a disputed delete was sparing may now be back under another of the user's deletes.
-  @dispute_deletes_above(disputed, news)
+  @dispute_new_holders(disputed, was_taken, news)
 
   prove every list: Tree {
     if (old self).shows(list) and not changes.is_empty() { @hides_none_of(list.keys()) }
