@@ -84,6 +84,7 @@ test "a damaged file is reported and left alone" {
     `{"added":{"t1":{"title":"Loop","place":{"under":"t1"}}}}`,
     `{"added":{"t1":{"title":"Loop","place":{"under":"t1"}}},"last_temporary":1}`,
     `{"added":{"t1":{"title":"The next new task would replace this one"}},"last_temporary":0}`,
+    `{"added":{"t1":{"title":"This id finds another"}},"last_temporary":1,"real_ids":{"t1":"1"}}`,
     `{"unanswered":{"call":{"update":["7",{"is_done":true}]},"key":"no task has this id"}}`,
   )
   with_tool(() => {
@@ -91,6 +92,19 @@ test "a damaged file is reported and left alone" {
     write_file("data/outbox.json", damaged)
     outcome = run_command("add Trip")
     expect outcome.exit_code == 1 and outcome.stderr.contains("outbox.json is damaged")
+    expect read_file("data/outbox.json") == damaged
+  })
+}
+
+test "so is one whose counter is behind a temporary id that it still has anywhere" {
+  commands = each("add A; add B; sync", "add A; sync; add B; move 1 --under t2; delete t2")
+  counter = each(0, 1)
+  with_tool(() => {
+    _ = ok("pull; {commands}")
+    saved = read_file("data/outbox.json") else panic("it was just saved")
+    damaged = saved.replace(`"last_temporary":2`, "\"last_temporary\":{counter}")
+    write_file("data/outbox.json", damaged)
+    expect run_command("add C") == refusal("outbox.json is damaged: its tasks don't fit together")
     expect read_file("data/outbox.json") == damaged
   })
 }
