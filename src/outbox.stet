@@ -170,6 +170,13 @@ pub spec fn shows_effect(was: Outbox, call: Call, now: Outbox) -> Bool {
   }
 }
 
+spec fn Outbox.remembers(self, id: Id) -> Bool {
+  @wanted(id) is not none
+    or @real_ids.has(id)
+    or (any other, cause in @causes { other == id or cause == id })
+    or any piece: Part { @is_rejected(id, piece) }
+}
+
 pub fn Outbox.add(edit self, title: Str, named_place: Place) -> Id {
   // It's refused only if its parent isn't shown.
   spec new = Task { title, place: (old self).current_place(named_place) }
@@ -178,6 +185,11 @@ pub fn Outbox.add(edit self, title: Str, named_place: Place) -> Id {
     shows_effect(old self, :create(result, new), self)
   } by {
     addition_is_shown(old self, self, result, new, (old self).shown())
+  }
+
+  // The id that it gives out finds the new task, and has never stood for another.
+  claim if succeeds and (old self).is_consistent() {
+    @current_id(result) == result and not (old self).remembers(result)
   }
 
   claim if fails { identical(self, old self) }
