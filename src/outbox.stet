@@ -43,8 +43,8 @@ pub fn Outbox.is_empty(self) -> Bool {
   @added.is_empty() and @edits.is_empty() and @deleted.is_empty() and @unanswered is none
 }
 
-// Whether both lists are proper trees, each queued change is about a task in them, and any call
-// that may be repeated can be.
+// Whether both lists are proper trees, each queued change is about a task in them, any call that
+// may be repeated can be, and the counter is past every temporary id.
 pub fn Outbox.is_sound(self) -> Bool {
   claim if result { @is_consistent() }
 
@@ -53,10 +53,17 @@ pub fn Outbox.is_sound(self) -> Bool {
     and tree.is_sound(draft)
     and @known.all((id, _) => id is :real(_))
     and @added.all((id, _) => id is :temporary(number) and number <= @last_temporary)
+    and @real_ids.all((id, _) => id is :temporary(_) and @is_given_out(id) and not @added.has(id))
+    and @causes.all((id, cause) => @is_given_out(id) and @is_given_out(cause))
+    and @rejections.all((key, _) => @is_given_out(key.0))
     and @edits.all((id, _) => @known.has(id))
     and @deleted.all(id => @known.has(id) or (@added.has(id) and @may_be_landing(id)))
     and @doubts.all(doubt => @can_doubt(doubt.attempt.call))
     and (@unanswered.map(attempt => @can_send(attempt.call) or @is_doubted(attempt)) else true)
+}
+
+fn Outbox.is_given_out(self, id: Id) -> Bool {
+  if id is :temporary(number) { number <= @last_temporary } else { true }
 }
 
 // Whether the unanswered call is the one that adds this task.
@@ -90,6 +97,9 @@ pub spec fn Outbox.is_consistent(self) -> Bool {
 spec fn Outbox.keeps_ids_apart(self) -> Bool {
   (every id, _ in @known { id is :real(_) })
     and (every id, _ in @added { id is :temporary(number) and number <= @last_temporary })
+    and (every id, _ in @real_ids { @is_given_out(id) })
+    and (every id, cause in @causes { @is_given_out(id) and @is_given_out(cause) })
+    and (every key, _ in @rejections { @is_given_out(key.0) })
     and every id in @deleted { @known.has(id) or @added.has(id) }
 }
 
