@@ -100,7 +100,7 @@ spec fn Outbox.keeps_ids_apart(self) -> Bool {
     and (every id, _ in @real_ids { @is_given_out(id) })
     and (every id, cause in @causes { @is_given_out(id) and @is_given_out(cause) })
     and (every key, _ in @rejections { @is_given_out(key.0) })
-    and every id in @deleted { @known.has(id) or @added.has(id) }
+    and every id in @deleted { @known.has(id) or (@added.has(id) and @may_be_landing(id)) }
 }
 
 spec fn Outbox.has_every_parent(self) -> Bool {
@@ -348,7 +348,8 @@ fn Outbox.prune(edit self, draft: Tree, gone: Set<Id>) {
     }
   }
 
-  spec is_idle = gone.is_empty() and every id in old @deleted { not (old @added).has(id) }
+  spec is_idle = gone.is_empty()
+    and every id in old @deleted { not (old @added).has(id) or (old self).may_be_landing(id) }
   claim if is_idle { identical(self, old self) }
 
   claim identical(@known, old @known) and @has_nothing_new(old self)

@@ -144,13 +144,20 @@ fn Outbox.unpark(edit self, call: Call) {
 // The server may have rejected a delete for the sake of a task inside it, which is now leaving.
 // One that only follows from a delete that's still here stays parked, since that one may be too.
 fn Outbox.unpark_deletes_above(edit self, leaving: Id) {
-  place = @known[leaving].place
-  released = Set.of(@rejections.keys().filter(((id, piece)) => {
-    piece is :deletion
-      and @rejections[(id, piece)] is :by_server(_)
-      and tree.is_inside(@known, place, id)
-      and not @follows_another_delete(id)
-  }))
+  claim identical(self, Outbox { ..old self, rejections: @rejections })
+  claim every key, _ in @rejections { (old @rejections).has(key) }
+  claim every id: Id, piece: Part {
+    if (old self).is_rejected(id, piece) and not @is_rejected(id, piece) {
+      piece is :deletion and tree.is_inside(@known, @known[leaving].place, id)
+    }
+  }
 
-  @rejections.retain((key, _) => not released.has(key))
+  place = @known[leaving].place
+  for id in @deleted.keys() {
+    if @rejections.get((id, :deletion)) is some(:by_server(_))
+        and tree.is_inside(@known, place, id)
+        and not @follows_another_delete(id) {
+      @rejections.swap_remove((id, :deletion))
+    }
+  }
 }

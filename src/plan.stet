@@ -309,7 +309,15 @@ fn turns_of(candidates: Set<Id>, draft: Tree, box: Outbox, spared: Set<Id>) -> M
 
   var turns = Map.of(candidates.keys(), id => (id, 0))
   var doomed = Map<Place, Int>(), held = Set<Place>()
-  for row in tree.outline(draft) {
+  rows = tree.outline(draft)
+  for at, row in rows {
+    invariant every id, _ in turns { candidates.has(id) }
+    invariant if doomed.is_empty() {
+      held.is_empty() and every id in candidates { turns.has(id) }
+    } else {
+      any done in rows[..at] { turns.has(done.id) }
+    }
+
     id = row.id
     place = draft[id].place
     above = doomed.get(place) else 0
