@@ -1,10 +1,7 @@
 # Notes
 
 ## Open questions
-- **Should `restore` take back a delete that was sent and got no answer?** It doesn't, until a
-  `pull` shows that the server still has the tasks. Otherwise it could show tasks that then vanish,
-  against rules 1 and 6. The alternative is to restore them at once, and park them as new tasks if
-  they've gone.
+None.
 
 ## Rules that must always hold
 1. After a sync, the server has the list that I was shown, which is the list that sending every one
@@ -92,9 +89,11 @@
   that I had deleted, even if I then restore that one.
 - `restore` also takes back the deletes that only followed from that one. If an earlier version
   queued the delete, those have to be restored by their own ids.
-- `restore` waits for a `pull` if any unanswered delete may have taken a task that would come back.
-  So it does for a new task that I deleted while its call was unanswered. If an earlier version took
-  that delete, the task comes back as that call sent it.
+- `restore` doesn't take back a delete that was sent and got no answer until a `pull` shows that the
+  server still has the tasks. It waits in the same way if any unanswered delete may have taken a
+  task that would come back.
+- So it does for a new task that I deleted while its call was unanswered. If I deleted it with an
+  earlier version, it comes back as that call sent it.
 - If a task is under several that I've deleted, `restore` names the outermost.
 - A task that I moved under a deleted one can be restored by its own id once that one has gone or
   been forgotten. It comes back in that one's place.
