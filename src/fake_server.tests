@@ -14,6 +14,7 @@ pub shared type FakeServer {
   pub trims_titles: Bool = false,
   pub loses_replies: Bool = false,
   pub loses_receipts: Bool = false,  // whether it loses just the replies that give a new task's id
+  pub spoiled_status: Int? = none,  // what each write gets in place of its reply
   pub lists_left: Int? = none,  // how many more fetches will work, if not all
   pub before_write: List<model.Change?> = [],  // what someone else does just ahead of each write
   pub interception: FakeResponse? = none,  // what writes get instead of being carried out
@@ -40,6 +41,8 @@ pub FakeServer is Peers {
       @writes.push("{request.route.join(" ")} {request.body}".trim())
       @answers[key] = @write(call_in(request))
     }
+
+    if @spoiled_status is some(status) { return FakeResponse { status } }
 
     is_lost = @loses_replies or (@loses_receipts and @answers[key].status == 201)
     if is_lost { FakeResponse { status: 0 } } else { @answers[key] }
@@ -88,6 +91,7 @@ pub fn FakeServer.limit_lists(edit self, count: Int?) { @lists_left = count }
 pub fn FakeServer.trim_titles(edit self) { @trims_titles = true }
 pub fn FakeServer.lose_replies(edit self, loses: Bool) { @loses_replies = loses }
 pub fn FakeServer.lose_receipts(edit self, loses: Bool) { @loses_receipts = loses }
+pub fn FakeServer.spoil_replies(edit self, status: Int) { @spoiled_status = status }
 pub fn FakeServer.take_writes(edit self) -> List<Text> { replace(edit @writes, []) }
 pub fn FakeServer.take_keys(edit self) -> List<Text> { replace(edit @keys, []) }
 pub fn FakeServer.pin(edit self, names: [Text]) { @list.pinned = names }

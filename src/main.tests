@@ -170,6 +170,30 @@ test "whatever fails, a change is saved whole or not at all" {
   })
 }
 
+// ## Settings
+
+test "the data is in OUTBOX_DIR, or else under XDG_DATA_HOME, or else under HOME" {
+  scenarios.run(main, autostart: false, settings: ["HOME=/home/me"], () => {
+    expect ok("XDG_DATA_HOME=/xdg add A") == "t1\n"
+    expect read_file("/xdg/outbox/outbox.json") is not none
+    expect ok("add B") == "t1\n"
+    expect read_file("/home/me/.local/share/outbox/outbox.json") is not none
+    expect ok("OUTBOX_DIR=data XDG_DATA_HOME=/xdg list") == "No tasks.\n"
+  })
+}
+
+test "only a sync and a pull need OUTBOX_URL" {
+  scenarios.run(main, autostart: false, settings: ["OUTBOX_DIR=data"], () => {
+    expect ok("add A") == "t1\n"
+    for command in ["sync", "pull"] {
+      expect run_command(command)
+        == CommandResult { exit_code: 2, stderr: "outbox: OUTBOX_URL: it isn't set\n" }
+    }
+
+    expect ok("queue") == "1 call to send:\n  t1: add \"A\"\n"
+  })
+}
+
 // ## Syncing
 
 test "a sync sends parents first, and swaps the temporary ids" {
@@ -992,6 +1016,23 @@ test "a 500 parks nothing unless the list can then be fetched" {
   })
 }
 
+test "an edit that lands but gets a 500 is parked, and its retry needs no write" {
+  with_tool(() => {
+    pull_tasks([("Hotel", "")])
+    Peers.spoil_replies(500)
+    _ = ok("rename 1 Rome")
+    expect run_command("sync").exit_code == 3
+    expect run_command("sync") == CommandResult {
+      exit_code: 4,
+      stdout: "Parked:\n  1: rename to \"Rome\"  (rejected: status 500)\n",
+    }
+
+    expect Peers.list.lines() == ["Rome false"]
+    _ = Peers.take_keys()
+    expect ok("retry 1; sync") == "Nothing is left to send.\n" and Peers.take_keys().is_empty()
+  })
+}
+
 test "the rest of a sync goes by the list that's fetched after a 500" {
   (theirs, left) = each(
     (Change.add("Passport", "Trip"), "Old:a false,Shop false,Trip false,>Passport false"),
@@ -1066,6 +1107,17 @@ test "a pull shows the queued changes on top of the server's list" {
     Peers.meddle(:rename("Trip", "Tour"))
     expect ok("pull") == "[x] 1 Tour  (queued)\n  [ ] 2 Socks\n"
     expect ok("list") == "[x] 1 Tour  (queued)\n  [ ] 2 Socks\n"
+  })
+}
+
+test "a task that I added under a deleted one is sent if someone moves its parent out" {
+  with_tool(() => {
+    pull_tasks([("Trip", ""), ("Bags", "Trip")])
+    _ = ok("add Hat --under 2; delete 1")
+    Peers.meddle(:move("Bags", none))
+    expect ok("sync; list") == "[ ] 2 Bags\n  [ ] 3 Hat\n"
+    expect Peers.take_writes()
+      == [`POST tasks {"title":"Hat","parent":2,"done":false}`, "DELETE tasks 1"]
   })
 }
 
@@ -1890,6 +1942,48 @@ test "so does one whose own delete was rejected while it held that task" {
   })
 }
 
+test "a subtask's own parked delete is sent if I retry it, though the one above it is parked" {
+  with_tool(() => {
+    pull_tasks([("Old", ""), ("Trip", ""), ("Bags", "Trip"), ("Socks", "Trip"), ("Work", "")])
+    _ = ok("move 4 --under 3; move 2 --under 1; delete 1")
+    Peers.meddle(:move("Trip", "Work"))
+    Peers.meddle(:move("Socks", "Work"))
+    expect run_command("sync").exit_code == 4 and Peers.take_writes() == ["DELETE tasks 1"]
+
+    _ = ok("retry 4")
+    expect run_command("sync").exit_code == 4 and Peers.take_writes() == ["DELETE tasks 4"]
+    expect_parked([
+      "2: move to the top level  (conflict: someone has moved it under 5)",
+      "2: delete  (conflict: someone has changed what it would take)",
+    ])
+
+    expect Peers.list.lines() == ["Work false", ">Trip false", ">>Bags false"]
+  })
+}
+
+test "under a parked delete an edit is sent, and a new task waits for a restore" {
+  with_tool(() => {
+    pull_tasks([("Trip", ""), ("Bags", "Trip")])
+    _ = ok("rename 2 Cases; add Hat --under 2; delete 1")
+    Peers.meddle(:add("Passport", "Trip"))
+    expect run_command("sync") == CommandResult {
+      exit_code: 4,
+      stdout: """
+        Sent 2: rename to "Cases"
+        Parked:
+          1: delete  (conflict: someone has changed what it would take)
+            3 "Passport"
+
+        """,
+    }
+
+    expect Peers.take_writes().size == 1
+    expect ok("restore 1; sync")
+      == "Sent t1: add \"Hat\" under 2 (now 4)\nNothing is left to send.\n"
+    expect Peers.take_writes().size == 1
+  })
+}
+
 // ## Dropping what a deleted task holds
 
 test "a drop takes a clashing move under a deleted task, before that task has gone as after" {
@@ -2147,6 +2241,31 @@ test "if I don't restore it, the server never hears of those" {
     delete_unanswered_trip()
     _ = ok("{first}; sync")
     expect Peers.take_writes() == ["DELETE tasks 1"] and Peers.list.items.is_empty()
+  })
+}
+
+test "the queue has the deletes that will follow a deleted new task's unanswered call" {
+  with_tool(() => {
+    pull_tasks([("Hat", "")])
+    _ = ok("add Trip; add Bags --under t1")
+    sync_without_reply()
+    expect ok("move 1 --under t1; delete t1; list") == "No tasks.\n"
+    expect ok("queue") == """
+      Sent with no answer, and to be sent again:
+        t1: add "Trip"
+      2 calls to send:
+        t1: delete
+        1: delete
+
+      """
+
+    _ = ok("sync")
+    expect Peers.list.items.is_empty()
+    expect Peers.take_writes() == [
+      `POST tasks {"title":"Trip","parent":null,"done":false}`,
+      "DELETE tasks 2",
+      "DELETE tasks 1",
+    ]
   })
 }
 
