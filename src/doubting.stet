@@ -69,10 +69,10 @@ fn Outbox.merge(edit self, temporary: Id, sent: Task, id: Id, theirs: Edit) {
   wanted = copy @added.get(temporary) else return
   var change = sent.edit_toward(wanted)
   old_draft = @draft()
-  kept = @kept()
+  protected = @protected()
   shown = @shown()
   if shown.has(temporary) and not shown.has(id) {
-    @undelete_alone(id, kept)
+    @undelete_alone(id, protected)
     change.place = wanted.place
   }
 
@@ -84,15 +84,19 @@ fn Outbox.merge(edit self, temporary: Id, sent: Task, id: Id, theirs: Edit) {
   @starts[id] = (@starts.get(id) else Edit {}).then(replaced)
   @unpark(:update(id, change))
   @swap_id(temporary, id)
-  @park_conflicts(kept.keys().map(other => @current_id(other)), old_draft, revived: Set())
+  @park_loops()
+  @dispute_after_fetch(Findings {
+    old_draft,
+    protected: protected.keys().map(other => @current_id(other)),
+  })
 }
 
 // Takes back a task's delete, but not for the subtasks that the user deleted with it.
-fn Outbox.undelete_alone(edit self, id: Id, kept: Tree) {
+fn Outbox.undelete_alone(edit self, id: Id, protected: Tree) {
   draft = @draft()
   @withdraw(:delete(id))
   for child, item in draft {
-    if item.place == Place.under(id) and not kept.has(child) { @deleted.add(child) }
+    if item.place == Place.under(id) and not protected.has(child) { @deleted.add(child) }
   }
 
   @prune(draft, gone: Set())

@@ -275,20 +275,12 @@ pub fn Outbox.delete(edit self, named: Id) {
   id = @current_id(named)
   shown = @shown()
   check_exists(shown, id)
+  earlier = copy @deleted
   @record_cause(id, shown)
   @deleted.add(id)
   spec marked = self
   @prune(@draft(), gone: Set())
-
-  // If the task holds a disputed delete, it holds tasks that the user neither deleted nor can see.
-  // Earlier deletes hold no more than they did, so they're left as they are.
-  news = @all_news()
-  for holder in @deletes_above(@draft(), @disputed_deletes().keys()) {
-    invariant if was_consistent and @known.has(id) { @adds_delete(old self, id) }
-
-    if shown.has(holder) { @dispute(holder, news) }
-  }
-
+  @dispute_after_delete(earlier)
   proof if was_consistent { delete_is_shown(old self, marked, self, id, shown) }
 }
 
@@ -430,13 +422,11 @@ pub fn Outbox.forget_deleted_addition(edit self) {
 
   id = copy @deleted.keys().first_where(deleted => @added.has(deleted)) else return
   was_disputed = @is_disputed(id)
-  was_taken = @taken_by(@deleted)
+  earlier = copy @deleted
   @prune(@draft(), gone: Set())
 
   // The tasks that took over its delete take over the dispute too.
-  if was_disputed {
-    @dispute_new_holders(@disputed_deletes(), was_taken, @all_news())
-  }
+  if was_disputed { @dispute_after_delete(earlier) }
 }
 
 pub spec fn Outbox.has_deleted_addition(self) -> Bool {

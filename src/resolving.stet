@@ -45,9 +45,7 @@ pub fn Outbox.drop(edit self, changes: [Call]) -> List<Call> {
 
   shown = @shown()
   was_shown = shown.keys()
-  disputed = @disputed_deletes().union(Set.of(@kept().keys().filter(id => not shown.has(id))))
-  was_taken = @taken_by(@deleted)
-  news = @all_news()
+  stakes = @stakes(shown)
   var dropped = List<Call>(), next = copy changes
   while not next.is_empty() {
     invariant every change in changes {
@@ -75,8 +73,7 @@ pub fn Outbox.drop(edit self, changes: [Call]) -> List<Call> {
     next = @unsupported_changes(was_shown)
   }
 
-  // What a disputed delete was sparing may now be back under another of the user's deletes.
-  @dispute_new_holders(disputed, was_taken, news)
+  @dispute_after_drop(stakes)
 
   prove every list: Tree {
     if (old self).shows(list) and not changes.is_empty() { @hides_none_of(list.keys()) }

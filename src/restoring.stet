@@ -81,7 +81,7 @@ pub fn Outbox.restore(edit self, named: Id) -> Id {
 
   @check_none_may_have_gone(draft, undone)
   @withdraw_deletes(undone.keys())
-  @dispute_deletes_given(draft, Set.of(@causes.keys().filter(other => @causes[other] == cause)))
+  @dispute_after_restore(draft, Set.of(@causes.keys().filter(other => @causes[other] == cause)))
   @causes.retain((_, named_task) => named_task != id)
   @overdue = @overdue.filter(change => change is not :delete(_) or @is_pending(change))
   id
@@ -108,18 +108,6 @@ fn Outbox.withdraw_deletes(edit self, ids: [Id]) {
     invariant every other in old @deleted { @deleted.has(other) == not ids[..at].has(other) }
 
     @withdraw(:delete(id))
-  }
-}
-
-// Disputes each delete that someone has moved one of these tasks into. That parked nothing at the
-// time, since the user had deleted them too.
-fn Outbox.dispute_deletes_given(edit self, draft: Tree, wanted_back: Set<Id>) {
-  claim @differs_only_in_deletes(old self) and identical(@deleted, old @deleted)
-
-  for holder in @deletes_above(draft, wanted_back.keys()) {
-    invariant @differs_only_in_deletes(old self) and identical(@deleted, old @deleted)
-
-    if @news.get(holder) is some(news) and news.has_any(wanted_back) { @dispute(holder, Set()) }
   }
 }
 
