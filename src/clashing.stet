@@ -132,8 +132,7 @@ pub fn Outbox.land_repeated(edit self, id: Id, change: Edit, title: Text?, take 
   :update(_, sent) = @take_title(:update(id, change), title) else panic("only its title changes")
   undone = fetched.get(id).map(now => sent.missing_from(now)) else Edit {}
   still_wanted = @queued_edit(id).within(undone)
-  @unanswered = none
-  @land(:update(id, sent))
+  @land_sent(:update(id, sent))
   @fold_in(id, still_wanted)
   @refresh(fetched)
 }

@@ -45,20 +45,12 @@ pub fn Outbox.adopt(edit self, attempt: Attempt, id: Id, title: Text?, take fetc
   } else if @known.has(id) {
     @merge(temporary, sent, id, theirs)
   } else {
-    @land_late(call)
+    @land_sent(call)
     @swap_id(temporary, id)
   }
 
+  @clear_unanswered()  // A deleted addition that hasn't landed by now never will.
   @refresh(fetched)
-}
-
-// Lands a call that may be so old that its new task's parent has gone.
-pub fn Outbox.land_late(edit self, call: Call) {
-  if call is :create(id, sent) and not tree.has_place(@known, sent.place) {
-    @land(:create(id, Task { ..sent, place: :top }))
-  } else {
-    @land(call)
-  }
 }
 
 // Makes one task of a new one and the server's copy of it, which the user has had as two. It takes

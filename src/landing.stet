@@ -4,24 +4,21 @@ part of outbox
 // Takes out of the queue what the server has accepted. The user may have changed the task again
 // since the call was sent, and those changes stay.
 pub fn Outbox.land(edit self, call: Call) {
+  require if call is :create(id, _) { @added.has(id) }
+
   // Nothing that's queued is lost or altered when an edit or a new task lands, even if the user has
   // since given its fields other values.
   claim if call is :update(id, sent) and (old self).queued_edit(id).sets_fields_of(sent) {
     every other: Id { @wanted(other) == (old self).wanted(other) }
   }
 
-  claim if call is :create(id, _) and (old @added).has(id) {
+  claim if call is :create(_, _) {
     every other: Id { @wanted(other) == (old self).wanted(other) }
   }
 
-  // Every delete stays. An earlier version forgot a new task that was deleted while its call was in
-  // doubt, so that one gets a delete, and no other task does.
+  // Every delete stays, and there's no new one.
   claim if call is not :delete(_) {
-    every other: Id {
-      @deleted.has(other)
-        == ((old @deleted).has(other)
-          or (call is :create(id, _) and other == id and not (old @added).has(id)))
-    }
+    every other: Id { @deleted.has(other) == (old @deleted).has(other) }
   }
 
   // The copy of the server's list changes as that list did.
@@ -44,11 +41,8 @@ pub fn Outbox.land(edit self, call: Call) {
   match call {
     :create(id, sent) => {
       @known[id] = sent
-      if @added.swap_remove(id) is some(wanted) {
-        @set_edit(id, sent.edit_toward(wanted))
-      } else {
-        @deleted.add(id)
-      }
+      @set_edit(id, sent.edit_toward(@added[id]))
+      @added.swap_remove(id)
     }
     :update(id, sent) => {
       if sent.place is not none { @unpark_deletes_above(id) }

@@ -209,7 +209,7 @@ pub fn Model.objects_to(self, call: Call) -> Bool {
 pub fn deliver(edit box: Outbox, edit server: Model, planned: Call) {
   call = box.with_real_ids(planned)
   expect server.serve(call)
-  box.land(call)
+  box.land_sent(call)
   if call is :create(id, _) { box.swap_id(id, :real(server.last_id)) }
 }
 

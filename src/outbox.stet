@@ -12,6 +12,7 @@ part parking
 part refreshing
 part resolving
 part restoring
+part unanswered
 part proofs/outbox
 
 import json { Json }
@@ -28,7 +29,7 @@ pub type Outbox {
   starts: Map<Id, Edit> = Map(),  // the values that edits started from, where `known` has others
   news: Map<Id, Set<Id>> = Map(),  // for each delete, the tasks that others have changed under it
   causes: Map<Id, Id> = Map(),  // for each subtask that a delete took, the task that it named
-  pub unanswered: Attempt? = none,  // a call that may have reached the server
+  pub readonly unanswered: Attempt? = none,  // a call that may have reached the server
   overdue: List<Call> = [],  // the changes still to be sent that an earlier run left unanswered
   doubts: List<Doubt> = [],  // the refused calls that may have created a task all the same
   last_temporary: Number = 0,
@@ -64,11 +65,6 @@ pub fn Outbox.is_sound(self) -> Bool {
 
 fn Outbox.is_given_out(self, id: Id) -> Bool {
   if id is :temporary(number) { number <= @last_temporary } else { true }
-}
-
-// Whether the unanswered call is the one that adds this task.
-pub fn Outbox.may_be_landing(self, id: Id) -> Bool {
-  @unanswered?.call is some(:create(sent, _)) and sent == id
 }
 
 fn Outbox.can_send(self, call: Call) -> Bool {
@@ -414,23 +410,6 @@ fn Outbox.prune(edit self, draft: Tree, gone: Set<Id>) {
       @forget(id)
     }
   }
-}
-
-// Forgets a deleted new task whose unanswered call has been given up.
-pub fn Outbox.forget_deleted_addition(edit self) {
-  claim if not (old self).has_deleted_addition() { identical(self, old self) }
-
-  id = copy @deleted.keys().first_where(deleted => @added.has(deleted)) else return
-  was_disputed = @is_disputed(id)
-  earlier = copy @deleted
-  @prune(@draft(), gone: Set())
-
-  // The tasks that took over its delete take over the dispute too.
-  if was_disputed { @dispute_after_delete(earlier) }
-}
-
-pub spec fn Outbox.has_deleted_addition(self) -> Bool {
-  any id in @deleted { @added.has(id) }
 }
 
 fn Outbox.forget(edit self, id: Id) {

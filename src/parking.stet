@@ -80,42 +80,6 @@ pub fn Outbox.reject(edit self, call: Call, reason: Str) {
   @rejections[(call.task(), carried)] = :by_server(reason)
 }
 
-// Stops waiting for the unanswered call, so that its changes are planned again.
-pub fn Outbox.requeue_unanswered(edit self) {
-  attempt = @unanswered.take() else return
-  for change in attempt.call.split() { @overdue.push_unique(change) }
-}
-
-// Parks the change behind the unanswered call, and remembers the call if it was for a new task.
-pub fn Outbox.reject_unanswered(edit self, reason: Str) {
-  attempt = copy @unanswered else return
-  @requeue_unanswered()
-
-  // This call has parked its task once, and the user has since released it to be sent afresh.
-  if @is_doubted(attempt) { return }
-
-  @reject(attempt.call, reason)
-  if attempt.call is :create(_, _) { @doubts.push(Doubt { attempt }) }
-}
-
-// Whether a call carries a change that an earlier run left unanswered. A new task is one change,
-// whatever has been done to it since.
-pub fn Outbox.is_overdue(self, call: Call) -> Bool {
-  if call is :create(id, _) { return @overdue.any(change => change.task() == id) }
-  call.split().any(change => @overdue.has(change))
-}
-
-// Whether a single change has yet to be sent, replaced, parked or dropped.
-fn Outbox.is_pending(self, change: Call) -> Bool {
-  is_queued = match change {
-    :create(id, _) => @added.has(id)
-    :update(id, field) => field.without(@queued_edit(id)).is_empty()
-    :delete(id) => @known.has(id) and not @shown().has(id)
-  }
-
-  is_queued and not parts_of(change).all(piece => @is_rejected(change.task(), piece))
-}
-
 // A change to what was rejected is taken as its fix.
 fn Outbox.unpark_fixed(edit self, id: Id, fix: Edit) {
   @rejections.swap_remove((id, :addition))

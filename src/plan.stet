@@ -11,6 +11,16 @@ import ./tree { Tree }
 // still queued in it is what's parked.
 pub data Plan { calls: List<Call> = [], outcome: Outbox }
 
+// Returns the plan for any outbox that can be saved. A deleted addition can't be deleted until the
+// server has it, so this takes its unanswered call to have been accepted.
+pub fn preview(box: Outbox) -> Plan {
+  call = box.deleted_addition() else return make(box)
+  var landed = copy box
+  landed.land_sent(call)
+  make(landed)
+}
+
+// The outbox mustn't have a deleted addition, so use `preview` if a call may be unanswered.
 pub fn make(box: Outbox) -> Plan {
   require tree.is_sound(box.known) and box.added.all((id, _) => not box.known.has(id))
   require box.deleted.all(id => box.known.has(id))
@@ -443,8 +453,7 @@ pub fn drop_parked(edit box: Outbox, named: Id) -> List<Call> {
   // itself can be, or a server that always fails on it would stop the queue for good.
   if copy box.unanswered?.call is some(call) {
     if call.task() != id { fail Refusal.call_unanswered(call.task()) }
-    box.unanswered = none
-    box.forget_deleted_addition()
+    box.clear_unanswered()
     return box.drop(box.changes_behind(call))
   }
 

@@ -97,7 +97,7 @@ fn check_giving_up(take box: Outbox, take server: Model, steps: [Step], meanwhil
   for planned in make(box).calls {
     call = box.with_real_ids(planned)
     var doubting = copy box, later = copy list
-    doubting.unanswered = task.Attempt { call, key: "key" }
+    doubting.set_unanswered(task.Attempt { call, key: "key" })
     for step in meanwhile {
       change = later.aim(step) else continue
       expect model.queue(edit doubting, change) == later.apply(change)
@@ -105,8 +105,7 @@ fn check_giving_up(take box: Outbox, take server: Model, steps: [Step], meanwhil
 
     // A new task that the user has deleted goes unreported, with the new tasks that it took.
     var before = copy doubting
-    before.unanswered = none
-    before.forget_deleted_addition()
+    before.clear_unanswered()
 
     dropped = drop_parked(edit doubting, call.task())
     expect doubting.is_sound() and not make(doubting).calls.has(call)
@@ -705,7 +704,7 @@ fn check_merge(ours: [Step], theirs: [Step], later: [Step]) {
   attempt = task.Attempt { call: :create(parked, box.added[parked]), key: "key" }
   expect server.create("copy:a", 1)
   made = Id.real(server.last_id)
-  box.unanswered = attempt
+  box.set_unanswered(attempt)
   box.reject_unanswered("no")
   box.refresh(server.fetch())
   box.retry(parked)
@@ -937,7 +936,7 @@ test "so it does after any step and a delete of ours, and any step of theirs" {
 
 // Returns the outbox after a pull that finds the server to have accepted the unanswered call.
 fn settled(take box: Outbox, take server: Model) -> Outbox {
-  attempt = box.unanswered.take() else panic("no call is unanswered")
+  attempt = copy box.unanswered else panic("no call is unanswered")
   model.deliver(edit box, edit server, attempt.call)
   box.refresh(server.fetch())
   box
@@ -950,7 +949,7 @@ fn check_restores_in_doubt(take box: Outbox, take server: Model, steps: [Step], 
   for planned in make(box).calls {
     call = box.with_real_ids(planned)
     var doubting = copy box
-    doubting.unanswered = task.Attempt { call, key: "key" }
+    doubting.set_unanswered(task.Attempt { call, key: "key" })
     queue_steps(edit doubting, meanwhile, author: "1")
     expected = settled(doubting, server)
     for id in doubting.shown().keys().filter(shown => shown is :real(_) or shown == call.task()) {

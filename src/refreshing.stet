@@ -6,7 +6,6 @@ part of outbox
 pub fn Outbox.refresh(edit self, take fetched: Tree, in_doubt: Call? = none) {
   require @unanswered is none
 
-  @forget_deleted_addition()
   @judge_edits(fetched, in_doubt)
   theirs = @edits_by_others(fetched, in_doubt)
 

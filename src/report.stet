@@ -47,10 +47,10 @@ pub fn queue(take box: Outbox) -> List<Text> {
   var lines = List<Text>()
   if box.unanswered is some(attempt) {
     lines += section("Sent with no answer, and to be sent again", [describe(attempt.call)])
-    box.land_late(attempt.call)
+    box.land_sent(attempt.call)
   }
 
-  planned = plan.make(box)
+  planned = plan.preview(box)
   calls = planned.calls
   lines += section("{calls.size.with_noun("call", "calls")} to send", calls.map(describe))
   lines += parked_section(planned.parked(), box.known)
@@ -85,13 +85,8 @@ pub fn parked_section(parked: [Parked], known: Tree) -> List<Text> {
   }))
 }
 
-pub fn task_list(take box: Outbox) -> List<Text> {
-  // A new task's delete can only be planned once the task has landed.
-  if copy box.unanswered?.call is some(call) and call is :create(id, _) and box.deleted.has(id) {
-    box.land_late(call)
-  }
-
-  parked = plan.make(box).parked()
+pub fn task_list(box: Outbox) -> List<Text> {
+  parked = plan.preview(box).parked()
   parked_tasks = Set.of(parked.map(held => held.change.task()))
   shown = box.shown()
   var lines = tree.outline(shown).map(row => {

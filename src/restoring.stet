@@ -65,10 +65,7 @@ pub fn Outbox.restore(edit self, named: Id) -> Id {
 
   id = @current_id(named)
   draft = @draft()
-
-  // An earlier version forgot such a task when it was deleted, but its call will bring it back.
-  is_deleted = @deleted.has(id) or not draft.has(id)
-  if is_deleted and @may_be_landing(id) { fail Refusal.outcome_unknown(id) }
+  if @deleted_addition() is some(call) and call.task() == id { fail Refusal.outcome_unknown(id) }
   if not draft.has(id) { fail Refusal.nothing_to_restore(id) }
   if @outermost_delete_above(draft, id) is some(holder) { fail Refusal.under_deleted(id, holder) }
   if not @deleted.has(id) { fail Refusal.not_deleted(id) }

@@ -126,7 +126,7 @@ fn Session.send(self, edit box: Outbox, call: Call, repeated: Attempt?) -> Bool 
     :accepted(id, title) => @accept(edit box, attempt, id, title)
     :rejected(reason) => {
       box.reject(call, reason)
-      box.unanswered = none
+      box.clear_unanswered()
     }
     :failed(why) if not box.is_overdue(call) => fail NoAnswer { why, about: call.task() }
     :failed(reason) | :not_found(reason) => @settle_by_list(edit box, call, reason)
@@ -137,12 +137,12 @@ fn Session.send(self, edit box: Outbox, call: Call, repeated: Attempt?) -> Bool 
 
 // Saves a call as unanswered, and sends it. The save also records the answer to the call before it.
 fn Session.ask(self, edit box: Outbox, attempt: Attempt) -> Answer {
-  box.unanswered = attempt
+  box.set_unanswered(attempt)
   @storage.save(box)
   @server.send(attempt) catch NoAnswer(missing) {
     // If the server never acted on it, the change can still be folded away.
     if not missing.may_have_landed {
-      box.unanswered = none
+      box.clear_unanswered()
       @storage.save(box)
     }
 
@@ -156,12 +156,11 @@ fn Session.accept(self, edit box: Outbox, attempt: Attempt, id: Id, title: Text?
     fail NoAnswer { why: "it gave a new task the id of task {id}", about: call.task() }
   }
 
-  box.unanswered = none
   if box.is_doubted(attempt) {
     box.adopt(attempt, id, title, @fetch_after(call, "it was accepted"))
   } else {
     stored = box.take_title(call, title)
-    box.land(stored)
+    box.land_sent(stored)
     if call is :create(temporary, _) { box.swap_id(temporary, id) }
   }
 
