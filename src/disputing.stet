@@ -37,10 +37,6 @@ fn Outbox.protected(self) -> Tree {
   tree.without(@draft(), @deleted.difference(@disputed_deletes()))
 }
 
-fn Outbox.taken_by(self, deletes: Set<Id>) -> Map<Id, Set<Id>> {
-  if deletes.is_empty() { Map() } else { tree.families(@draft(), deletes) }
-}
-
 // ## What a disputed delete names
 
 // Returns the news that each disputed delete would take from the server, in the order of their ids.

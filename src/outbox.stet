@@ -5,6 +5,7 @@
 // delete lands, since the server may reject it or the user restore it. A new task that's deleted is
 // forgotten at once, unless the call that adds it is unanswered.
 part clashing
+part deleting
 part disputing
 part doubting
 part landing
@@ -250,41 +251,6 @@ pub fn Outbox.change(edit self, named: Id, named_change: Edit) {
   @unpark_fixed(id, change)
 }
 
-// Deletes a task and all that's under it.
-pub fn Outbox.delete(edit self, named: Id) {
-  // It's refused only if the task isn't shown.
-  spec target = (old @current_id(named))
-  claim succeeds == (old self).shown().has(target)
-  spec was_consistent = (old self).is_consistent()
-  claim if succeeds and was_consistent { shows_effect(old self, :delete(target), self) }
-  claim if fails { identical(self, old self) }
-
-  // The server may reject the delete, so the tasks that it has keep their renames and completions.
-  claim identical(@known, old @known)
-  claim if was_consistent {
-    every other, _ in @known { keeps_title_and_status(old self, self, other) }
-  }
-
-  // For one of the server's tasks it adds just that delete, which is the cause of no other.
-  claim if succeeds and was_consistent and @known.has(target) { @adds_delete(old self, target) }
-
-  id = @current_id(named)
-  shown = @shown()
-  check_exists(shown, id)
-  earlier = copy @deleted
-  @record_cause(id, shown)
-  @deleted.add(id)
-  spec marked = self
-  @prune(@draft(), gone: Set())
-  @dispute_after_delete(earlier)
-  proof if was_consistent { delete_is_shown(old self, marked, self, id, shown) }
-}
-
-spec fn keeps_title_and_status(was: Outbox, now: Outbox, id: Id) -> Bool {
-  now.queued_edit(id).title == was.queued_edit(id).title
-    and now.queued_edit(id).is_done == was.queued_edit(id).is_done
-}
-
 fn check_exists(shown: Tree, id: Id) {
   if not shown.has(id) { fail Refusal.no_such_task(id) }
 }
@@ -297,6 +263,8 @@ fn Outbox.next_temporary_id(edit self) -> Id {
   @last_temporary += 1
   :temporary(@last_temporary)
 }
+
+// ## Reading and writing the queued changes
 
 fn Outbox.fold_in(edit self, id: Id, change: Edit) {
   if edit @added.get(id) is some(new) {
@@ -317,114 +285,50 @@ pub fn Outbox.queued_place(self, id: Id) -> Place? {
   @added.get(id)?.place else @edits.get(id)?.place
 }
 
-// What a task that's been forgotten leaves to the tasks that were under it.
-data Legacy { place: Place, is_deleted: Bool }
+// Returns a task whose queued move would put it inside itself.
+fn Outbox.looping_move(self, draft: Tree) -> Id? {
+  claim if result is some(id) { @known.has(id) }
 
-// Forgets the tasks in `gone`, which the server no longer has, and the deleted new tasks that it
-// never needs to see. A task that was to go under one of them takes over its place, and its delete.
-// `draft` is from before they went.
-fn Outbox.prune(edit self, draft: Tree, gone: Set<Id>) {
-  // If only hidden tasks have gone, the list shown stays as it was.
-  claim every list: Tree {
-    if (old self).only_hidden_are_gone(list, draft, gone) { @shows(list) }
+  if tree.is_sound(draft) { return none }
+  @edits.keys().last_where(id => {
+    draft[id].place != @known[id].place and tree.is_inside(draft, draft[id].place, id)
+  })
+}
+
+// Takes one change out of the queue, whether or not others depend on it.
+fn Outbox.withdraw(edit self, change: Call) {
+  claim @lacks(change) and @reports_losses(old self, [change])
+
+  // The task's other rejected changes stay parked.
+  claim every other: Id, piece: Part {
+    is_withdrawn = other == change.task() and carries(change, piece)
+    @is_rejected(other, piece) == ((old self).is_rejected(other, piece) and not is_withdrawn)
   }
 
-  spec none_are_gone = gone.is_empty() and (old self).has_draft(draft)
-  claim if none_are_gone {
-    every list: Tree {
-      if @shows(list) { (old self).shows(list) }
+  match change {
+    :create(id, _) => @added.swap_remove(id)
+    :update(id, fields) => @set_edit(id, @queued_edit(id).without(fields))
+    :delete(id) => {
+      @deleted.swap_remove(id)
+      @news.swap_remove(id)
     }
   }
 
-  spec is_idle = gone.is_empty()
-    and every id in old @deleted { not (old @added).has(id) or (old self).may_be_landing(id) }
-  claim if is_idle { identical(self, old self) }
+  @unpark(change)
+}
 
-  claim identical(@known, old @known) and @has_nothing_new(old self)
-  claim every id: Id {
-    gone.has(id) or (old @added).has(id) or keeps_title_and_status(old self, self, id)
-  }
-
-  var forgotten = Map<Place, Legacy>()
-  rows = tree.outline(draft)
-  for at, row in rows {
-    invariant identical(@known, old @known) and @has_nothing_new(old self)
-    invariant every id: Id {
-      gone.has(id) or (old @added).has(id) or keeps_title_and_status(old self, self, id)
-    }
-
-    invariant if none_are_gone {
-      every list: Tree {
-        if @shows(list) { (old self).shows(list) }
-      }
-    }
-
-    invariant if is_idle { identical(self, old self) and forgotten.is_empty() }
-    invariant if none_are_gone { @has_forgotten(forgotten) }
-    invariant every later in rows[at..] {
-      @wanted(later.id) == (old self).wanted(later.id)
-        and @queued_place(later.id) == (old self).queued_place(later.id)
-        and @deleted.has(later.id) == (old @deleted).has(later.id)
-    }
-
-    invariant every list: Tree {
-      if (old self).only_hidden_are_gone(list, draft, gone) {
-        @shows(list) and are_hidden(forgotten, list)
-      }
-    }
-
-    id = row.id
-    place = draft[id].place
-    prove every later in rows[at + 1..] { later.id != id }
-    spec before = self
-    if forgotten.get(place) is some(legacy) and (gone.has(id) or @queued_place(id) is not none) {
-      @fold_in(id, Edit { place: legacy.place })
-      if legacy.is_deleted { @deleted.add(id) }
-    }
-
-    prove every other: Id {
-      other == id
-        or (@wanted(other) == before.wanted(other)
-          and @deleted.has(other) == before.deleted.has(other))
-    }
-
-    prove every list: Tree {
-      if (old self).only_hidden_are_gone(list, draft, gone) { @shows(list) }
-    }
-
-    prove every list: Tree {
-      if (old self).only_hidden_are_gone(list, draft, gone) and gone.has(id) {
-        @deleted.has(id) or not tree.has_place(list, @queued_place(id) else place)
-      }
-    }
-
-    prove if none_are_gone {
-      every list: Tree {
-        if @shows(list) { before.shows(list) }
-      }
-    }
-
-    if gone.has(id) or (@added.has(id) and @deleted.has(id) and not @may_be_landing(id)) {
-      legacy = Legacy { place: @queued_place(id) else place, is_deleted: @deleted.has(id) }
-      forgotten[:under(id)] = legacy
-      @forget(id)
-    }
+// The queue no longer has this change.
+spec fn Outbox.lacks(self, change: Call) -> Bool {
+  match change {
+    :create(id, _) => not @added.has(id)
+    :update(id, fields) => fields.without(@queued_edit(id)) == fields
+    :delete(id) => not @deleted.has(id)
   }
 }
 
-fn Outbox.forget(edit self, id: Id) {
-  claim identical(@known, old @known) and @has_nothing_new(old self)
-  claim not @added.has(id) and not @edits.has(id) and not @deleted.has(id)
-  claim every other: Id {
-    other == id
-      or (@added.get(other) == (old @added).get(other)
-        and @edits.get(other) == (old @edits).get(other)
-        and @deleted.has(other) == (old @deleted).has(other))
+// Each change is queued as it was, or else has gone and is listed in `dropped`.
+pub spec fn Outbox.reports_losses(self, was: Outbox, dropped: [Call]) -> Bool {
+  identical(@known, was.known) and every id: Id, piece: Part {
+    @has_same(was, id, piece) or (not @is_queued(id, piece) and lists(dropped, id, piece))
   }
-
-  @added.swap_remove(id)
-  @edits.swap_remove(id)
-  @deleted.swap_remove(id)
-  @causes.swap_remove(id)
-  for piece in Part.all { @rejections.swap_remove((id, piece)) }
 }

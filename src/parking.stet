@@ -80,6 +80,39 @@ pub fn Outbox.reject(edit self, call: Call, reason: Str) {
   @rejections[(call.task(), carried)] = :by_server(reason)
 }
 
+// ## Releasing
+
+// Lets the next sync send a task's rejected changes again, as they are. They may overwrite what was
+// last fetched.
+pub fn Outbox.retry(edit self, named: Id) {
+  // It releases that task's rejected changes, and touches nothing else.
+  spec target = (old @current_id(named))
+  claim succeeds == any piece: Part { (old self).is_rejected(target, piece) }
+  claim identical(self, Outbox {
+    ..old self,
+    rejections: @rejections,
+    starts: @starts,
+    news: @news,
+  })
+
+  claim every other: Id, piece: Part {
+    @is_rejected(other, piece) == ((old self).is_rejected(other, piece) and other != target)
+  }
+
+  // It agrees to nothing that others have done to any other task.
+  claim every other: Id {
+    other == target
+      or (@starts.get(other) == (old @starts).get(other)
+        and @news.get(other) == (old @news).get(other))
+  }
+
+  id = @current_id(named)
+  if not Part.all.any(piece => @is_rejected(id, piece)) { fail Refusal.nothing_rejected(id) }
+  for piece in Part.all { @rejections.swap_remove((id, piece)) }
+  @starts.swap_remove(id)
+  @news.swap_remove(id)
+}
+
 // A change to what was rejected is taken as its fix.
 fn Outbox.unpark_fixed(edit self, id: Id, fix: Edit) {
   @rejections.swap_remove((id, :addition))

@@ -1,35 +1,5 @@
 // How the user takes back a delete.
-//
-// A subtask that a delete took may later get a delete of its own, if the server has it elsewhere.
-// That looks just like one that the user asked for, so each delete records which tasks it took.
 part of outbox
-
-// Returns the task that the user named in the delete which took this one out of the list.
-fn Outbox.cause_of(self, id: Id) -> Id { @causes.get(id) else id }
-
-// Whether this task is only being deleted along with one above it, whose delete has yet to land.
-fn Outbox.follows_another_delete(self, id: Id) -> Bool {
-  @deletes_above(@draft(), [id]).any(holder => @cause_of(holder) == @cause_of(id))
-}
-
-// Records what a delete is about to take from the list shown, which has parents first.
-fn Outbox.record_cause(edit self, id: Id, shown: Tree) {
-  claim identical(self, Outbox { ..old self, causes: @causes })
-  claim every other, cause in @causes { cause != id or shown.has(other) }
-  claim if shown.has(id) { @cause_of(id) == id }
-
-  @causes.retain((other, cause) => cause != id and not shown.has(other))
-  for other, item in shown {
-    if item.place is :under(parent) and @cause_of(parent) == id { @causes[other] = id }
-  }
-}
-
-fn Outbox.redirect_causes(edit self, from: Id, to: Id) {
-  if @causes.swap_remove(from) is some(cause) { @causes[to] = cause }
-  for _, edit cause in @causes {
-    if cause == from { cause = to }
-  }
-}
 
 // Takes back a task's delete, whether it's queued or parked. Returns the id that the task has now.
 pub fn Outbox.restore(edit self, named: Id) -> Id {
