@@ -8,6 +8,7 @@ import io
 import settings
 import unicode
 import ./api
+import ./holdups
 import ./outbox
 import ./plan
 import ./report
@@ -89,7 +90,7 @@ fn run(command: Command) -> u8 {
     :pull => print_lines(report.task_list(sync.pull()))
     :sync => {
       box = sync.run()
-      parked = plan.make(box).parked()
+      parked = holdups.parked(plan.make(box))
       print_lines(report.parked_section(parked, box.known))
       if not parked.is_empty() { return 4 }
       Console.print("Nothing is left to send.")

@@ -3,6 +3,7 @@
 //
 // Ids differ from one list to another, so a task is recognized by its name, which is the part of
 // its title before the colon.
+import ./draining
 import ./outbox { Outbox }
 import ./plan
 import ./task { Call, Edit, Id, Place }
@@ -257,7 +258,7 @@ pub fn reshaping_steps(size: Int) -> List<Step> {
 // Sends all that can be sent. No call may change what the user is shown.
 pub fn drain(edit box: Outbox, edit server: Model, is_strict: Bool = true) {
   shown = facts(box.shown())
-  plan.drain(edit box, (edit current, call) => {
+  draining.drain(edit box, (edit current, call) => {
     is_rejected = is_strict and server.objects_to(call)
     if is_rejected { current.reject(call, "no") } else { deliver(edit current, edit server, call) }
     expect current.is_sound() and facts(current.shown()) == shown

@@ -2,7 +2,8 @@
 // as the rejections allow.
 part proofs/plan
 
-import ./outbox { Outbox, Refusal, Rejection }
+import ./holdups
+import ./outbox { Outbox, Refusal }
 import ./serving
 import ./task { Call, Edit, Id, Place }
 import ./tree { Tree }
@@ -70,7 +71,7 @@ pub fn make(box: Outbox) -> Plan {
 
 // The server has all of a task that's shown, apart from what was rejected, and a place that doesn't
 // exist there yet or is still inside the task.
-spec fn is_settled(box: Outbox, known: Tree, shown: Tree, id: Id) -> Bool {
+pub spec fn is_settled(box: Outbox, known: Tree, shown: Tree, id: Id) -> Bool {
   wanted = shown.get(id) else return true
   held = known.get(id)
     else return box.is_rejected(id, :addition) or not serving.exists_in(known, wanted.place)
@@ -205,7 +206,7 @@ fn Plan.add_writes(edit self, kept: Tree, shown: Tree, start: ProofOnly<Outbox>)
 }
 
 // Returns the call that carries all that can be sent now for one task.
-fn write_for(box: Outbox, id: Id) -> Call? {
+pub fn write_for(box: Outbox, id: Id) -> Call? {
   // A new task is sent exactly when its parent is on the server and it wasn't itself rejected.
   claim if box.added.get(id) is some(new) {
     if box.rejections.has((id, :addition)) or not parent_is_known(box, new) {
@@ -359,78 +360,6 @@ fn topmost_of(targets: Set<Id>, known: Tree, survivors: Tree) -> List<Id> {
   ids.filter(id => targets.has(id) and tree.has_place(survivors, known[id].place))
 }
 
-// Sends calls until only parked changes are left. `send` records the server's answer in the outbox,
-// and returns whether the call went as planned.
-pub fn drain<E>(edit box: Outbox, send: fn(edit Outbox, Call) -> Bool fails E) {
-  // Whatever the server answers, this only finishes once all that's left has to wait.
-  claim if succeeds and box.rejections.is_empty() { box.known == box.shown() }
-  claim if succeeds {
-    every id, _ in box.shown() { is_settled(box, box.known, box.shown(), id) }
-  }
-
-  loop {
-    box.discard_needless_edits()
-    calls = make(box).calls
-    if calls.is_empty() { return }
-
-    for planned in calls {
-      call = box.with_real_ids(planned)
-      if send(edit box, call) { continue }
-
-      // One bad field mustn't hold up the others that were folded in with it.
-      if call is :update(id, change) and change.split().size > 1 {
-        for field in change.split() {
-          // `send` may have fetched a list that the field no longer fits.
-          if write_for(box, id) is some(:update(_, due)) and field.without(due).is_empty() {
-            _ = send(edit box, :update(id, field))
-          }
-        }
-      }
-
-      break  // The rest of the plan may depend on this call.
-    }
-  }
-}
-
-pub type Holdup = rejected(Rejection) | needs_parent(Id) | contains(Id) | has_subtasks
-
-// `news` has the tasks that a disputed delete would take, and that someone else has changed.
-pub data Parked { change: Call, holdup: Holdup, may_have_landed: Bool, news: List<Id> }
-
-// Returns the changes that the plan leaves behind, and why, with the rejected ones first.
-pub fn Plan.parked(self) -> List<Parked> {
-  box = @outcome
-  shown = box.shown()
-  var changes = List<Call>()
-  for row in tree.outline(box.draft()) {
-    id = row.id
-    if box.added.has(id) and shown.has(id) { changes.push(:create(id, box.added[id])) }
-    for field in box.queued_edit(id).split() { changes.push(:update(id, field)) }
-    if box.deleted.has(id) { changes.push(:delete(id)) }
-  }
-
-  disputes = box.disputes()
-  changes
-    .map(change => {
-      may_have_landed = not box.doubted_attempts(change.task()).is_empty()
-      news: List<Id> = if change is :delete(id) { disputes.get(id) else [] } else { [] }
-      Parked { change, holdup: holdup_of(box, change), may_have_landed, news }
-    })
-    .sorted_by(held => held.holdup is not :rejected(_))
-}
-
-fn holdup_of(box: Outbox, change: Call) -> Holdup {
-  id = change.task()
-  if box.rejections.get((id, outbox.parts_of(change)[0])) is some(reason) {
-    return :rejected(reason)
-  }
-
-  if change is :delete(_) { return :has_subtasks }
-
-  some(:under(parent)) = box.queued_place(id) else panic("nothing else makes a change wait")
-  if box.added.has(parent) { :needs_parent(parent) } else { :contains(parent) }
-}
-
 // Drops a task's rejected changes, or if it has none, those that are waiting. Returns them, and
 // what was dropped with them.
 pub fn drop_parked(edit box: Outbox, named: Id) -> List<Call> {
@@ -458,7 +387,7 @@ pub fn drop_parked(edit box: Outbox, named: Id) -> List<Call> {
   }
 
   planned = make(box)
-  parked = planned.parked().filter(held => held.change.task() == id)
+  parked = holdups.parked(planned).filter(held => held.change.task() == id)
   if parked.is_empty() { fail Refusal.nothing_parked(id) }
 
   rejected = parked.filter(held => held.holdup is :rejected(_))

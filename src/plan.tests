@@ -1,3 +1,5 @@
+import ./draining
+import ./holdups { Parked }
 import ./model { Item, Model, Pick, Step }
 
 // Queues the steps, sends the plan, and compares the server with one that got every change.
@@ -193,7 +195,7 @@ fn check_rejections(take box: Outbox, take server: Model, steps: [Step]) {
     expect not server.has(server.id_of(family[0])) or not stuck.is_empty()
   }
 
-  parked = make(box).parked()
+  parked = holdups.parked(make(box))
   expect parked.is_empty() == box.is_empty()
   expect parked.is_empty() or parked.any(held => held.holdup is :rejected(_))
 
@@ -210,7 +212,7 @@ fn check_retrying(take box: Outbox, take server: Model) {
 
 // Dropping the rejected changes clears all that waits, and takes no saved task out of the list.
 fn check_dropping(take box: Outbox, take server: Model) {
-  while make(box).parked().first() is some(held) {
+  while holdups.parked(make(box)).first() is some(held) {
     expect held.holdup is :rejected(_)
     saved = box.shown().keys().filter(id => id is :real(_))
     _ = drop_parked(edit box, held.change.task())
@@ -428,7 +430,7 @@ fn check_deletes(take box: Outbox, take server: Model, rounds: [Round]) {
     left = server.fetch()
     expect fetched.all((id, _) => left.has(id) or agreed.has(id))
 
-    if round.dropped is some(pick) and make(box).parked().get(pick) is some(held) {
+    if round.dropped is some(pick) and holdups.parked(make(box)).get(pick) is some(held) {
       _ = drop_parked(edit box, held.change.task())
     }
 
@@ -507,7 +509,7 @@ fn queue_noting_deletes(
 // Syncs, and expects to leave no task's delete parked that a deleted subtask was only going with.
 fn drain_sparing_subtasks(edit box: Outbox, edit server: Model, along: Map<Id, Set<Id>>) {
   var bereft = Set<Id>()
-  drain(edit box, (edit current, call) => {
+  draining.drain(edit box, (edit current, call) => {
     if server.objects_to(call) {
       current.reject(call, "no")
       return false
@@ -527,7 +529,7 @@ fn drain_sparing_subtasks(edit box: Outbox, edit server: Model, along: Map<Id, S
     true
   })
 
-  expect not make(box).parked().any(held => held.change is :delete(id) and bereft.has(id))
+  expect not holdups.parked(make(box)).any(held => held.change is :delete(id) and bereft.has(id))
 }
 
 fn check_subtasks(take box: Outbox, take server: Model, rounds: [Round]) {
@@ -626,11 +628,11 @@ fn overlap(one: Call, other: Call) -> Bool {
 
 // Tries a drop of each task that has a parked change.
 fn check_each_drop(box: Outbox) {
-  for id in Set.of(make(box).parked().map(held => held.change.task())) {
+  for id in Set.of(holdups.parked(make(box)).map(held => held.change.task())) {
     var after = copy box
     dropped = drop_parked(edit after, id)
     planned = make(after)
-    left = planned.calls + planned.parked().map(held => held.change)
+    left = planned.calls + holdups.parked(planned).map(held => held.change)
     expect after.is_sound() and not dropped.is_empty()
     expect not left.any(call => dropped.any(change => overlap(call, change)))
 
@@ -843,7 +845,7 @@ test "a restore gives the list and the calls that leaving out the delete would" 
 fn sync_of(take box: Outbox, take server: Model) -> (List<Call>, List<Parked>) {
   var calls = List<Call>()
   box.refresh(server.fetch())
-  drain(edit box, (edit current, call) => {
+  draining.drain(edit box, (edit current, call) => {
     calls.push(call)
     is_rejected = server.objects_to(call)
     if is_rejected {
@@ -855,7 +857,7 @@ fn sync_of(take box: Outbox, take server: Model) -> (List<Call>, List<Parked>) {
     not is_rejected
   })
 
-  (calls, make(box).parked())
+  (calls, holdups.parked(make(box)))
 }
 
 // Tries a restore of each task. One that's shown is deleted first.
@@ -867,7 +869,8 @@ fn check_each_restore(box: Outbox, server: Model) {
     if shown.has(id) and box.known.has(id) {
       tried.delete(id)
       expect tried.restore(id) == id and tried.shown() == shown
-      expect make(tried).parked() == make(box).parked() and sync_of(tried, server) == expected
+      expect holdups.parked(make(tried)) == holdups.parked(make(box))
+        and sync_of(tried, server) == expected
       continue
     }
 
@@ -896,7 +899,7 @@ fn check_restores(take box: Outbox, take server: Model, rounds: [Round]) {
 
     box.refresh(server.fetch())
     if not round.is_pull { model.drain(edit box, edit server) }
-    if round.dropped is some(pick) and make(box).parked().get(pick) is some(held) {
+    if round.dropped is some(pick) and holdups.parked(make(box)).get(pick) is some(held) {
       _ = drop_parked(edit box, held.change.task())
     }
 

@@ -1,7 +1,8 @@
 // The words in which tasks and changes are shown.
 import printf
+import ./holdups { Holdup, Parked }
 import ./outbox { Outbox }
-import ./plan { Holdup, Parked }
+import ./plan
 import ./task { Call, Edit, Id, Place, Task }
 import ./tree { Tree }
 
@@ -53,7 +54,7 @@ pub fn queue(take box: Outbox) -> List<Text> {
   planned = plan.preview(box)
   calls = planned.calls
   lines += section("{calls.size.with_noun("call", "calls")} to send", calls.map(describe))
-  lines += parked_section(planned.parked(), box.known)
+  lines += parked_section(holdups.parked(planned), box.known)
   if lines.is_empty() { ["Nothing to send."] } else { lines }
 }
 
@@ -86,7 +87,7 @@ pub fn parked_section(parked: [Parked], known: Tree) -> List<Text> {
 }
 
 pub fn task_list(box: Outbox) -> List<Text> {
-  parked = plan.preview(box).parked()
+  parked = holdups.parked(plan.preview(box))
   parked_tasks = Set.of(parked.map(held => held.change.task()))
   shown = box.shown()
   var lines = tree.outline(shown).map(row => {

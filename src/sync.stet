@@ -1,8 +1,8 @@
 // Sends the queue to the server, in a way that can be cut off at any point and taken up again.
 import uuid
 import ./api { Answer, NoAnswer, Server }
+import ./draining
 import ./outbox { Outbox }
-import ./plan
 import ./report
 import ./storage { Storage }
 import ./task { Attempt, Call, Edit, Id }
@@ -23,7 +23,7 @@ pub fn run() -> Outbox {
 
   repeated = copy box.unanswered
   session.catch_up(edit box)
-  plan.drain(edit box, (edit current, call) => session.send(edit current, call, repeated))
+  draining.drain(edit box, (edit current, call) => session.send(edit current, call, repeated))
   session.storage.save(box)
   box
 }
