@@ -70,6 +70,14 @@ fn Outbox.deletes_above(self, draft: Tree, ids: [Id]) -> List<Id> {
   deletes
 }
 
+spec fn Outbox.hides_none_of(self, ids: [Id]) -> Bool {
+  every draft: Tree, shown: Tree {
+    if @has_draft(draft) and tree.is_proper(draft) and @shows(shown) {
+      every id in ids { shown.has(id) or not draft.has(id) }
+    }
+  }
+}
+
 // ## Causes
 
 // Returns the task that the user named in the delete which took this one out of the list.

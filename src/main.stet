@@ -97,9 +97,8 @@ fn run(command: Command) -> u8 {
     }
     :retry(id) => storage.update((edit box) => box.retry(id))
     :drop(id) => {
-      (was_in_doubt, dropped) = storage.update((edit box) => {
-        (box.unanswered is not none, plan.drop_parked(edit box, id))
-      })
+      (was_in_doubt, dropped) =
+        storage.update((edit box) => { (box.unanswered is not none, box.drop(id)) })
 
       print_lines(dropped.map(call => "Dropped {report.describe(call)}"))
       if was_in_doubt {

@@ -8,15 +8,17 @@ part clashing
 part deleting
 part disputing
 part doubting
+part dropping
 part landing
 part parking
 part refreshing
-part resolving
 part restoring
 part unanswered
 part proofs/outbox
 
 import json { Json }
+import ./holdups
+import ./plan
 import ./serving
 import ./task { Attempt, Call, Edit, Id, Number, Place, Task }
 import ./tree { Tree }
@@ -327,7 +329,7 @@ spec fn Outbox.lacks(self, change: Call) -> Bool {
 }
 
 // Each change is queued as it was, or else has gone and is listed in `dropped`.
-pub spec fn Outbox.reports_losses(self, was: Outbox, dropped: [Call]) -> Bool {
+spec fn Outbox.reports_losses(self, was: Outbox, dropped: [Call]) -> Bool {
   identical(@known, was.known) and every id: Id, piece: Part {
     @has_same(was, id, piece) or (not @is_queued(id, piece) and lists(dropped, id, piece))
   }

@@ -2,8 +2,7 @@
 // as the rejections allow.
 part proofs/plan
 
-import ./holdups
-import ./outbox { Outbox, Refusal }
+import ./outbox { Outbox }
 import ./serving
 import ./task { Call, Edit, Id, Place }
 import ./tree { Tree }
@@ -358,42 +357,4 @@ fn topmost_of(targets: Set<Id>, known: Tree, survivors: Tree) -> List<Id> {
   ids = rows.map(row => row.id)
   prove every id, _ in known { ids.has(id) } by { tree.proper_task_is_listed(known, rows, id) }
   ids.filter(id => targets.has(id) and tree.has_place(survivors, known[id].place))
-}
-
-// Drops a task's rejected changes, or if it has none, those that are waiting. Returns them, and
-// what was dropped with them.
-pub fn drop_parked(edit box: Outbox, named: Id) -> List<Call> {
-  // All that's dropped is reported. No other task loses a rename or a completion, and no other new
-  // task goes unless its parent does. A deleted new task takes its changes with it unreported.
-  spec target = (old box).current_id(named)
-  spec forgets_none = not (old box).has_deleted_addition()
-  claim if succeeds and forgets_none { box.reports_losses(old box, result) }
-  claim if (old box).has_each_task_once() and forgets_none {
-    every other: Id, piece: outbox.Part {
-      other == target or box.keeps_unless_dependent(old box, other, piece)
-    }
-  }
-
-  claim if fails { identical(box, old box) }
-
-  id = box.current_id(named)
-
-  // A call in doubt may be among the dependents, so nothing else is dropped meanwhile. The call
-  // itself can be, or a server that always fails on it would stop the queue for good.
-  if copy box.unanswered?.call is some(call) {
-    if call.task() != id { fail Refusal.call_unanswered(call.task()) }
-    box.clear_unanswered()
-    return box.drop(box.changes_behind(call))
-  }
-
-  planned = make(box)
-  parked = holdups.parked(planned).filter(held => held.change.task() == id)
-  if parked.is_empty() { fail Refusal.nothing_parked(id) }
-
-  rejected = parked.filter(held => held.holdup is :rejected(_))
-  changes = (if rejected.is_empty() { parked } else { rejected }).map(held => held.change)
-
-  // Those are as the plan leaves them, and it may delete the task that this one was moved under.
-  loses_parent = planned.outcome.wanted(id)?.place != box.wanted(id)?.place
-  box.drop(if loses_parent { box.with_queued_move(changes) } else { changes })
 }

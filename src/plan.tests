@@ -109,7 +109,7 @@ fn check_giving_up(take box: Outbox, take server: Model, steps: [Step], meanwhil
     var before = copy doubting
     before.clear_unanswered()
 
-    dropped = drop_parked(edit doubting, call.task())
+    dropped = doubting.drop(call.task())
     expect doubting.is_sound() and not make(doubting).calls.has(call)
     for id, new in before.added {
       expect doubting.added.has(id) or dropped.has(:create(id, new))
@@ -215,7 +215,7 @@ fn check_dropping(take box: Outbox, take server: Model) {
   while holdups.parked(make(box)).first() is some(held) {
     expect held.holdup is :rejected(_)
     saved = box.shown().keys().filter(id => id is :real(_))
-    _ = drop_parked(edit box, held.change.task())
+    _ = box.drop(held.change.task())
     expect box.is_sound() and Set.of(box.shown().keys()).has_all(Set.of(saved))
     model.drain(edit box, edit server)
   }
@@ -431,7 +431,7 @@ fn check_deletes(take box: Outbox, take server: Model, rounds: [Round]) {
     expect fetched.all((id, _) => left.has(id) or agreed.has(id))
 
     if round.dropped is some(pick) and holdups.parked(make(box)).get(pick) is some(held) {
-      _ = drop_parked(edit box, held.change.task())
+      _ = box.drop(held.change.task())
     }
 
     if round.retried is some(pick) and box.rejections.keys().get(pick) is some((id, :deletion)) {
@@ -630,7 +630,7 @@ fn overlap(one: Call, other: Call) -> Bool {
 fn check_each_drop(box: Outbox) {
   for id in Set.of(holdups.parked(make(box)).map(held => held.change.task())) {
     var after = copy box
-    dropped = drop_parked(edit after, id)
+    dropped = after.drop(id)
     planned = make(after)
     left = planned.calls + holdups.parked(planned).map(held => held.change)
     expect after.is_sound() and not dropped.is_empty()
@@ -900,7 +900,7 @@ fn check_restores(take box: Outbox, take server: Model, rounds: [Round]) {
     box.refresh(server.fetch())
     if not round.is_pull { model.drain(edit box, edit server) }
     if round.dropped is some(pick) and holdups.parked(make(box)).get(pick) is some(held) {
-      _ = drop_parked(edit box, held.change.task())
+      _ = box.drop(held.change.task())
     }
 
     if round.retried is some(pick) and box.rejections.keys().get(pick) is some((id, _)) {

@@ -107,7 +107,7 @@ fn Outbox.may_be_landing(self, id: Id) -> Bool {
   @unanswered?.call is some(:create(sent, _)) and sent == id
 }
 
-pub spec fn Outbox.has_deleted_addition(self) -> Bool {
+spec fn Outbox.has_deleted_addition(self) -> Bool {
   any id in @deleted { @added.has(id) }
 }
 
