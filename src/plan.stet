@@ -163,9 +163,9 @@ fn spared_by(kept: Tree, known: Tree) -> Set<Id> {
   claim every id in result { tree.has_parent_in(known, result, id) }
   claim every id in result { kept.has(id) or holds_one_of(known, id, kept) }
 
-  staying = known.keys().filter(id => kept.has(id))
-  prove every id: Id { staying.has(id) == (known.has(id) and kept.has(id)) }
-  tree.ancestors(known, staying).union(Set.of(staying))
+  on_server = known.keys().filter(id => kept.has(id))
+  prove every id: Id { on_server.has(id) == (known.has(id) and kept.has(id)) }
+  tree.ancestors(known, on_server).union(Set.of(on_server))
 }
 
 // Goes from the top down. So a task's parent exists and is in its final place before the task is
@@ -287,16 +287,16 @@ fn Plan.add_deletes(
   prove every id: Id { candidates.has(id) == is_target(box, spared, id) }
   if candidates.is_empty() { return }
 
-  turns = turns_of(candidates, draft, box, spared)
-  targets = Set.of(turns.keys())
-  prove every id: Id { targets.has(id) == turns.has(id) }
+  nesting = nesting_below(candidates, draft)
+  targets = candidates.difference(put_off(nesting, draft, box, spared))
+  prove not targets.is_empty()
 
   // The deletes that the user asked for go first. Each of the rest follows those of the tasks above
   // it, so it isn't sent if one of them is rejected.
   survivors = tree.without(box.known, targets)
   topmost = topmost_of(targets, box.known, survivors)
   spec unsorted = topmost
-  ordered = topmost.sorted_by(id => if box.deleted.has(id) { 0 } else { turns[id] })
+  ordered = topmost.sorted_by(id => if box.deleted.has(id) { 0 } else { nesting.get(id) else 0 })
   prove every id: Id { ordered.has(id) == unsorted.has(id) }
   calls = ordered.map(id => Call.delete(id))
   prove every id: Id { calls.has(:delete(id)) == ordered.has(id) }
@@ -310,40 +310,37 @@ fn Plan.add_deletes(
   proof serving.one_more_step(start.known, old @calls, was.known, calls, @outcome.known)
 }
 
-// Returns the candidates that can be deleted now, each with how many it's under in the draft. Those
-// under a parked delete are left out. Once the deletes above that one have landed, the next round
-// keeps what it hides, unless it has gone with them.
-fn turns_of(candidates: Set<Id>, draft: Tree, box: Outbox, spared: Set<Id>) -> Map<Id, Int> {
-  claim every id, _ in result { candidates.has(id) }
-  claim result.is_empty() == candidates.is_empty()
+// Returns each task that's under one of the candidates in the draft, with how many of them it's
+// under. Parents come before their children.
+fn nesting_below(candidates: Set<Id>, draft: Tree) -> Map<Id, Int> {
+  claim candidates.is_empty() or any id in candidates { not result.has(id) }
 
-  var turns = Map.of(candidates.keys(), id => (id, 0))
-  var doomed = Map<Place, Int>(), held = Set<Place>()
+  var nesting = Map<Id, Int>()
   rows = tree.outline(draft)
   for at, row in rows {
-    invariant every id, _ in turns { candidates.has(id) }
-    invariant if doomed.is_empty() {
-      held.is_empty() and every id in candidates { turns.has(id) }
-    } else {
-      any done in rows[..at] { turns.has(done.id) }
-    }
+    invariant nesting.is_empty()
+      or any done in rows[..at] { candidates.has(done.id) and not nesting.has(done.id) }
 
-    id = row.id
-    place = draft[id].place
-    above = doomed.get(place) else 0
-    is_parked = spared.has(id) or box.is_rejected(id, :deletion)
-    if held.has(place) or (above > 0 and is_parked) {
-      held.add(:under(id))
-      turns.swap_remove(id)
-    } else if candidates.has(id) {
-      turns[id] = above
-      doomed[:under(id)] = above + 1
-    } else if above > 0 {
-      doomed[:under(id)] = above
-    }
+    :under(parent) = draft[row.id].place else continue
+    count = (nesting.get(parent) else 0) + if candidates.has(parent) { 1 } else { 0 }
+    if count > 0 { nesting[row.id] = count }
   }
 
-  turns
+  nesting
+}
+
+// Returns the nested tasks whose own delete would be parked, and all that's under them. They get no
+// call in this round. The next finds them staying, unless they've gone with the deletes above.
+fn put_off(nesting: Map<Id, Int>, draft: Tree, box: Outbox, spared: Set<Id>) -> Set<Id> {
+  claim every id in result { nesting.has(id) }
+
+  var waiting = Set<Id>()
+  for id, _ in nesting {
+    is_parked = spared.has(id) or box.is_rejected(id, :deletion)
+    if is_parked or (draft[id].place is :under(parent) and waiting.has(parent)) { waiting.add(id) }
+  }
+
+  waiting
 }
 
 fn topmost_of(targets: Set<Id>, known: Tree, survivors: Tree) -> List<Id> {
