@@ -13,12 +13,12 @@ fn Outbox.restart(edit self, id: Id, fields: Edit) {
 
 // Parks each field that clashes with a list that's about to replace `known`, and releases each that
 // no longer does.
-fn Outbox.judge_edits(edit self, fetched: Tree, in_doubt: Call?) {
+fn Outbox.judge_edits(edit self, fetched: Tree, given_up: Call?) {
   // A field is parked exactly if it clashes, or was parked for some other reason.
   claim every id: Id, piece: Part {
     if (old self).judges(id, piece, fetched) {
       @is_rejected(id, piece)
-        == ((old self).meets_third_value(id, piece, fetched[id], sent_to(id, in_doubt))
+        == ((old self).meets_third_value(id, piece, fetched[id], sent_to(id, given_up))
           or (old self).is_held_anyway(id, piece))
     } else {
       @rejections.get((id, piece)) == (old @rejections).get((id, piece))
@@ -35,7 +35,7 @@ fn Outbox.judge_edits(edit self, fetched: Tree, in_doubt: Call?) {
     invariant every other: Id, piece: Part {
       if ids[..at].has(other) and (old self).judges(other, piece, fetched) {
         @is_rejected(other, piece)
-          == ((old self).meets_third_value(other, piece, fetched[other], sent_to(other, in_doubt))
+          == ((old self).meets_third_value(other, piece, fetched[other], sent_to(other, given_up))
             or (old self).is_held_anyway(other, piece))
       } else {
         @rejections.get((other, piece)) == (old @rejections).get((other, piece))
@@ -44,7 +44,7 @@ fn Outbox.judge_edits(edit self, fetched: Tree, in_doubt: Call?) {
 
     mine = @edits[id]
     now = fetched.get(id) else continue
-    start = @start_of(id).edited(sent_to(id, in_doubt).found_in(now))
+    start = @start_of(id).edited(sent_to(id, given_up).found_in(now))
     theirs = mine.clashes(start, now)
     @record_clash(id, :title, Edit { title: theirs.title })
     @record_clash(id, :place, Edit { place: theirs.place })
@@ -80,10 +80,10 @@ spec fn Outbox.is_held_anyway(self, id: Id, piece: Part) -> Bool {
 }
 
 // Returns the values that other people have given to tasks since the last fetch.
-fn Outbox.edits_by_others(self, fetched: Tree, in_doubt: Call?) -> Map<Id, Edit> {
+fn Outbox.edits_by_others(self, fetched: Tree, given_up: Call?) -> Map<Id, Edit> {
   var theirs = Map<Id, Edit>()
   for id, was in @known {
-    change = was.edit_toward(fetched.get(id) else continue).without(sent_to(id, in_doubt))
+    change = was.edit_toward(fetched.get(id) else continue).without(sent_to(id, given_up))
     if not change.is_empty() { theirs[id] = change }
   }
 

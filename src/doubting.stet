@@ -1,5 +1,6 @@
 // What happens to a new task whose call got no answer, and was then refused. The refusal may have
-// come from something that never looked at the key, so the server may have the task already.
+// come from something that never looked at the key, so the server may have the task already. Such a
+// call is *doubted*, and the task that it may have made is the new task's *copy*.
 part of outbox
 
 // `arrivals` has the tasks that have turned up in a fetch since the call. No other task in the list

@@ -151,7 +151,7 @@ spec fn Outbox.lacks_place(self, place: Place) -> Bool {
 }
 
 // Returns the first kind of change that no longer makes sense: those whose parent won't exist, a
-// move that makes a loop, or the deletes that would now take a task which was to be kept.
+// move that makes a loop, or the deletes that would now take a task which was shown.
 fn Outbox.unsupported_changes(self, was_shown: [Id]) -> List<Call> {
   claim if @has_each_task_once() {
     every change in result { @may_depend(change) }

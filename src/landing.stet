@@ -72,7 +72,9 @@ pub fn Outbox.take_title(edit self, call: Call, replied: Text?) -> Call {
 pub fn Outbox.land_deletes(edit self, ids: Set<Id>) {
   // If the server has lost no task that's shown, the list shown stays as it was.
   claim every list: Tree {
-    if (old self).shows(list) and (old self).has_each_task_once() and @has_kept(old self, list) {
+    if (old self).shows(list)
+        and (old self).has_each_task_once()
+        and @has_lost_none_of(old self, list) {
       @shows(list)
     }
   }
@@ -86,7 +88,9 @@ pub fn Outbox.land_deletes(edit self, ids: Set<Id>) {
 fn Outbox.replace_known(edit self, take tasks: Tree) {
   spec are_unchanged = every id, item in old tasks { (old @known).get(id) == item }
   claim every list: Tree {
-    if (old self).shows(list) and (old self).has_each_task_once() and @has_kept(old self, list) {
+    if (old self).shows(list)
+        and (old self).has_each_task_once()
+        and @has_lost_none_of(old self, list) {
       if are_unchanged { @shows(list) }
     }
   }
@@ -100,7 +104,7 @@ fn Outbox.replace_known(edit self, take tasks: Tree) {
   prove every list: Tree {
     if (old self).shows(list)
         and (old self).has_each_task_once()
-        and @has_kept(old self, list)
+        and @has_lost_none_of(old self, list)
         and are_unchanged {
       @only_hidden_are_gone(list, draft, gone)
     }

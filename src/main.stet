@@ -97,11 +97,11 @@ fn run(command: Command) -> u8 {
     }
     :retry(id) => storage.update((edit box) => box.retry(id))
     :drop(id) => {
-      (was_in_doubt, dropped) =
+      (was_unanswered, dropped) =
         storage.update((edit box) => { (box.unanswered is not none, box.drop(id)) })
 
       print_lines(dropped.map(call => "Dropped {report.describe(call)}"))
-      if was_in_doubt {
+      if was_unanswered {
         Console.print("The server may have acted on the first of these already.")
       }
     }

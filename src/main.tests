@@ -1883,8 +1883,8 @@ test "it is if I deleted it by its own id, or after fetching their move" {
 // ## The subtasks of a parked delete
 
 test "a subtask that I moved about inside a task stays while that task's delete is parked" {
-  spared = "[ ] 5 Work\n  [ ] 2 Trip\n    [ ] 3 Bags\n      [ ] 4 Socks\n"
-  (choice, left) = each(("drop 2", spared), ("retry 2", "[ ] 5 Work\n"))
+  with_trip = "[ ] 5 Work\n  [ ] 2 Trip\n    [ ] 3 Bags\n      [ ] 4 Socks\n"
+  (choice, left) = each(("drop 2", with_trip), ("retry 2", "[ ] 5 Work\n"))
   with_tool(() => {
     pull_tasks([("Old", ""), ("Trip", ""), ("Bags", "Trip"), ("Socks", "Trip"), ("Work", "")])
     _ = ok("move 4 --under 3; move 2 --under 1; delete 1")
@@ -2161,9 +2161,9 @@ test "a restore and a sync at once either keep the task or refuse" {
     _ = ok("delete 1")
     commands = ["sync", "restore 1"]
     outcomes = simulate(only: [], () => tasks.map_index(2, at => run_command(commands[at])))
-    is_kept = Peers.list.has(1)
-    expect outcomes[0].exit_code == 0 and outcomes[1].exit_code == if is_kept { 0 } else { 1 }
-    expect ok("list") == if is_kept { "[ ] 1 Trip\n" } else { "No tasks.\n" }
+    is_on_server = Peers.list.has(1)
+    expect outcomes[0].exit_code == 0 and outcomes[1].exit_code == if is_on_server { 0 } else { 1 }
+    expect ok("list") == if is_on_server { "[ ] 1 Trip\n" } else { "No tasks.\n" }
   })
 }
 
@@ -2473,8 +2473,8 @@ data Consent {
   fetched: model.Model,
   replaceable: Map<(Int, Field), Text> = Map(),
   deletable: Map<Int, model.Item> = Map(),
-  asked: Set<Text> = Set(),     // the values that the user has asked for
-  in_doubt: Set<Text> = Set(),  // those of them that may have landed unanswered
+  asked: Set<Text> = Set(),       // the values that the user has asked for
+  unanswered: Set<Text> = Set(),  // those of them that may have landed unanswered
 }
 
 type Field = title | parent | status
@@ -2568,11 +2568,11 @@ fn Consent.connect(edit self, connect: fn()) {
     for field in Field.all {
       value = value_of(was, field)
       if value == value_of(now, field) { continue }
-      expect @replaceable.get((was.id, field)) == value or @in_doubt.has(value)
+      expect @replaceable.get((was.id, field)) == value or @unanswered.has(value)
     }
   }
 
-  if ok("queue").contains("Sent with no answer") { @in_doubt.add_all(@asked) }
+  if ok("queue").contains("Sent with no answer") { @unanswered.add_all(@asked) }
 }
 
 // Each of their titles is new, so it can't be taken for one that the user has fetched.

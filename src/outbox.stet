@@ -1,9 +1,12 @@
 // The server's list as it was last seen, and the changes that are queued on top of it.
 //
 // Changes are folded as they're queued, so the queue has at most one addition or one edit for each
-// task. A delete only hides a task and what's under it. Their other changes are kept until the
-// delete lands, since the server may reject it or the user restore it. A new task that's deleted is
-// forgotten at once, unless the call that adds it is unanswered.
+// task. A delete only hides a task and what's under it. Their other changes stay queued until the
+// delete lands, since the server may reject it or the user restore it.
+//
+// So there are three lists. The *known* one is the server's, the *draft* has the queued additions
+// and edits on top of that, and the one that's *shown* is the draft without what the deletes hide.
+// Each part explains its own terms, between stars.
 part clashing
 part deleting
 part disputing
@@ -30,11 +33,11 @@ pub type Outbox {
   pub readonly deleted: Set<Id> = Set(),
   pub readonly rejections: Map<(Id, Part), Rejection> = Map(),
   starts: Map<Id, Edit> = Map(),  // the values that edits started from, where `known` has others
-  news: Map<Id, Set<Id>> = Map(),  // for each delete, the tasks that others have changed under it
-  causes: Map<Id, Id> = Map(),  // for each subtask that a delete took, the task that it named
-  pub readonly unanswered: Attempt? = none,  // a call that may have reached the server
-  overdue: List<Call> = [],  // the changes still to be sent that an earlier run left unanswered
-  doubts: List<Doubt> = [],  // the refused calls that may have created a task all the same
+  news: Map<Id, Set<Id>> = Map(),  // by delete, as disputing.stet explains
+  causes: Map<Id, Id> = Map(),  // by subtask, as deleting.stet explains
+  pub readonly unanswered: Attempt? = none,  // unanswered.stet explains this and `overdue`
+  overdue: List<Call> = [],
+  doubts: List<Doubt> = [],  // the doubted calls, as doubting.stet explains
   last_temporary: Number = 0,
   real_ids: Map<Id, Id> = Map(),  // for the temporary ids that have been swapped
 }

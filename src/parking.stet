@@ -1,5 +1,7 @@
-// What happens to the queue when the server rejects a call. Only the rejection is saved. What
-// waits for it is whatever the plan can't send.
+// How a change is set aside, and released again. A *rejection* is any reason for that: the server's
+// refusal of a call, or a conflict with someone else's change, which refreshing.stet, clashing.stet
+// and disputing.stet find. Only the rejection is saved. What waits for it is whatever the plan
+// can't send.
 part of outbox
 
 // The pieces of a task's queued changes that can be rejected separately.
@@ -10,7 +12,7 @@ pub type Rejection =
   | by_server(reason: Text)
   | deleted_elsewhere(was: Id)
   | would_loop
-  | holds_kept_task
+  | holds_kept_task  // a disputed delete, for any cause, under the name that saved files have
   | clash(theirs: Edit, rejected: Text?)  // with the server's reason, if it had rejected mine too
 
 // Returns the parts that a call carries.

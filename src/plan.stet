@@ -1,5 +1,8 @@
 // Works out the fewest calls that bring the server's list to the one that's shown, or as near to it
 // as the rejections allow.
+//
+// A task is *staying* if none of the deletes that can go ahead would take it from the draft. A task
+// on the server is *spared* if it's staying, or if it holds one there that is.
 part proofs/plan
 
 import ./outbox { Outbox }
@@ -113,7 +116,7 @@ spec fn names_only_tasks_in(call: Call, known: Tree, shown: Tree) -> Bool {
 }
 
 // Deletes come last, so that a task which is leaving a deleted one is out of it by then. If it
-// can't leave, the delete is held, and the changes that it would have made needless are sent.
+// can't leave, the delete waits, and the changes that it would have made needless are sent.
 fn Plan.add_round(edit self, shown: Tree, start: ProofOnly<Outbox>) {
   proved require @is_on_course(start, shown)
   claim @is_on_course(start, shown)
@@ -130,13 +133,13 @@ fn Plan.add_round(edit self, shown: Tree, start: ProofOnly<Outbox>) {
     invariant @calls.size >= old @calls.size
     invariant if @calls.size == old @calls.size { holds_rest_for_cause(start, @outcome, deletes) }
 
-    kept = tree.without(draft, deletes)
-    proof tree.has_every_task(shown, kept)
-    @add_writes(kept, shown, start)
+    staying = tree.without(draft, deletes)
+    proof tree.has_every_task(shown, staying)
+    @add_writes(staying, shown, start)
 
-    spared = spared_by(kept, @outcome.known)
+    spared = spared_by(staying, @outcome.known)
     proof if @calls.size == old @calls.size {
-      spared_deletes_have_to_wait(start, @outcome, shown, draft, deletes, kept, spared)
+      spared_deletes_have_to_wait(start, @outcome, shown, draft, deletes, staying, spared)
     }
 
     if not deletes.has_any(spared) {
@@ -156,33 +159,32 @@ fn Plan.add_round(edit self, shown: Tree, start: ProofOnly<Outbox>) {
   }
 }
 
-// Returns the tasks on the server that are kept, or that hold one which is.
-fn spared_by(kept: Tree, known: Tree) -> Set<Id> {
+fn spared_by(staying: Tree, known: Tree) -> Set<Id> {
   proved require tree.is_proper(known)
-  claim every id, _ in kept { result.has(id) or not known.has(id) }
+  claim every id, _ in staying { result.has(id) or not known.has(id) }
   claim every id in result { tree.has_parent_in(known, result, id) }
-  claim every id in result { kept.has(id) or holds_one_of(known, id, kept) }
+  claim every id in result { staying.has(id) or holds_one_of(known, id, staying) }
 
-  on_server = known.keys().filter(id => kept.has(id))
-  prove every id: Id { on_server.has(id) == (known.has(id) and kept.has(id)) }
+  on_server = known.keys().filter(id => staying.has(id))
+  prove every id: Id { on_server.has(id) == (known.has(id) and staying.has(id)) }
   tree.ancestors(known, on_server).union(Set.of(on_server))
 }
 
 // Goes from the top down. So a task's parent exists and is in its final place before the task is
 // put under it, and no move can make a loop on the way.
-fn Plan.add_writes(edit self, kept: Tree, shown: Tree, start: ProofOnly<Outbox>) {
+fn Plan.add_writes(edit self, staying: Tree, shown: Tree, start: ProofOnly<Outbox>) {
   proved require @is_on_course(start, shown)
-  proved require every id, _ in kept { @outcome.wanted(id) is not none }
-  proved require tree.is_proper(kept) and every id, _ in shown { kept.has(id) }
+  proved require every id, _ in staying { @outcome.wanted(id) is not none }
+  proved require tree.is_proper(staying) and every id, _ in shown { staying.has(id) }
   claim @is_on_course(start, shown) and wants_the_same(old @outcome, @outcome)
   claim @calls.size >= old @calls.size
   claim if @calls.size == old @calls.size {
     identical(@outcome, old @outcome) and all_are_settled(start, @outcome.known, shown)
   }
 
-  rows = tree.outline(kept)
+  rows = tree.outline(staying)
   prove every id, _ in shown { tree.has_row(rows, id) } by {
-    tree.proper_task_is_listed(kept, rows, id)
+    tree.proper_task_is_listed(staying, rows, id)
   }
 
   for at, row in rows {
@@ -306,7 +308,7 @@ fn Plan.add_deletes(
   @outcome.land_deletes(targets)
   proof topmost_deletes_suffice(was.known, targets, survivors, calls, @outcome.known)
   proof spared_tasks_survive(was.known, targets, spared, @outcome.known)
-  prove @outcome.has_kept(was, shown)
+  prove @outcome.has_lost_none_of(was, shown)
   proof serving.one_more_step(start.known, old @calls, was.known, calls, @outcome.known)
 }
 

@@ -60,7 +60,7 @@ test "a parent and its child can change places" {
   expect calls_for([:move(4, none), :move(3, 4)]) is [:update(:real(5), _), :update(:real(4), _)]
 }
 
-test "changes that are made while a call is in doubt land after it" (
+test "changes that are made while a call is unanswered land after it" (
   before: List<Step>,
   answered: Pick,
   meanwhile: List<Step>,
@@ -74,7 +74,7 @@ test "changes that are made while a call is in doubt land after it" (
   cut = answered % calls.size
   for call in calls[..cut] { model.deliver(edit box, edit server, call) }
 
-  in_doubt = box.with_real_ids(calls[cut])
+  unanswered = box.with_real_ids(calls[cut])
 
   // Siblings are shown by their real ids, which the calls so far gave out from the top down. So
   // once they're moved together, their order may differ from the model's.
@@ -84,7 +84,7 @@ test "changes that are made while a call is in doubt land after it" (
     expect model.facts(box.shown()) == model.facts(list.fetch())
   }
 
-  model.deliver(edit box, edit server, in_doubt)
+  model.deliver(edit box, edit server, unanswered)
   expect box.is_sound() and model.facts(box.shown()) == model.facts(list.fetch())
 
   box.refresh(server.fetch())
@@ -98,21 +98,21 @@ fn check_giving_up(take box: Outbox, take server: Model, steps: [Step], meanwhil
   _ = model.take_steps(edit box, edit list, steps)
   for planned in make(box).calls {
     call = box.with_real_ids(planned)
-    var doubting = copy box, later = copy list
-    doubting.set_unanswered(task.Attempt { call, key: "key" })
+    var interrupted = copy box, later = copy list
+    interrupted.set_unanswered(task.Attempt { call, key: "key" })
     for step in meanwhile {
       change = later.aim(step) else continue
-      expect model.queue(edit doubting, change) == later.apply(change)
+      expect model.queue(edit interrupted, change) == later.apply(change)
     }
 
     // A new task that the user has deleted goes unreported, with the new tasks that it took.
-    var before = copy doubting
+    var before = copy interrupted
     before.clear_unanswered()
 
-    dropped = doubting.drop(call.task())
-    expect doubting.is_sound() and not make(doubting).calls.has(call)
+    dropped = interrupted.drop(call.task())
+    expect interrupted.is_sound() and not make(interrupted).calls.has(call)
     for id, new in before.added {
-      expect doubting.added.has(id) or dropped.has(:create(id, new))
+      expect interrupted.added.has(id) or dropped.has(:create(id, new))
     }
 
     model.deliver(edit box, edit server, planned)
@@ -314,22 +314,23 @@ fn check_refresh(take box: Outbox, take server: Model, theirs: [Step], ours: [St
   shown = box.shown()
   fetched = server.fetch()
   box.refresh(fetched)
-  kept = tree.without(box.draft(), box.deleted.filter(id => not box.is_rejected(id, :deletion)))
+  remaining =
+    tree.without(box.draft(), box.deleted.filter(id => not box.is_rejected(id, :deletion)))
   for id, wanted in shown {
     if not before.added.has(id) and not before.edits.has(id) { continue }
 
-    found = model.id_in(kept, model.name_in(wanted.title))
-    expect kept.has(found)
+    found = model.id_in(remaining, model.name_in(wanted.title))
+    expect remaining.has(found)
 
     change = before.queued_edit(id)
     is_lost = not fetched.has(id)
-    if is_lost or change.title is not none { expect kept[found].title == wanted.title }
-    if is_lost or change.is_done is not none { expect kept[found].is_done == wanted.is_done }
+    if is_lost or change.title is not none { expect remaining[found].title == wanted.title }
+    if is_lost or change.is_done is not none { expect remaining[found].is_done == wanted.is_done }
 
     parent = parent_name(shown, id)
-    has_parent = parent.map(name => kept.has(model.id_in(kept, name))) else true
+    has_parent = parent.map(name => remaining.has(model.id_in(remaining, name))) else true
     if before.queued_place(id) is not none or (is_lost and has_parent) {
-      expect parent_name(kept, found) == parent or box.is_rejected(found, :place)
+      expect parent_name(remaining, found) == parent or box.is_rejected(found, :place)
     }
   }
 }
@@ -769,12 +770,12 @@ fn check_conflicts(
 ) {
   queue_steps(edit box, ours, author: "{round}")
   meddle(edit server, theirs)
-  kept = box.shown().keys().filter(id => server.fetch().has(id))
+  shown = box.shown().keys().filter(id => server.fetch().has(id))
   box.refresh(server.fetch())
   expect box.is_sound()
 
   model.drain(edit box, edit server)
-  expect box.known == server.fetch() and kept.all(id => box.known.has(id))
+  expect box.known == server.fetch() and shown.all(id => box.known.has(id))
   check_retrying(box, server)
   check_dropping(box, server)
 }
@@ -947,16 +948,23 @@ fn settled(take box: Outbox, take server: Model) -> Outbox {
 
 // Leaves each call of a plan unanswered in turn. Then deletes each task that the server may have,
 // pulls and restores it, and compares that with only pulling.
-fn check_restores_in_doubt(take box: Outbox, take server: Model, steps: [Step], meanwhile: [Step]) {
+fn check_restores_around_calls(
+  take box: Outbox,
+  take server: Model,
+  steps: [Step],
+  meanwhile: [Step],
+) {
   queue_steps(edit box, steps, author: "0")
   for planned in make(box).calls {
     call = box.with_real_ids(planned)
-    var doubting = copy box
-    doubting.set_unanswered(task.Attempt { call, key: "key" })
-    queue_steps(edit doubting, meanwhile, author: "1")
-    expected = settled(doubting, server)
-    for id in doubting.shown().keys().filter(shown => shown is :real(_) or shown == call.task()) {
-      var tried = copy doubting
+    var interrupted = copy box
+    interrupted.set_unanswered(task.Attempt { call, key: "key" })
+    queue_steps(edit interrupted, meanwhile, author: "1")
+    expected = settled(interrupted, server)
+    for id in interrupted.shown()
+        .keys()
+        .filter(shown => shown is :real(_) or shown == call.task()) {
+      var tried = copy interrupted
       tried.delete(id)
       expect tried.is_sound()
 
@@ -974,7 +982,7 @@ test "a restored task has all that was queued for it, whichever call was unanswe
   meanwhile: [Step; 4],
 ) {
   (box, server) = model.synced(model.five_tasks[..3])
-  check_restores_in_doubt(box, server, steps, meanwhile)
+  check_restores_around_calls(box, server, steps, meanwhile)
 }
 
 test "so it has with a new task, and any step on either side of the call" {
@@ -983,7 +991,7 @@ test "so it has with a new task, and any step on either side of the call" {
   steps = model.reshaping_steps(4) + [Step.rename(2, :b), :mark(2, true)]
   for before in steps {
     for after in steps {
-      check_restores_in_doubt(box, server, [:add(:a, none), before], [after])
+      check_restores_around_calls(box, server, [:add(:a, none), before], [after])
     }
   }
 }

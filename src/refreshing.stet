@@ -2,12 +2,12 @@
 // longer fits is parked, as if the server had rejected it.
 part of outbox
 
-// `in_doubt` is a call that has just been given up. Any of its values in the list are the user's.
-pub fn Outbox.refresh(edit self, take fetched: Tree, in_doubt: Call? = none) {
+// If a call has just been given up, any of its values in the list are the user's.
+pub fn Outbox.refresh(edit self, take fetched: Tree, given_up: Call? = none) {
   require @unanswered is none
 
-  @judge_edits(fetched, in_doubt)
-  theirs = @edits_by_others(fetched, in_doubt)
+  @judge_edits(fetched, given_up)
+  theirs = @edits_by_others(fetched, given_up)
 
   // Once its task has gone, a disputed delete mustn't pass to the work that's rescued from it.
   for id in @disputed_deletes() {

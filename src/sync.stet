@@ -58,7 +58,7 @@ fn Session.repeat_edit(self, edit box: Outbox, attempt: Attempt, id: Id, sent: E
   fetched = @server.fetch() catch missing { fail NoAnswer { ..missing, about: id } }
   if box.would_overwrite(id, sent, fetched) {
     box.requeue_unanswered()
-    box.refresh(fetched, in_doubt: call)
+    box.refresh(fetched, given_up: call)
     return
   }
 
@@ -99,7 +99,7 @@ fn Session.repeat_addition(self, edit box: Outbox, unanswered: Attempt) -> Text?
 fn Session.settle_by_list(self, edit box: Outbox, call: Call, reason: Str) {
   fetched = @fetch_after(call, reason)
   box.reject_unanswered(reason)
-  box.refresh(fetched, in_doubt: call)  // This forgets a delete whose task has gone.
+  box.refresh(fetched, given_up: call)  // This forgets a delete whose task has gone.
   if call is :delete(id) and not box.known.has(id) { Console.print(report.sent(call, id)) }
 }
 

@@ -147,7 +147,7 @@ pub spec fn Outbox.has_each_task_once(self) -> Bool {
 }
 
 // The server still has each task in the list that it had.
-pub spec fn Outbox.has_kept(self, was: Outbox, list: Tree) -> Bool {
+pub spec fn Outbox.has_lost_none_of(self, was: Outbox, list: Tree) -> Bool {
   every id, _ in list { @known.has(id) or not was.known.has(id) }
 }
 
@@ -327,6 +327,9 @@ spec fn Outbox.adds_delete(self, was: Outbox, id: Id) -> Bool {
 
 // Deleting one of the server's tasks and restoring it straight away leaves the same changes queued,
 // and so the same list.
+//
+// Nothing calls this, and it's here only to be proved. The rule is about two commands in a row, so
+// it can't be a claim on either, and they edit the outbox, so it can't be a lemma.
 pub fn restore_undoes_delete(take box: Outbox, id: Id) -> ProofOnly<Bool> {
   require box.is_sound(), box.current_id(id) == id, box.known.has(id), box.shown().has(id)
   claim if succeeds { result }

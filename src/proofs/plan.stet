@@ -180,8 +180,8 @@ proof fn way_up_is_in_place(start: Outbox, known: Tree, shown: Tree, place: Plac
   }
 }
 
-spec fn holds_one_of(known: Tree, id: Id, kept: Tree) -> Bool {
-  any other, held in known { kept.has(other) and tree.above(known, held.place).has(id) }
+spec fn holds_one_of(known: Tree, id: Id, staying: Tree) -> Bool {
+  any other, held in known { staying.has(other) and tree.above(known, held.place).has(id) }
 }
 
 proof fn rejected_deletes_have_to_wait(start: Outbox, outcome: Outbox, deletes: Set<Id>) {
@@ -228,14 +228,14 @@ proof fn spared_deletes_have_to_wait(
   shown: Tree,
   draft: Tree,
   deletes: Set<Id>,
-  kept: Tree,
+  staying: Tree,
   spared: Set<Id>,
 ) {
   require tree.is_proper(outcome.known), outcome.shows(shown), outcome.has_draft(draft)
   require outcome.has_nothing_new(start), all_are_settled(start, outcome.known, shown)
-  require tree.is_proper(kept), tree.is_rest(kept, draft, deletes)
+  require tree.is_proper(staying), tree.is_rest(staying, draft, deletes)
   require holds_rest_for_cause(start, outcome, deletes)
-  require every id in spared { kept.has(id) or holds_one_of(outcome.known, id, kept) }
+  require every id in spared { staying.has(id) or holds_one_of(outcome.known, id, staying) }
   claim every id in deletes {
     if spared.has(id) { delete_has_to_wait(start, outcome, id) }
   }
@@ -252,18 +252,18 @@ proof fn spared_deletes_have_to_wait(
   prove every id in deletes {
     if spared.has(id) { delete_has_to_wait(start, outcome, id) }
   } by {
-    prove not kept.has(id) and holds_one_of(known, id, kept)
+    prove not staying.has(id) and holds_one_of(known, id, staying)
     prove every same: Tree, leaver: Id {
-      if outcome.has_draft(same) and kept.has(leaver) {
+      if outcome.has_draft(same) and staying.has(leaver) {
         not tree.above(same, :under(leaver)).has(id)
       }
     } by {
-      tree.rest_has_way_up(kept, same, deletes, :under(leaver))
+      tree.rest_has_way_up(staying, same, deletes, :under(leaver))
     }
   }
 
   if start.rejections.is_empty() {
-    tree.has_every_task(kept, shown)
+    tree.has_every_task(staying, shown)
     settled_tasks_are_in_place(start, known, shown)
     prove every id, _ in shown {
       every higher in tree.above(known, known[id].place) { shown.has(higher) }
