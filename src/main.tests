@@ -96,7 +96,7 @@ test "a damaged file is reported and left alone" {
   })
 }
 
-test "so is one whose counter is behind a temporary id that it still has anywhere" {
+test "a file is damaged if its counter is behind a temporary id that it has anywhere" {
   commands = each("add A; add B; sync", "add A; sync; add B; move 1 --under t2; delete t2")
   counter = each(0, 1)
   with_tool(() => {
@@ -398,7 +398,7 @@ test "a reply about the wrong task isn't taken for the server's answer" {
   })
 }
 
-test "a delete is done if the server no longer has the task" {
+test "a delete that gets a 404 or 410 is done if the server no longer has the task" {
   status: u16 = each(404, 410)
   with_tool(() => {
     _ = ok("add Trip; sync; delete 1")
@@ -409,7 +409,7 @@ test "a delete is done if the server no longer has the task" {
   })
 }
 
-test "it's parked if the list still has the task" {
+test "a delete that gets a 404 or 410 is parked if the list still has the task" {
   status: u16 = each(404, 410)
   with_tool(() => {
     _ = ok("add Trip; sync; delete 1")
@@ -422,7 +422,7 @@ test "it's parked if the list still has the task" {
   })
 }
 
-test "it stays unanswered if there's no list after the 404" {
+test "a delete that gets a 404 stays unanswered if there's no list afterwards" {
   with_tool(() => {
     _ = ok("add Trip; sync; delete 1")
     Peers.limit_lists(1)
@@ -587,7 +587,7 @@ test "a status that isn't about the change parks nothing" {
   })
 }
 
-test "any other 4xx parks the change" {
+test "a 4xx that's about the change parks it" {
   status = each(400, 403, 404, 409, 413, 422)
   with_tool(() => {
     Peers.intercept(FakeResponse { status })
@@ -755,7 +755,7 @@ test "a parked task that the server has already is created once, whatever releas
   })
 }
 
-test "so is one that was changed before its first call was refused" {
+test "a task that was changed before its first call was refused is created once" {
   with_tool(() => {
     _ = ok("add Milk")
     sync_without_reply()
@@ -765,7 +765,7 @@ test "so is one that was changed before its first call was refused" {
   })
 }
 
-test "so is one whose second call is left unanswered" {
+test "a parked task whose second call is left unanswered is created once" {
   with_tool(() => {
     _ = ok("add Milk")
     sync_without_reply()
@@ -816,7 +816,7 @@ test "a task takes the changes to the server's copy too, and wins where they cla
   })
 }
 
-test "it doesn't win over what someone else has done to the copy, whenever they did it" {
+test "a parked task doesn't win over what someone did to its copy, whenever they did it" {
   when = each("before it's listed", "before a pull", "before the sync")
   with_tool(() => {
     _ = ok("add Shop; sync; add Milk --under 1")
@@ -833,7 +833,7 @@ test "it doesn't win over what someone else has done to the copy, whenever they 
   })
 }
 
-test "my own accepted change to the copy is no clash, even if it replaced theirs" {
+test "my own accepted change to a task's copy is no clash, even if it replaced theirs" {
   has_meddled = each(true, false)
   with_tool(() => {
     park_beside_copy()
@@ -890,7 +890,7 @@ test "a repeat that was cut off and is then refused doesn't park its task again"
   })
 }
 
-test "a task that's older than the first call isn't taken for the copy" {
+test "a task that's older than a parked task's first call isn't taken for its copy" {
   with_tool(() => {
     park_beside_copy()
     before = ok("rename t2 Cream; list")
@@ -971,7 +971,7 @@ test "a new task that always gets a 500 is parked by the second sync, which send
   })
 }
 
-test "so is an edit or a delete, with or without a pull in between" {
+test "an edit or a delete that always gets a 500 is parked, with or without a pull between" {
   (changes, parked, left) = each(
     ("delete 1", "1: delete", "Old false"),
     ("done 1", "1: complete", "Old false"),
@@ -994,7 +994,7 @@ test "so is an edit or a delete, with or without a pull in between" {
   })
 }
 
-test "fixing such a change after the first sync is enough" {
+test "a change that always gets a 500 can be fixed after the first sync" {
   (bad, fix) = each(("add Hat:bad", "rename t2 Hat"), ("rename 1 Trip:bad", "rename 1 Tour"))
   with_tool(() => {
     Peers.object_with(500)
@@ -1163,7 +1163,7 @@ test "a delete is parked if someone has put one of my tasks under it" {
   })
 }
 
-test "so is a delete that got no answer before they did" {
+test "an unanswered delete is parked if someone then puts one of my tasks under it" {
   command = each("sync", "pull")
   with_tool(() => {
     _ = ok("add Old; add Socks; sync; delete 1")
@@ -1233,7 +1233,7 @@ test "a delete is parked if someone has added a task under it, however often I p
   })
 }
 
-test "dropping that delete shows the new task, which a second delete then takes" {
+test "dropping a disputed delete shows the task they added, which a second delete takes" {
   with_tool(() => {
     _ = ok("add Trip; add Bags --under t1; add Milk; sync; delete 1")
     _ = Peers.take_writes()
@@ -1355,7 +1355,7 @@ fn park_rome() {
   expect_parked([rome_or_booked])
 }
 
-test "a retry or a fix only agrees to overwrite the value that was last fetched" {
+test "a retry or a fix of a clash only agrees to overwrite the value that was last fetched" {
   release = each("retry 1", "rename 1 Rome")
   later = each("Paid", "Hotel")
   with_tool(() => {
@@ -1412,7 +1412,7 @@ test "a change that I reversed clashes only if someone has changed that field" {
   })
 }
 
-test "the reason says if they moved it to the top level or reopened it" {
+test "a clash's reason says if someone moved the task to the top level or reopened it" {
   with_tool(() => {
     pull_tasks([("Trip", ""), ("Home", ""), ("Keys", "Home")])
     _ = ok("done 3; sync; move 3 --under 1; reopen 3; done 3")
@@ -1475,7 +1475,7 @@ test "a change that's made after a pull showed my value starts from that" {
   })
 }
 
-test "their title can't control the terminal" {
+test "the title that a clash shows can't control the terminal" {
   with_tool(() => {
     park_rome()
     Peers.meddle(:rename("Booked", "a\nb\u{1b}"))
@@ -1505,7 +1505,7 @@ test "my own call's landing is no clash, whatever its repeat gets" {
   })
 }
 
-test "it's a clash if I dropped that call" {
+test "my own call's landing is a clash if I dropped that call" {
   with_tool(() => {
     pull_tasks([("Hotel", "")])
     _ = ok("rename 1 Rome")
@@ -1515,7 +1515,7 @@ test "it's a clash if I dropped that call" {
   })
 }
 
-test "an unanswered edit isn't repeated over their change" {
+test "an unanswered edit isn't repeated over someone else's change" {
   has_landed = each(true, false)
   first = each("pull", "list")
   with_tool(() => {
@@ -1529,7 +1529,7 @@ test "an unanswered edit isn't repeated over their change" {
   })
 }
 
-test "its other fields still go, and are no clash if they had landed" {
+test "the fields of an unanswered edit that don't clash still go, even if they had landed" {
   has_landed = each(true, false)
   with_tool(() => {
     pull_tasks([("Hotel", ""), ("Trip", ""), ("Home", "")])
@@ -1580,7 +1580,7 @@ test "an edit to a new task whose reply was lost starts from what that call sent
   })
 }
 
-test "whatever fails during a sync, an edit doesn't overwrite what they do next" {
+test "whatever fails during a sync, an edit doesn't overwrite what someone does next" {
   with_tool(() => {
     pull_tasks([("Hotel:a", "")])
     _ = ok("rename 1 Hotel:mine")
@@ -1597,7 +1597,7 @@ test "whatever fails during a sync, an edit doesn't overwrite what they do next"
 
 // ## Titles that the server tidies
 
-test "the title in the reply to mine isn't someone else's change, but a later one is" {
+test "a title that the server tidied isn't someone else's change, but a later one is" {
   with_tool(() => {
     Peers.trim_titles()
     _ = ok("pull; add 'Milk '; sync; rename 1 Cream; sync")
@@ -1613,7 +1613,7 @@ test "the title in the reply to mine isn't someone else's change, but a later on
   })
 }
 
-test "a title in the reply to another field is theirs" {
+test "a new title in the reply to another field's edit is someone else's" {
   with_tool(() => {
     pull_tasks([("Hotel", "")])
     Peers.meddle_later([Change.rename("Hotel", "Booked")])
@@ -1663,7 +1663,7 @@ test "a delete is parked if someone renames or reopens a task that it would take
   })
 }
 
-test "it isn't if they complete those tasks, move them about inside it, or change others" {
+test "a delete isn't parked for a completion, a move inside it or a change elsewhere" {
   theirs = each(
     Change.mark(each("Trip", "Tickets", "Hat"), true),
     Change.move(each("Tickets", "Hat"), "Bags"),
@@ -1678,7 +1678,7 @@ test "it isn't if they complete those tasks, move them about inside it, or chang
   })
 }
 
-test "nor if they rename a task that has been moved out of it" {
+test "a delete isn't parked if someone renames a task that has been moved out of it" {
   is_my_move = each(true, false)
   with_tool(() => {
     pull_tasks([("Trip", ""), ("Bags", "Trip")])
@@ -1688,7 +1688,7 @@ test "nor if they rename a task that has been moved out of it" {
   })
 }
 
-test "nor for my own rename, whose reply was lost" {
+test "a delete isn't parked for my own rename, whose reply was lost" {
   status = each<u16?>(none, 403, 500)
   with_tool(() => {
     pull_tasks([("Trip", ""), ("Bags", "Trip")])
@@ -1702,7 +1702,7 @@ test "nor for my own rename, whose reply was lost" {
   })
 }
 
-test "it stays parked if they undo the change, and a drop shows the tasks again" {
+test "a delete stays parked if someone undoes their change, and a drop shows the tasks" {
   with_tool(() => {
     pull_tasks([("Trip", "")])
     _ = ok("delete 1")
@@ -1746,7 +1746,7 @@ test "a parked delete names what has changed since I deleted or retried it" {
   })
 }
 
-test "it names them over several pulls, by id, for as long as it would take them" {
+test "a parked delete names its news over several pulls, by id, while it would take them" {
   with_tool(() => {
     pull_tasks([("Trip", ""), ("Old", ""), ("Junk", "Old"), ("Hat", ""), ("Pin", "Hat")])
     _ = ok("delete 1; delete 2")
@@ -1774,7 +1774,7 @@ test "it names them over several pulls, by id, for as long as it would take them
   })
 }
 
-test "it gives the server's title, and doesn't name my new tasks" {
+test "a parked delete gives the server's titles, and doesn't name my new tasks" {
   with_tool(() => {
     pull_tasks([("Trip", ""), ("Hat", "")])
     _ = ok("delete 1; rename 2 Cap; add Pin --under 2")
@@ -1807,7 +1807,7 @@ test "an unrelated delete doesn't park one that I've retried" {
   })
 }
 
-test "nor does dropping an unrelated change" {
+test "dropping an unrelated change doesn't park a delete that I've retried" {
   with_tool(() => {
     pull_tasks([("Trip", ""), ("Bags", "Trip"), ("Other", "")])
     _ = ok("delete 2; delete 1; rename 3 Other:bad")
@@ -1869,7 +1869,7 @@ test "a task that I moved under a deleted one isn't deleted if that move clashes
   })
 }
 
-test "it is if I deleted it by its own id, or after fetching their move" {
+test "a task that they moved is deleted if I named it, or had fetched their move" {
   (before, after) = each(("delete 2", "list"), ("list", "delete 1"))
   with_tool(() => {
     pull_tasks([("Trip", ""), ("Hat", ""), ("Home", "")])
@@ -1895,7 +1895,7 @@ test "a subtask that I moved about inside a task stays while that task's delete 
   })
 }
 
-test "so does one that I moved in, if the server rejects that delete, whatever the ids" {
+test "a subtask that I moved in stays if its parent's delete is rejected, whatever the ids" {
   (socks, trip) = each((2, 3), (3, 2))
   with_tool(() => {
     (second, third) = if socks < trip { ("Socks", "Trip") } else { ("Trip", "Socks") }
@@ -1912,7 +1912,7 @@ test "so does one that I moved in, if the server rejects that delete, whatever t
   })
 }
 
-test "so does one that I moved in, if that delete waits for another to be moved out" {
+test "a subtask that I moved in stays while its parent's delete waits for another to leave" {
   with_tool(() => {
     pull_tasks([("Old", ""), ("Trip", ""), ("Keys", "Trip"), ("Socks", "")])
     Peers.pin(["Keys"])
@@ -1922,7 +1922,7 @@ test "so does one that I moved in, if that delete waits for another to be moved 
   })
 }
 
-test "so does one that I moved out of a subtask which I deleted separately" {
+test "a subtask that I moved up out of a deleted one stays under a parked delete" {
   with_tool(() => {
     pull_tasks([("Old", ""), ("Trip", ""), ("Bags", "Trip"), ("Socks", "Bags"), ("Work", "")])
     _ = ok("move 4 --under 2; delete 3; move 2 --under 1; delete 1")
@@ -1932,7 +1932,7 @@ test "so does one that I moved out of a subtask which I deleted separately" {
   })
 }
 
-test "so does one whose own delete was rejected while it held that task" {
+test "a subtask stays under a parked delete that it held when its own was rejected" {
   with_tool(() => {
     pull_tasks([("Bags", ""), ("Trip", "Bags")])
     Peers.lock(["Trip"])
@@ -2009,7 +2009,7 @@ test "a parked delete that's dropped doesn't come back through a move under anot
   })
 }
 
-test "nor does a waiting one that only followed from such a move" {
+test "a waiting delete that's dropped doesn't come back through the move behind it" {
   with_tool(() => {
     pull_tasks([("Old", ""), ("Trip", ""), ("Bags", "Trip"), ("Keys", "Trip")])
     _ = ok("move 4; move 2 --under 1; delete 1")
@@ -2046,7 +2046,7 @@ test "a restored task comes back with its subtasks, and needs no call" {
   })
 }
 
-test "it comes back with my other changes" {
+test "a restored task comes back with my other changes" {
   with_tool(() => {
     pull_tasks([("Trip", ""), ("Bags", "Trip")])
     expect ok("rename 2 Cases; add Passport --under 1; delete 1; restore 1; list") == """
@@ -2062,7 +2062,7 @@ test "it comes back with my other changes" {
   })
 }
 
-test "a subtask that I deleted separately stays deleted, and one that I moved out stays out" {
+test "a restore brings back no subtask that I deleted separately or moved out" {
   with_tool(() => {
     pull_tasks([("Trip", ""), ("Bags", "Trip"), ("Tickets", "Trip"), ("Keys", "Trip")])
     _ = ok("delete 2; move 4; delete 1")
@@ -2099,7 +2099,7 @@ test "a parked delete can be taken back, which shows what has been fetched" {
   })
 }
 
-test "the task's other parked changes stay parked, and its title is the one in the list" {
+test "a restored task's other parked changes stay parked, and it has my title" {
   with_tool(() => {
     park_rome()
     expect ok("delete 1; restore 1") == "Restored 1 \"Rome\"\n"
@@ -2146,7 +2146,7 @@ test "a task that I moved under a forgotten one is restored in that one's place"
   })
 }
 
-test "a subtask that someone has deleted meanwhile leaves its place to what I put under it" {
+test "a restore puts my task in the place of its parent, if someone has deleted that" {
   with_tool(() => {
     pull_tasks([("Trip", ""), ("Bags", "Trip")])
     _ = ok("rename 2 Cases; add Hat --under 2; delete 1")
@@ -2199,7 +2199,7 @@ test "an unanswered call that can't have deleted the task doesn't hold up its re
   })
 }
 
-test "a new task that I deleted while its call was unanswered can be restored after a pull" {
+test "a deleted addition can be restored after a pull" {
   with_tool(() => {
     _ = ok("add Milk")
     sync_without_reply()
@@ -2218,7 +2218,7 @@ fn delete_unanswered_trip() {
   expect_not_restored("t1", "a call for task t1 has had no answer, so pull first")
 }
 
-test "it comes back with my changes and its new subtasks" {
+test "a deleted addition is restored with my changes and its new subtasks" {
   with_tool(() => {
     delete_unanswered_trip()
     expect ok("pull; restore t1") == "Restored 1 \"Rome\"\n"
@@ -2235,7 +2235,7 @@ test "it comes back with my changes and its new subtasks" {
   })
 }
 
-test "if I don't restore it, the server never hears of those" {
+test "the server never hears of a deleted addition's changes and new subtasks" {
   first = each("pull", "list")
   with_tool(() => {
     delete_unanswered_trip()
@@ -2244,7 +2244,7 @@ test "if I don't restore it, the server never hears of those" {
   })
 }
 
-test "the queue has the deletes that will follow a deleted new task's unanswered call" {
+test "the queue has the deletes that will follow a deleted addition's call" {
   with_tool(() => {
     pull_tasks([("Hat", "")])
     _ = ok("add Trip; add Bags --under t1")
@@ -2269,7 +2269,7 @@ test "the queue has the deletes that will follow a deleted new task's unanswered
   })
 }
 
-test "it keeps them if it went with a new task that was never sent" {
+test "a deleted addition keeps its changes if it went with a new task that was never sent" {
   with_tool(() => {
     _ = ok("add Trip; add Bags --under t1")
     sync_without_reply()
@@ -2278,7 +2278,7 @@ test "it keeps them if it went with a new task that was never sent" {
   })
 }
 
-test "if its call is given up, it's forgotten, and what I moved under it is still deleted" {
+test "a deleted addition whose call is given up is forgotten, and what it held is deleted" {
   is_dropped = each(true, false)
   with_tool(() => {
     pull_tasks([("Hat", "")])
@@ -2294,7 +2294,7 @@ test "if its call is given up, it's forgotten, and what I moved under it is stil
   })
 }
 
-test "its delete takes no task that I never saw, whatever becomes of its call" {
+test "a deleted addition takes no task that I never saw, whatever becomes of its call" {
   (title, command) = each(("Trip", "pull"), ("Trip:bad", "pull"), ("Trip", "drop t1"))
   with_tool(() => {
     pull_tasks([("Home", ""), ("Old", "Home")])
@@ -2308,7 +2308,7 @@ test "its delete takes no task that I never saw, whatever becomes of its call" {
   })
 }
 
-test "one that an earlier version forgot comes back as its call sent it" {
+test "a deleted addition that an earlier version forgot is restored as its call sent it" {
   saved: [Str] = [
     `{"unanswered":{"call":{"create":["t1",{"title":"Trip","place":"top","is_done":false}]},`,
     `"key":"first"},"last_temporary":1}`,
@@ -2357,7 +2357,7 @@ test "a restore takes back the parked delete that followed from a clashing move"
   })
 }
 
-test "so it does if the task was new when I deleted it" {
+test "a restore takes back the delete behind a clashing move of a task that was new" {
   with_tool(() => {
     pull_tasks([("Trip", ""), ("Home", "")])
     _ = ok("add Hat")
@@ -2369,7 +2369,7 @@ test "so it does if the task was new when I deleted it" {
   })
 }
 
-test "it doesn't if I deleted that task by its own id" {
+test "a restore leaves the delete of a moved task that I deleted by its own id" {
   with_tool(() => {
     pull_tasks([("Trip", ""), ("Hat", ""), ("Home", "")])
     _ = ok("move 2 --under 1; delete 1; restore 1; delete 2; delete 1")
@@ -2378,7 +2378,7 @@ test "it doesn't if I deleted that task by its own id" {
   })
 }
 
-test "it takes back one that followed from a move and was rejected" {
+test "a restore takes back a delete that followed from a move and was rejected" {
   with_tool(() => {
     pull_tasks([("Trip", ""), ("Bags", "Trip")])
     Peers.pin(["Trip", "Bags"])
@@ -2406,7 +2406,7 @@ test "once the deleted task has gone, each that I moved under it is restored wit
   })
 }
 
-test "a task that went with a new one whose call was unanswered comes back under it" {
+test "a task that went with a deleted addition is restored under it" {
   with_tool(() => {
     pull_tasks([("Hat", "")])
     _ = ok("add Trip")
@@ -2443,7 +2443,7 @@ test "a restore parks another delete that someone has moved one of its subtasks 
   })
 }
 
-test "it doesn't if that subtask wasn't in the restored task, or I've agreed to lose it" {
+test "a restore parks no delete for a task that it doesn't bring back, or that I gave up" {
   commands = each("restore 4", "delete 5; restore 5", "retry 3; restore 1")
   with_tool(() => {
     pull_tasks([("Trip", ""), ("Bags", "Trip"), ("Junk", ""), ("Hat", ""), ("Home", "")])
@@ -2622,7 +2622,7 @@ test "no sync overwrites or deletes other people's work that I hadn't agreed to 
 // Generated steps seldom meet on one field, so these are all aimed at task 2.
 const my_steps: List<Step> = [:rename(1, :b), :move(1, 2), :mark(1, true), :delete(0)]
 
-test "nor does one if we both change one task, around a trouble, a pull and a retry" {
+test "no sync harms their work if we both change one task, around a trouble and a retry" {
   set_time_limit(120s)
   mine = each(my_steps)
   trouble = each<Trouble?>(none, :replies_lost, :busy)
@@ -2662,7 +2662,7 @@ test "nothing clashes if nobody else changes the list, whatever happens to the c
   })
 }
 
-test "nor if I change one task again after each lost reply" {
+test "nothing clashes if I change one task again after each lost reply" {
   set_time_limit(120s)
   first = each(Step.rename(1, :b), :move(1, none), :mark(1, false))
   second = each(Step.rename(1, :a), :move(1, 2), :mark(1, true), :delete(0))
@@ -2682,7 +2682,7 @@ fn sync_alone(trouble: Trouble?) {
   _ = run_command("retry t1")
 }
 
-test "nor if the server tidies my titles, by whichever call its reply comes" {
+test "nothing clashes if the server tidies my titles, by whichever call its reply comes" {
   set_time_limit(120s)
   is_new = each(true, false)
   first = each<Trouble?>(none, each(Trouble.all))

@@ -27,7 +27,7 @@ test "the plan gives the same list as every change, in the fewest calls" (
   check_plan(box, server, steps)
 }
 
-test "so it does for every three steps that reshape a small list" {
+test "the plan gives the same list in the fewest calls after any three steps that reshape it" {
   (box, server) = model.synced(model.five_tasks[..3])
   steps = model.reshaping_steps(4)
   for first in steps {
@@ -127,7 +127,7 @@ test "an unanswered call that's dropped isn't made again, and each task that goe
   check_giving_up(box, server, steps, meanwhile)
 }
 
-test "nor is it after any three steps that reshape a small list" {
+test "a dropped unanswered call isn't made again after any three steps that reshape a list" {
   set_time_limit(120s)
   (box, server) = model.synced(model.five_tasks[..3])
   steps = model.reshaping_steps(4)
@@ -229,7 +229,7 @@ test "a rejection holds up only what depends on it" (pinned: List<Pick>, steps: 
   check_rejections(box, server, steps)
 }
 
-test "nor does it for any three steps that reshape a small list" {
+test "a rejection holds up only its dependents after any three steps that reshape a list" {
   set_time_limit(120s)
   var (box, server) = model.synced(model.five_tasks[..3])
   server.pinned = [each("n1", "n2", "n3")]
@@ -340,7 +340,7 @@ test "other people's changes lose none of the user's work" (theirs: List<Step>, 
   check_refresh(box, server, theirs, ours)
 }
 
-test "nor does any step of theirs against two of ours" {
+test "no work is lost for any step of other people's against two of ours" {
   set_time_limit(120s)
   (box, server) = model.synced(model.five_tasks[..3] + [Step.mark(1, true)])
   steps = model.reshaping_steps(4) + [Step.rename(1, :b), :mark(2, true)]
@@ -383,7 +383,7 @@ test "no work is lost however often the list is pulled" (theirs: List<Step>, our
   check_pulls(box, server, theirs, ours)
 }
 
-test "nor is it for any two steps of theirs against some work and two deletes" {
+test "no work is lost to pulls after any two steps of other people's, beside two deletes" {
   set_time_limit(120s)
   (box, server) = model.synced([:add(:a, none), :add(:a, 0), :add(:a, none), :add(:a, none)])
   work = each(Step.add(:a, each(0, 1)), :rename(1, :b), :move(1, none))
@@ -448,21 +448,21 @@ test "no sync deletes a task that the user didn't" (rounds: [Round; 4]) {
   check_deletes(box, server, rounds)
 }
 
-test "nor does one after a hidden task is moved between two later deletes" {
+test "no sync deletes a hidden task that someone moves between two later deletes" {
   (box, server) = model.synced(model.five_tasks)
   first = Round { ours: [:delete(4)], theirs: [:move(1, 4)] }
   second = Round { ours: [:delete(0), :delete(0)], theirs: [:move(1, 0)] }
   check_deletes(box, server, [first, second])
 }
 
-test "nor after a drop puts a disputed delete's task back under another delete" {
+test "no sync deletes a disputed delete's task that a drop puts under another delete" {
   (box, server) = model.synced([:add(:a, none), :add(:a, 0), :add(:a, none)])
   first = Round { ours: [:move(1, none), :delete(0)], pinned: 2 }
   second = Round { ours: [:delete(0)], theirs: [:move(2, 1)], dropped: 0 }
   check_deletes(box, server, [first, second, Round {}])
 }
 
-test "nor does one after any step of theirs, with one of ours before it and two after" {
+test "no sync deletes unasked for any step of theirs, after a delete and before two steps" {
   set_time_limit(120s)
   (box, server) = model.synced([:add(:a, none), :add(:a, 0), :add(:a, none), :add(:a, none)])
   deleted: Pick = each(0, 1, 2)
@@ -477,7 +477,7 @@ test "nor does one after any step of theirs, with one of ours before it and two 
   }
 }
 
-test "nor does one take a task that's added after a step and two deletes, whatever is dropped" {
+test "no sync deletes a task that's added after a step and two deletes, whatever is dropped" {
   set_time_limit(120s)
   (box, server) = model.synced([:add(:a, none), :add(:a, 0), :add(:a, none)])
   theirs: List<Step> = [:add(:a, each(0, 1, 2))]
@@ -614,7 +614,7 @@ fn after_two_moves_and_a_delete(obstacle: Obstacle, check: fn(Outbox, Model, Rou
   }
 }
 
-test "nor does one after any two moves and a delete, whatever parks it" {
+test "no subtask goes ahead of a parked delete after any two moves, whatever parks it" {
   set_time_limit(120s)
   after_two_moves_and_a_delete(each_obstacle(), (box, server, round) => {
     check_subtasks(box, server, [round])
@@ -683,14 +683,14 @@ test "what a drop names is neither sent nor parked afterwards, and the rest is a
   check_drops(box, server, clearouts.map(clearout => clearout.round()))
 }
 
-test "so it is after any two moves and a delete, whatever parks them" {
+test "a drop takes just what it names after any two moves and a delete, whatever parks them" {
   set_time_limit(120s)
   after_two_moves_and_a_delete(each_obstacle(), (box, server, round) => {
     check_drops(box, server, [round])
   })
 }
 
-test "so it is after two deletes, any step of theirs and any retry, beside a rejected rename" {
+test "a drop takes just what it names after two deletes, any step of theirs and any retry" {
   set_time_limit(120s)
   (box, server) = model.synced(model.five_tasks)
   ours: List<Step> = [:rename(4, :bad), :delete(each(0, 1, 2)), :delete(each(0, 1))]
@@ -748,7 +748,7 @@ test "a task and its copy become one, and no other task is lost" (
   check_merge(ours.first_items(6), theirs.first_items(4), later.first_items(2))
 }
 
-test "so they do after any two steps of ours, on either side of an addition of theirs" {
+test "a task and its copy become one after any two steps of ours, around someone's addition" {
   set_time_limit(120s)
   theirs = Step.add(:a, each(0, 1, 2))
   steps = model.reshaping_steps(4)
@@ -791,7 +791,7 @@ test "conflicts are parked, over several syncs" (
   }
 }
 
-test "so they are for every step of theirs against two of ours" {
+test "conflicts are parked for any step of other people's against two of ours" {
   set_time_limit(120s)
   (synced_box, synced_server) = model.synced([:add(:a, none), :add(:a, 0), :add(:a, none)])
   steps = model.reshaping_steps(4)
@@ -924,7 +924,7 @@ test "a restore takes nothing out of the list, and leaves no trace of a delete j
   }))
 }
 
-test "so it does after any step and a delete of ours, and any step of theirs" {
+test "a restore loses nothing after any step and a delete of ours, and any step of theirs" {
   set_time_limit(120s)
   (box, server) = model.synced([:add(:a, none), :add(:a, 0), :add(:a, none), :add(:a, none)])
   deleted: Pick = each(0, 1, 2)
@@ -985,7 +985,7 @@ test "a restored task has all that was queued for it, whichever call was unanswe
   check_restores_around_calls(box, server, steps, meanwhile)
 }
 
-test "so it has with a new task, and any step on either side of the call" {
+test "a restored task loses nothing with a new task and any step on either side of the call" {
   set_time_limit(120s)
   (box, server) = model.synced(model.five_tasks[..2])
   steps = model.reshaping_steps(4) + [Step.rename(2, :b), :mark(2, true)]

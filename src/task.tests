@@ -1,6 +1,6 @@
 test "an id reads back as it's written" (id: Id) { expect Id.read("{id}") == id }
 
-test "other text isn't an id" {
+test "text that isn't a number, with or without a t, isn't an id" {
   expect Id.read(each("", "t", "tt1", "-1", "t-1", "1t", " 1", "99999999999999999999")) is none
 }
 
