@@ -31,6 +31,75 @@ fn refusal(message: Str) -> CommandResult {
   CommandResult { exit_code: 1, stderr: "outbox: {message}\n" }
 }
 
+// Gives the server these tasks, each with its parent's title or "", and pulls them.
+fn pull_tasks(items: [(Str, Str)]) {
+  for (title, parent) in items {
+    Peers.meddle(:add(title, if parent.is_empty() { none } else { parent }))
+  }
+
+  _ = ok("pull")
+}
+
+// ## Syncs that go wrong
+
+// The server acts on the sync's first write, and every reply is lost.
+fn sync_without_reply() {
+  Peers.lose_replies(true)
+  expect run_command("sync").exit_code == 3
+  Peers.lose_replies(false)
+}
+
+// Every write gets this status and isn't carried out, but the list can be fetched.
+fn sync_against(status: u16) -> CommandResult {
+  Peers.intercept(FakeResponse { status })
+  outcome = run_command("sync")
+  Peers.intercept(none)
+  outcome
+}
+
+// The sync fetches the list, but each try of its first write is cut off before the server acts.
+fn sync_without_arriving() { expect sync_against(0).exit_code == 3 }
+
+type Trouble = replies_lost | receipts_lost | refusing | failing | busy | signed_out
+
+// Runs a sync through a trouble. With none, it expects the sync to finish.
+fn sync_through(trouble: Trouble?) {
+  kind = trouble else {
+    expect run_command("sync").exit_code is 0 | 4
+    return
+  }
+
+  Peers.lose_replies(kind is :replies_lost)
+  Peers.lose_receipts(kind is :receipts_lost)
+  outcome = match kind {
+    :replies_lost | :receipts_lost => run_command("sync")
+    :refusing => sync_against(403)
+    :failing => sync_against(500)
+    :busy => sync_against(503)
+    :signed_out => sync_against(401)
+  }
+
+  expect outcome.exit_code is 0 | 3 | 4
+  Peers.lose_replies(false)
+  Peers.lose_receipts(false)
+}
+
+// ## What's left in the queue
+
+// Expects a sync to make no write, and it and `queue` to print these lines as parked.
+fn expect_parked(lines: [Str]) {
+  _ = Peers.take_keys()
+  parked = "Parked:\n{lines.map(line => "  {line}\n").join("")}"
+  expect run_command("sync") == CommandResult { exit_code: 4, stdout: parked }
+  expect Peers.take_keys().is_empty() and ok("queue") == parked
+}
+
+// Expects a sync to have nothing to send, and not even to fetch the list.
+fn expect_no_call() {
+  since = checkpoint()
+  expect ok("sync") == "Nothing is left to send.\n" and since.outgoing_calls("").is_empty()
+}
+
 // ## Offline
 
 test "the list shows the changes before they're sent" {
@@ -220,9 +289,8 @@ test "a task that's added and deleted offline causes no calls, even if a sync wa
   connection = each(scenarios.PeerResponse.down, :ok)
   with_tool(() => {
     set_peer("server", connection)
-    Peers.intercept(FakeResponse { status: 401 })
     _ = ok("add Junk; add More --under t1; done t2")
-    expect run_command("sync").exit_code == 3
+    expect sync_against(401).exit_code == 3
 
     set_peer("server", :ok)
     since = checkpoint()
@@ -294,12 +362,10 @@ test "generated commands leave the server as every change would, with no needles
 test "a task whose reply was lost is created once, and takes later changes" {
   (command, expected) = each(("done t1", ["Trip true"]), ("list", ["Trip false"]))
   with_tool(() => {
-    Peers.lose_replies(true)
     _ = ok("add Trip")
-    expect run_command("sync").exit_code == 3
+    sync_without_reply()
     expect ok("queue") == "Sent with no answer, and to be sent again:\n  t1: add \"Trip\"\n"
 
-    Peers.lose_replies(false)
     _ = ok("{command}; sync")
     expect Peers.list.lines() == expected.map(line => "{line}")
   })
@@ -307,15 +373,13 @@ test "a task whose reply was lost is created once, and takes later changes" {
 
 test "a task whose reply was lost can still be deleted" {
   with_tool(() => {
-    Peers.lose_replies(true)
     _ = ok("add Trip")
-    expect run_command("sync").exit_code == 3
+    sync_without_reply()
 
     set_peer("server", :down)
     expect run_command("sync").exit_code == 3
 
     set_peer("server", :ok)
-    Peers.lose_replies(false)
     expect ok("delete t1; sync; list") == "No tasks.\n" and Peers.list.items.is_empty()
   })
 }
@@ -325,16 +389,7 @@ test "a delete that got no answer is only sent again if it didn't land" {
   with_tool(() => {
     _ = ok("add Old; add Socks; sync; move 2 --under 1; delete 1")
     _ = Peers.take_writes()
-    if has_landed {
-      Peers.lose_replies(true)
-    } else {
-      Peers.intercept(FakeResponse { status: 500 })
-    }
-
-    expect run_command("sync").exit_code == 3
-
-    Peers.lose_replies(false)
-    Peers.intercept(none)
+    if has_landed { sync_without_reply() } else { expect sync_against(500).exit_code == 3 }
     expect ok("sync; list") == "No tasks.\n"
     expect Peers.take_writes() == ["DELETE tasks 1", "DELETE tasks 2"]
   })
@@ -352,15 +407,13 @@ test "a sign-in page isn't taken for the server's answer" {
 
 test "a proxy's refusal isn't taken for the answer to a call whose reply was lost" {
   with_tool(() => {
-    Peers.lose_replies(true)
     _ = ok("add Trip")
-    expect run_command("sync").exit_code == 3
+    sync_without_reply()
 
     set_peer("server", :status(403))
     expect run_command("sync").exit_code == 3
 
     set_peer("server", :ok)
-    Peers.lose_replies(false)
     expect ok("sync; list") == "[ ] 1 Trip\n" and Peers.list.lines() == ["Trip false"]
   })
 }
@@ -375,9 +428,8 @@ test "a run that never reaches the server changes nothing" {
   status = each(200, 204, 302, 400, 403, 404, 409, 410, 500, 511)
   with_tool(() => {
     _ = ok("add Trip; add Socks; sync; {change}")
-    if earlier is :reply_lost { Peers.lose_replies(true) }
-    if earlier is :call_lost { Peers.intercept(FakeResponse { status: 500 }) }
-    if earlier is not :not_tried { expect run_command("sync").exit_code == 3 }
+    if earlier is :reply_lost { sync_without_reply() }
+    if earlier is :call_lost { expect sync_against(500).exit_code == 3 }
 
     saved = read_file("data/outbox.json")
     set_peer("server", :status(status))
@@ -588,10 +640,9 @@ test "a status that isn't about the change parks nothing" {
 }
 
 test "a 4xx that's about the change parks it" {
-  status = each(400, 403, 404, 409, 413, 422)
+  status: u16 = each(400, 403, 404, 409, 413, 422)
   with_tool(() => {
-    Peers.intercept(FakeResponse { status })
-    expect ok("add Trip") == "t1\n" and run_command("sync").exit_code == 4
+    expect ok("add Trip") == "t1\n" and sync_against(status).exit_code == 4
     expect ok("queue") == "Parked:\n  t1: add \"Trip\"  (rejected: status {status})\n"
   })
 }
@@ -600,10 +651,7 @@ test "a fix that's made before the rejection arrives is sent" {
   (bad, fix) = each(("add Hat:bad", "rename t2 Hat"), ("rename 1 Trip:bad", "rename 1 Tour"))
   with_tool(() => {
     _ = ok("add Trip; sync; {bad}")
-    Peers.lose_replies(true)
-    expect run_command("sync").exit_code == 3
-
-    Peers.lose_replies(false)
+    sync_without_reply()
     expect ok("{fix}; sync; queue") == "Nothing to send.\n"
   })
 }
@@ -681,12 +729,9 @@ test "dropping a rejected delete brings back what it hid" {
 
 test "a call that's never answered can be dropped" {
   with_tool(() => {
-    Peers.intercept(FakeResponse { status: 500 })
     _ = ok("add Trip; add Milk")
-    expect run_command("sync").exit_code == 3
+    expect sync_against(500).exit_code == 3
     expect run_command("drop t2") == refusal("a call for task t1 has had no answer, so sync first")
-
-    Peers.intercept(none)
     expect ok("drop t1").ends_with("The server may have acted on the first of these already.\n")
     expect ok("sync; list") == "[ ] 1 Milk\n"
   })
@@ -695,10 +740,7 @@ test "a call that's never answered can be dropped" {
 test "a delete that's never answered can be dropped, even if it only follows from another" {
   with_tool(() => {
     _ = ok("add Trip; add Junk --under t1; sync; move 2; move 1 --under 2; delete 2")
-    Peers.intercept(FakeResponse { status: 500 })
-    expect run_command("sync").exit_code == 3
-
-    Peers.intercept(none)
+    expect sync_against(500).exit_code == 3
     expect ok("drop 1").starts_with("Dropped 1: delete\n")
     _ = ok("sync")
     expect Peers.list.lines() == ["Trip false"]
@@ -707,30 +749,14 @@ test "a delete that's never answered can be dropped, even if it only follows fro
 
 test "a new task that's never answered is reported as it was when it's dropped" {
   with_tool(() => {
-    Peers.intercept(FakeResponse { status: 500 })
     _ = ok("add Trip")
-    expect run_command("sync").exit_code == 3
+    expect sync_against(500).exit_code == 3
     expect ok("rename t1 Tour; done t1; drop t1")
       .starts_with("Dropped t1: add \"Tour\", completed\n")
   })
 }
 
 // ## New tasks that the server may have already
-
-// The server acts on the sync's first write, and every reply is lost.
-fn sync_without_reply() {
-  Peers.lose_replies(true)
-  expect run_command("sync").exit_code == 3
-  Peers.lose_replies(false)
-}
-
-// Every write gets this status and isn't carried out, but the list can be fetched.
-fn sync_against(status: u16) -> CommandResult {
-  Peers.intercept(FakeResponse { status })
-  outcome = run_command("sync")
-  Peers.intercept(none)
-  outcome
-}
 
 test "a parked task that the server has already is created once, whatever releases it" {
   (release, expected) = each(
@@ -897,24 +923,6 @@ test "a task that's older than a parked task's first call isn't taken for its co
     Peers.intercept(FakeResponse { body: `{"id":1}` })
     expect run_command("sync").exit_code == 3 and ok("list") == before
   })
-}
-
-type Trouble = replies_lost | receipts_lost | refusing | failing | busy | signed_out
-
-fn sync_through(trouble: Trouble) {
-  Peers.lose_replies(trouble is :replies_lost)
-  Peers.lose_receipts(trouble is :receipts_lost)
-  outcome = match trouble {
-    :replies_lost | :receipts_lost => run_command("sync")
-    :refusing => sync_against(403)
-    :failing => sync_against(500)
-    :busy => sync_against(503)
-    :signed_out => sync_against(401)
-  }
-
-  expect outcome.exit_code is 0 | 3 | 4
-  Peers.lose_replies(false)
-  Peers.lose_receipts(false)
 }
 
 table Reaction | command: Str {
@@ -1167,10 +1175,8 @@ test "an unanswered delete is parked if someone then puts one of my tasks under 
   command = each("sync", "pull")
   with_tool(() => {
     _ = ok("add Old; add Socks; sync; delete 1")
-    Peers.intercept(FakeResponse { status: 503 })
-    expect run_command("sync").exit_code == 3
+    expect sync_against(503).exit_code == 3
 
-    Peers.intercept(none)
     Peers.meddle(:move("Socks", "Old"))
     _ = run_command(command)
     expect Peers.list.lines() == ["Old false", ">Socks false"]
@@ -1301,23 +1307,6 @@ test "a list that doesn't come, or stops coming, is given up after three tries" 
 
 // ## Clashes
 
-// Gives the server these tasks, each with its parent's title or "", and pulls them.
-fn pull_tasks(items: [(Str, Str)]) {
-  for (title, parent) in items {
-    Peers.meddle(:add(title, if parent.is_empty() { none } else { parent }))
-  }
-
-  _ = ok("pull")
-}
-
-// Expects a sync to make no write, and it and `queue` to print these lines as parked.
-fn expect_parked(lines: [Str]) {
-  _ = Peers.take_keys()
-  parked = "Parked:\n{lines.map(line => "  {line}\n").join("")}"
-  expect run_command("sync") == CommandResult { exit_code: 4, stdout: parked }
-  expect Peers.take_keys().is_empty() and ok("queue") == parked
-}
-
 const rome_or_booked = `1: rename to "Rome"  (conflict: someone has renamed it to "Booked")`
 
 test "a field that someone else has changed is parked alone, and a drop takes theirs" {
@@ -1340,10 +1329,7 @@ test "a field that someone else has changed is parked alone, and a drop takes th
     expect Peers.take_writes().size == 2 and Peers.list.lines() == ["Booked true", "Cream true"]
     expect ok("list").starts_with("[x] 1 Rome  (parked)\n")
     expect ok("drop 1; list") == "[x] 1 Booked\n[x] 2 Cream\n"
-
-    since = checkpoint()
-    _ = ok("sync")
-    expect since.outgoing_calls("").is_empty()
+    expect_no_call()
   })
 }
 
@@ -1484,9 +1470,6 @@ test "the title that a clash shows can't control the terminal" {
 }
 
 // ## Clashes and lost replies
-
-// The sync fetches the list, but each try of its first write is cut off before the server acts.
-fn sync_without_arriving() { expect sync_against(0).exit_code == 3 }
 
 test "my own call's landing is no clash, whatever its repeat gets" {
   status = each<u16?>(none, 403, 500)
@@ -2020,11 +2003,6 @@ test "a waiting delete that's dropped doesn't come back through the move behind 
 }
 
 // ## Restoring
-
-fn expect_no_call() {
-  since = checkpoint()
-  expect ok("sync") == "Nothing is left to send.\n" and since.outgoing_calls("").is_empty()
-}
 
 fn expect_not_restored(id: Str, message: Str) {
   saved = read_file("data/outbox.json")
@@ -2600,8 +2578,7 @@ fn Consent.play(edit self, events: [Event]) {
     match event {
       :mine(_) | :theirs(_) | :both(_, _) => {}
       :pull => @connect(() => _ = ok("pull"))
-      :sync(some(trouble)) => @connect(() => sync_through(trouble))
-      :sync(none) => @connect(() => expect run_command("sync").exit_code is 0 | 4)
+      :sync(trouble) => @connect(() => sync_through(trouble))
       :retry(pick) => @retry(pick % 4 + 1)
       :drop(pick) => expect run_command("drop {pick % 4 + 1}").exit_code <= 1
       :restore(pick) => @restore(pick % 4 + 1)
@@ -2642,9 +2619,9 @@ test "no sync harms their work if we both change one task, around a trouble and 
   })
 }
 
-fn Consent.play_alone(edit self, step: Step, trouble: Trouble?) {
-  @make(step)
-  if trouble is some(kind) { sync_through(kind) } else { _ = run_command("sync") }
+// Runs a sync while nobody else is changing the list, and so expects no conflict.
+fn sync_alone(trouble: Trouble?) {
+  sync_through(trouble)
   expect not ok("queue").contains("conflict")
 }
 
@@ -2656,7 +2633,8 @@ test "nothing clashes if nobody else changes the list, whatever happens to the c
     var consent = pull_four_tasks()
     for (first, second, trouble, has_pull) in rounds {
       consent.make(first)
-      consent.play_alone(second, trouble)
+      consent.make(second)
+      sync_alone(trouble)
       if has_pull { expect not ok("pull; queue").contains("conflict") }
     }
   })
@@ -2669,17 +2647,13 @@ test "nothing clashes if I change one task again after each lost reply" {
   trouble = each(Trouble.all)
   with_tool(() => {
     var consent = pull_four_tasks()
-    consent.play_alone(first, :replies_lost)
-    consent.play_alone(second, trouble)
-    consent.play_alone(first, none)
+    consent.make(first)
+    sync_alone(:replies_lost)
+    consent.make(second)
+    sync_alone(trouble)
+    consent.make(first)
+    sync_alone(none)
   })
-}
-
-// Runs a sync through a trouble or none, and releases what the server has rejected.
-fn sync_alone(trouble: Trouble?) {
-  if trouble is some(kind) { sync_through(kind) } else { _ = run_command("sync") }
-  expect not ok("queue").contains("conflict")
-  _ = run_command("retry t1")
 }
 
 test "nothing clashes if the server tidies my titles, by whichever call its reply comes" {
@@ -2696,12 +2670,17 @@ test "nothing clashes if the server tidies my titles, by whichever call its repl
   if not is_new and first == Trouble.replies_lost { return }
   if is_new and is_next_early and second is not none and left.is_empty() { return }
 
+  var troubles: List<Trouble?> = [first]
+  if second is not none { troubles.push(second) }
+  if not is_next_early { troubles.push(none) }
   with_tool(() => {
     Peers.trim_titles()
     _ = ok(if is_new { "add 'Tea '" } else { "add Milk; sync; rename t1 'Tea '" })
-    sync_alone(first)
-    if second is not none { sync_alone(second) }
-    if not is_next_early { sync_alone(none) }
+    for trouble in troubles {
+      sync_alone(trouble)
+      _ = run_command("retry t1")  // This is refused unless the server rejected the change.
+    }
+
     expect ok("{next}; sync; list") == ok("pull") and Peers.list.lines().join("") == left
   })
 }
