@@ -1,22 +1,24 @@
-// These tests run the real main on a simulated machine, against a fake server.
+// What the tests in commands/ share. They run the real main on a simulated machine, against a fake
+// server, and each file there has one subject.
 import tasks
 import server/scenarios {
-  Behavior, CommandResult, FakeResponse, Peers, checkpoint, peer_address, set_peer,
-  set_peer_behavior, check_all_or_nothing, check_concurrent, read_file, run_command, write_file,
+  CommandResult, FakeResponse, Peers, check_all_or_nothing, check_concurrent, checkpoint,
+  peer_address, read_file, run_command, set_peer, write_file,
 }
 import ./fake_server { FakeServer }
 import ./model { Change, Step }
+import ./commands/syncing { Ride, command_for }
 
 with scenarios
 with Peers = FakeServer {}
 
-fn with_tool(scene: fn()) {
+pub fn with_tool(scene: fn()) {
   variables: [Str] = ["OUTBOX_DIR=data", "OUTBOX_URL={peer_address("server")}"]
   scenarios.run(main, autostart: false, settings: variables, scene)
 }
 
 // Runs commands that have to succeed, and returns what the last one printed.
-fn ok(commands: Str) -> Text {
+pub fn ok(commands: Str) -> Text {
   var printed = ""
   for command in commands.split(';') {
     outcome = run_command(command.trim())
@@ -27,12 +29,12 @@ fn ok(commands: Str) -> Text {
   printed
 }
 
-fn refusal(message: Str) -> CommandResult {
+pub fn refusal(message: Str) -> CommandResult {
   CommandResult { exit_code: 1, stderr: "outbox: {message}\n" }
 }
 
 // Gives the server these tasks, each with its parent's title or "", and pulls them.
-fn pull_tasks(items: [(Str, Str)]) {
+pub fn pull_tasks(items: [(Str, Str)]) {
   for (title, parent) in items {
     Peers.meddle(:add(title, if parent.is_empty() { none } else { parent }))
   }
@@ -43,14 +45,14 @@ fn pull_tasks(items: [(Str, Str)]) {
 // ## Syncs that go wrong
 
 // The server acts on the sync's first write, and every reply is lost.
-fn sync_without_reply() {
+pub fn sync_without_reply() {
   Peers.lose_replies(true)
   expect run_command("sync").exit_code == 3
   Peers.lose_replies(false)
 }
 
 // Every write gets this status and isn't carried out, but the list can be fetched.
-fn sync_against(status: u16) -> CommandResult {
+pub fn sync_against(status: u16) -> CommandResult {
   Peers.intercept(FakeResponse { status })
   outcome = run_command("sync")
   Peers.intercept(none)
@@ -58,12 +60,12 @@ fn sync_against(status: u16) -> CommandResult {
 }
 
 // The sync fetches the list, but each try of its first write is cut off before the server acts.
-fn sync_without_arriving() { expect sync_against(0).exit_code == 3 }
+pub fn sync_without_arriving() { expect sync_against(0).exit_code == 3 }
 
-type Trouble = replies_lost | receipts_lost | refusing | failing | busy | signed_out
+pub type Trouble = replies_lost | receipts_lost | refusing | failing | busy | signed_out
 
 // Runs a sync through a trouble. With none, it expects the sync to finish.
-fn sync_through(trouble: Trouble?) {
+pub fn sync_through(trouble: Trouble?) {
   kind = trouble else {
     expect run_command("sync").exit_code is 0 | 4
     return
@@ -87,7 +89,7 @@ fn sync_through(trouble: Trouble?) {
 // ## What's left in the queue
 
 // Expects a sync to make no write, and it and `queue` to print these lines as parked.
-fn expect_parked(lines: [Str]) {
+pub fn expect_parked(lines: [Str]) {
   _ = Peers.take_keys()
   parked = "Parked:\n{lines.map(line => "  {line}\n").join("")}"
   expect run_command("sync") == CommandResult { exit_code: 4, stdout: parked }
@@ -95,57 +97,12 @@ fn expect_parked(lines: [Str]) {
 }
 
 // Expects a sync to have nothing to send, and not even to fetch the list.
-fn expect_no_call() {
+pub fn expect_no_call() {
   since = checkpoint()
   expect ok("sync") == "Nothing is left to send.\n" and since.outgoing_calls("").is_empty()
 }
 
 // ## Offline
-
-test "the list shows the changes before they're sent" {
-  with_tool(() => {
-    expect ok("list") == "No tasks.\n"
-    expect ok("add Trip") == "t1\n"
-    _ = ok("add Pack --under t1; add Sox; add Junk; rename t3 'Wool socks'; move t3 --under t2")
-    expect ok("done t2; done t3; reopen t2; delete t4; list") == """
-      [ ] t1 Trip  (queued)
-        [ ] t2 Pack  (queued)
-          [x] t3 Wool socks  (queued)
-
-      """
-    expect ok("move t3; delete t1; list") == "[x] t3 Wool socks  (queued)\n"
-  })
-}
-
-test "the queue has the folded changes, parents first" {
-  with_tool(() => {
-    expect ok("add Junk; done t1; delete t1; queue") == "Nothing to send.\n"
-    expect ok("add Sox; add Trip; rename t2 Socks; move t2 --under t3; done t2; queue") == """
-      2 calls to send:
-        t3: add "Trip"
-        t2: add "Socks" under t3, completed
-
-      """
-  })
-}
-
-test "a change that makes no sense is refused" {
-  with_tool(() => {
-    before = ok("add Trip; add Pack --under t1; list")
-    expect run_command("done 7") == refusal("there's no task 7")
-    expect run_command("add Socks --under t9") == refusal("there's no task t9")
-    expect run_command("move t1 --under t2") == refusal("task t1 can't go inside itself")
-    expect run_command("add ' '").exit_code == 2
-    expect run_command("done Trip").exit_code == 2
-    expect ok("list") == before
-  })
-}
-
-test "a title can't control the terminal" {
-  with_tool(() => {
-    expect ok("add 'a\nb\u{1b}'; list") == "[ ] t1 a\u{fffd}b\u{fffd}  (queued)\n"
-  })
-}
 
 test "a damaged file is reported and left alone" {
   damaged = each(
@@ -264,100 +221,6 @@ test "only a sync and a pull need OUTBOX_URL" {
 }
 
 // ## Syncing
-
-test "a sync sends parents first, and swaps the temporary ids" {
-  with_tool(() => {
-    expect ok("add Socks; add Trip; move t1 --under t2; done t1; sync") == """
-      Sent t2: add "Trip" (now 1)
-      Sent t1: add "Socks" under 1, completed (now 2)
-      Nothing is left to send.
-
-      """
-    expect ok("list") == "[ ] 1 Trip\n  [x] 2 Socks\n"
-
-    _ = ok("add Hat --under t2; rename t1 Boots; move 2; delete t2; sync")
-    expect Peers.take_writes() == [
-      `POST tasks {"title":"Trip","parent":null,"done":false}`,
-      `POST tasks {"title":"Socks","parent":1,"done":true}`,
-      `PATCH tasks 2 {"title":"Boots","parent":null}`,
-      `DELETE tasks 1`,
-    ]
-  })
-}
-
-test "a task that's added and deleted offline causes no calls, even if a sync was tried" {
-  connection = each(scenarios.PeerResponse.down, :ok)
-  with_tool(() => {
-    set_peer("server", connection)
-    _ = ok("add Junk; add More --under t1; done t2")
-    expect sync_against(401).exit_code == 3
-
-    set_peer("server", :ok)
-    since = checkpoint()
-    expect ok("delete t1; sync") == "Nothing is left to send.\n"
-    expect since.outgoing_calls("").is_empty()
-  })
-}
-
-test "a temporary id still works after later syncs" {
-  with_tool(() => {
-    expect ok("add Trip; sync; pull; done t1; sync; add Hat --under t1; sync; list")
-      == "[x] 1 Trip\n  [ ] 2 Hat\n"
-  })
-}
-
-type Ride = List<Step> where it.size <= 12
-
-// Words a change as the command that makes it, with the ids that the list shows.
-fn command_for(change: Change, listed: Str) -> Text {
-  match change {
-    :add(title, parent) => "add {title}{under(parent, listed)}"
-    :rename(name, title) => "rename {id_in(listed, name)} {title}"
-    :move(name, parent) => "move {id_in(listed, name)}{under(parent, listed)}"
-    :mark(name, is_done) => "{if is_done { "done" } else { "reopen" }} {id_in(listed, name)}"
-    :delete(name) => "delete {id_in(listed, name)}"
-  }
-}
-
-fn under(parent: Text?, listed: Str) -> Text {
-  if parent is some(name) { " --under {id_in(listed, name)}" } else { "" }
-}
-
-fn id_in(listed: Str, name: Str) -> Text {
-  words = listed.words().list()
-  at = words.find_where(word => word.starts_with("{name}:")) else panic("{name} isn't listed")
-  words[at - 1]
-}
-
-// The other generated tests record the server's answers themselves. This one leaves that to main.
-test "generated commands leave the server as every change would, with no needless call" (
-  ride: Ride,
-) {
-  set_time_limit(120s)
-  with_tool(() => {
-    _ = ok("add n1:a; add n2:a --under t1; add n3:a --under t2; add n4:a; sync")
-    _ = Peers.take_writes()
-    before = copy Peers.list
-    var list = copy before
-    for step in ride {
-      change = list.aim(step) else continue
-      exit_code: u8 = if list.apply(change) { 0 } else { 1 }
-      expect run_command(command_for(change, ok("list"))).exit_code == exit_code
-    }
-
-    // This server rejects a bad title, so those are fixed before the train arrives.
-    for item in list.items.filter(held => model.is_bad(held.title)) {
-      name = model.name_in(item.title)
-      fix = Change.rename(name, "{name}:b")
-      expect list.apply(fix)
-      _ = ok(command_for(fix, ok("list")))
-    }
-
-    expect ok("sync; queue") == "Nothing to send.\n"
-    expect Peers.list.lines() == list.lines()
-    expect Peers.take_writes().size == model.fewest_calls(before, list)
-  })
-}
 
 test "a task whose reply was lost is created once, and takes later changes" {
   (command, expected) = each(("done t1", ["Trip true"]), ("list", ["Trip false"]))
@@ -516,30 +379,6 @@ test "no status takes a change out of the queue if the server didn't make it" {
     }
 
     expect ok("queue") != "Nothing to send.\n"
-  })
-}
-
-test "whatever fails during a sync, each change lands once" {
-  with_tool(() => {
-    _ = ok("add Old; add Socks --under t1; sync; add Trip; move 2 --under t3; delete 1")
-    _ = simulate(() => run_command("sync"))
-    _ = ok("rename t3 Tour; done 2; sync")
-    scenarios.wait(1m)  // A call may still be on its way.
-    expect Peers.list.lines() == ["Tour false", ">Socks true"] and Peers.list.last_id == 3
-    expect ok("list") == "[ ] 3 Tour\n  [x] 2 Socks\n"
-  })
-}
-
-test "two syncs and a new task at once lose nothing and repeat nothing" {
-  with_tool(() => {
-    _ = ok("add Trip; add Pack --under t1")
-    set_peer("server", :flaky(30))
-    commands = ["sync", "sync", "add Socks --under t2"]
-    _ = simulate(only: [], () => tasks.map_index(3, at => run_command(commands[at])))
-
-    set_peer("server", :ok)
-    _ = ok("sync")
-    expect Peers.list.lines() == ["Trip false", ">Pack false", ">>Socks false"]
   })
 }
 
@@ -1108,56 +947,12 @@ test "changes that always get a 500 hold up no more, in the end, than if they we
 
 // ## Other people's changes
 
-test "a pull shows the queued changes on top of the server's list" {
-  with_tool(() => {
-    _ = ok("add Trip; sync; done 1")
-    Peers.meddle(:add("Socks", "Trip"))
-    Peers.meddle(:rename("Trip", "Tour"))
-    expect ok("pull") == "[x] 1 Tour  (queued)\n  [ ] 2 Socks\n"
-    expect ok("list") == "[x] 1 Tour  (queued)\n  [ ] 2 Socks\n"
-  })
-}
-
-test "a task that I added under a deleted one is sent if someone moves its parent out" {
-  with_tool(() => {
-    pull_tasks([("Trip", ""), ("Bags", "Trip")])
-    _ = ok("add Hat --under 2; delete 1")
-    Peers.meddle(:move("Bags", none))
-    expect ok("sync; list") == "[ ] 2 Bags\n  [ ] 3 Hat\n"
-    expect Peers.take_writes()
-      == [`POST tasks {"title":"Hat","parent":2,"done":false}`, "DELETE tasks 1"]
-  })
-}
-
 test "changes that cancel out are sent after a retry if the server has moved on" {
   with_tool(() => {
     _ = ok("add Trip; sync; done 1; reopen 1")
     Peers.meddle(:mark("Trip", true))
     expect run_command("sync").exit_code == 4
     expect ok("retry 1; sync") == "Sent 1: reopen\nNothing is left to send.\n"
-  })
-}
-
-test "work on a task that someone deleted is parked, and can be added again" {
-  with_tool(() => {
-    _ = ok("add Trip; sync; rename 1 Tour; add Socks --under 1")
-    Peers.meddle(:delete("Trip"))
-    expect run_command("sync").stdout == """
-      Parked:
-        t3: add "Tour"  (conflict: it was task 1, which someone has deleted)
-        t2: add "Socks" under t3  (waits for t3 to be added)
-
-      """
-    expect ok("retry t3; sync; list") == "[ ] 2 Tour\n  [ ] 3 Socks\n"
-  })
-}
-
-test "a move that would now make a loop is parked" {
-  with_tool(() => {
-    _ = ok("add Trip; add Socks; sync; move 2 --under 1")
-    Peers.meddle(:move("Trip", "Socks"))
-    expect run_command("sync").stdout.contains("the parent that you chose is now inside it")
-    expect ok("drop 2; list") == "[ ] 2 Socks\n  [ ] 1 Trip\n"
   })
 }
 
@@ -1264,44 +1059,6 @@ test "dropping a move doesn't hand a task that I never saw to another delete" {
     expect run_command("sync").exit_code == 4
     expect ok("queue").contains("{disputed_trip}\n    4 \"Passport\"\n  3: delete")
     expect Peers.list.lines() == ["Trip false", ">Bags false", ">>Passport false", "Old false"]
-  })
-}
-
-test "a list that can't be right is refused" {
-  body = each(
-    "<html>Sign in</html>",
-    `{}`,
-    `{"tasks":[{"id":1,"title":"Loop","parent":1,"done":false}]}`,
-    `{"tasks":[{"id":1,"title":"Orphan","parent":9,"done":false}]}`,
-    `{"tasks":[{"id":1,"title":"A","done":false},{"id":1,"title":"B","done":false}]}`,
-  )
-  with_tool(() => {
-    _ = ok("add Trip; sync")
-    set_peer_behavior("server", Behavior { body })
-    expect run_command("pull").exit_code == 3
-    expect ok("list") == "[ ] 1 Trip\n"
-  })
-}
-
-test "a list that's slow to arrive is fetched, as long as it keeps coming" {
-  send_duration = each(15s, 2m)
-  title = "a".repeat(50_000)
-  body = "\{\"tasks\":[\{\"id\":1,\"title\":\"{title}\",\"done\":false\}]\}"
-  with_tool(() => {
-    set_peer_behavior("server", Behavior { body, send_duration })
-    expect ok("pull") == "[ ] 1 {title}\n"
-  })
-}
-
-test "a list that doesn't come, or stops coming, is given up after three tries" {
-  behavior = each(
-    Behavior { response: each(:stall, :drop, :status(503)) },
-    Behavior { body: `{"tasks":[]}`, send_duration: 1h },
-  )
-  with_tool(() => {
-    set_peer_behavior("server", behavior)
-    since = checkpoint()
-    expect run_command("pull").exit_code == 3 and since.outgoing_calls("").size == 3
   })
 }
 
