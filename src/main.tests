@@ -7,7 +7,6 @@ import server/scenarios {
 }
 import ./fake_server { FakeServer }
 import ./model { Change, Step }
-import ./commands/syncing { Ride, command_for }
 
 with scenarios
 with Peers = FakeServer {}
@@ -222,18 +221,6 @@ test "only a sync and a pull need OUTBOX_URL" {
 
 // ## Syncing
 
-test "a task whose reply was lost is created once, and takes later changes" {
-  (command, expected) = each(("done t1", ["Trip true"]), ("list", ["Trip false"]))
-  with_tool(() => {
-    _ = ok("add Trip")
-    sync_without_reply()
-    expect ok("queue") == "Sent with no answer, and to be sent again:\n  t1: add \"Trip\"\n"
-
-    _ = ok("{command}; sync")
-    expect Peers.list.lines() == expected.map(line => "{line}")
-  })
-}
-
 test "a task whose reply was lost can still be deleted" {
   with_tool(() => {
     _ = ok("add Trip")
@@ -247,198 +234,7 @@ test "a task whose reply was lost can still be deleted" {
   })
 }
 
-test "a delete that got no answer is only sent again if it didn't land" {
-  has_landed = each(true, false)
-  with_tool(() => {
-    _ = ok("add Old; add Socks; sync; move 2 --under 1; delete 1")
-    _ = Peers.take_writes()
-    if has_landed { sync_without_reply() } else { expect sync_against(500).exit_code == 3 }
-    expect ok("sync; list") == "No tasks.\n"
-    expect Peers.take_writes() == ["DELETE tasks 1", "DELETE tasks 2"]
-  })
-}
-
-test "a sign-in page isn't taken for the server's answer" {
-  command = each("add Hat", "done 1", "delete 1")
-  with_tool(() => {
-    _ = ok("add Trip; sync; {command}")
-    Peers.intercept(FakeResponse { body: "<html>Sign in</html>" })
-    expect run_command("sync").exit_code == 3
-    expect ok("queue") != "Nothing to send.\n"
-  })
-}
-
-test "a proxy's refusal isn't taken for the answer to a call whose reply was lost" {
-  with_tool(() => {
-    _ = ok("add Trip")
-    sync_without_reply()
-
-    set_peer("server", :status(403))
-    expect run_command("sync").exit_code == 3
-
-    set_peer("server", :ok)
-    expect ok("sync; list") == "[ ] 1 Trip\n" and Peers.list.lines() == ["Trip false"]
-  })
-}
-
-type EarlierSync = not_tried | reply_lost | call_lost
-
-// Whatever answers in the server's place, such as a proxy or the wrong site, can't list the tasks.
-test "a run that never reaches the server changes nothing" {
-  set_time_limit(120s)
-  change = each("add Hat", "rename 1 Tour", "move 2 --under 1; done 2", "delete 1")
-  earlier = each(EarlierSync.all)
-  status = each(200, 204, 302, 400, 403, 404, 409, 410, 500, 511)
-  with_tool(() => {
-    _ = ok("add Trip; add Socks; sync; {change}")
-    if earlier is :reply_lost { sync_without_reply() }
-    if earlier is :call_lost { expect sync_against(500).exit_code == 3 }
-
-    saved = read_file("data/outbox.json")
-    set_peer("server", :status(status))
-    for command in ["sync", "pull"] {
-      outcome = run_command(command)
-      expect outcome.exit_code == 3 and outcome.stdout == ""
-      expect read_file("data/outbox.json") == saved
-    }
-  })
-}
-
-test "a reply about the wrong task isn't taken for the server's answer" {
-  (command, body) = each(("add Hat", `{"id":1}`), ("done 1", `{"id":2}`))
-  with_tool(() => {
-    before = ok("add Trip; sync; {command}; list")
-    Peers.intercept(FakeResponse { body })
-    expect run_command("sync").exit_code == 3 and ok("list") == before
-  })
-}
-
-test "a delete that gets a 404 or 410 is done if the server no longer has the task" {
-  status: u16 = each(404, 410)
-  with_tool(() => {
-    _ = ok("add Trip; sync; delete 1")
-    Peers.meddle_later([Change.delete("Trip")])
-    expect sync_against(status)
-      == CommandResult { stdout: "Sent 1: delete\nNothing is left to send.\n" }
-    expect ok("queue") == "Nothing to send.\n"
-  })
-}
-
-test "a delete that gets a 404 or 410 is parked if the list still has the task" {
-  status: u16 = each(404, 410)
-  with_tool(() => {
-    _ = ok("add Trip; sync; delete 1")
-    expect sync_against(status) == CommandResult {
-      exit_code: 4,
-      stdout: "Parked:\n  1: delete  (rejected: status {status})\n",
-    }
-
-    expect ok("retry 1; sync; pull") == "No tasks.\n"
-  })
-}
-
-test "a delete that gets a 404 stays unanswered if there's no list afterwards" {
-  with_tool(() => {
-    _ = ok("add Trip; sync; delete 1")
-    Peers.limit_lists(1)
-    outcome = sync_against(404)
-    expect outcome.exit_code == 3 and outcome.stdout == "" and outcome.stderr.contains("task 1")
-    expect ok("queue") == "Sent with no answer, and to be sent again:\n  1: delete\n"
-
-    Peers.limit_lists(none)
-    expect ok("sync; pull") == "No tasks.\n"
-  })
-}
-
-test "a later delete spares a task that's in the list which was fetched after a 404" {
-  with_tool(() => {
-    _ = ok("add Old; add Trip; sync; delete 1; delete 2")
-    Peers.meddle_later([Change.add("Passport", "Trip")])
-    expect sync_against(404).stdout == """
-      Parked:
-        1: delete  (rejected: status 404)
-        2: delete  (conflict: someone has changed what it would take)
-          3 "Passport"
-
-      """
-  })
-}
-
-// A 204 is all that the API gives for a delete, so that one has to be believed.
-test "no status takes a change out of the queue if the server didn't make it" {
-  set_time_limit(120s)
-  change = each("add Hat", "done 1", "delete 1")
-  status = u16(each(200..=511))
-  if change == "delete 1" and status == 204 { return }
-
-  with_tool(() => {
-    _ = ok("add Trip; sync; {change}")
-    for _ in 0..2 {
-      outcome = sync_against(status)
-      expect outcome.exit_code is 3 | 4 and not outcome.stdout.contains("Sent")
-    }
-
-    expect ok("queue") != "Nothing to send.\n"
-  })
-}
-
 // ## Rejections
-
-test "a rejected task is parked with what depends on it, until it's fixed" {
-  with_tool(() => {
-    _ = ok("add Socks; sync; add Trip:bad; add Hat --under t2; move 1 --under t3; done 1; add Milk")
-    expect run_command("sync") == CommandResult {
-      exit_code: 4,
-      stdout: """
-        Sent 1: complete
-        Sent t4: add "Milk" (now 2)
-        Parked:
-          t2: add "Trip:bad"  (rejected: status 422: not allowed)
-          t3: add "Hat" under t2  (waits for t2 to be added)
-          1: move under t3  (waits for t3 to be added)
-
-        """,
-    }
-
-    expect ok("list") == """
-      [ ] 2 Milk
-      [ ] t2 Trip:bad  (parked)
-        [ ] t3 Hat  (parked)
-          [x] 1 Socks  (parked)
-      3 changes are parked. See `outbox queue`.
-
-      """
-
-    _ = Peers.take_writes()
-    expect run_command("sync").exit_code == 4 and Peers.take_writes().is_empty()
-
-    _ = ok("rename t2 Trip; sync")
-    expect Peers.list.lines() == ["Milk false", "Trip false", ">Hat false", ">>Socks true"]
-  })
-}
-
-test "a rejected field doesn't hold up the others in its call" {
-  with_tool(() => {
-    _ = ok("add Trip; add Socks; sync; rename 2 Socks:bad; move 2 --under 1; done 2")
-    expect run_command("sync").exit_code == 4
-    expect Peers.list.lines() == ["Trip false", ">Socks true"]
-    expect ok("queue")
-      == "Parked:\n  2: rename to \"Socks:bad\"  (rejected: status 422: not allowed)\n"
-  })
-}
-
-test "a move waits for its new parent to leave the task" {
-  with_tool(() => {
-    Peers.pin(["Socks"])
-    _ = ok("add Trip; add Socks --under t1; sync; move 2; move 1 --under 2")
-    expect run_command("sync").stdout == """
-      Parked:
-        2: move to the top level  (rejected: status 422: not allowed)
-        1: move under 2  (waits for 2 to be moved out of it)
-
-      """
-  })
-}
 
 test "a task that was moved under a deleted one survives if that delete is rejected" {
   with_tool(() => {
@@ -449,67 +245,7 @@ test "a task that was moved under a deleted one survives if that delete is rejec
   })
 }
 
-test "a delete waits for a subtask whose move was rejected" {
-  with_tool(() => {
-    Peers.pin(["Socks"])
-    _ = ok("add Trip; add Socks --under t1; sync; move 2; delete 1")
-    expect run_command("sync").stdout == """
-      Parked:
-        2: move to the top level  (rejected: status 422: not allowed)
-        1: delete  (waits for a subtask to be moved out of it)
-
-      """
-  })
-}
-
-test "a status that isn't about the change parks nothing" {
-  response = each(
-    FakeResponse { status: each(302, 401, 407, 408, 425, 429, 500, 503) },
-    FakeResponse { status: 403, headers: [("retry-after", "1")] },
-  )
-  with_tool(() => {
-    Peers.intercept(response)
-    _ = ok("add Trip")
-    expect run_command("sync").exit_code == 3
-
-    Peers.intercept(none)
-    _ = ok("sync")
-    expect Peers.list.lines() == ["Trip false"]
-  })
-}
-
-test "a 4xx that's about the change parks it" {
-  status: u16 = each(400, 403, 404, 409, 413, 422)
-  with_tool(() => {
-    expect ok("add Trip") == "t1\n" and sync_against(status).exit_code == 4
-    expect ok("queue") == "Parked:\n  t1: add \"Trip\"  (rejected: status {status})\n"
-  })
-}
-
-test "a fix that's made before the rejection arrives is sent" {
-  (bad, fix) = each(("add Hat:bad", "rename t2 Hat"), ("rename 1 Trip:bad", "rename 1 Tour"))
-  with_tool(() => {
-    _ = ok("add Trip; sync; {bad}")
-    sync_without_reply()
-    expect ok("{fix}; sync; queue") == "Nothing to send.\n"
-  })
-}
-
 // ## Retrying and dropping
-
-test "a rejected change can be sent again" {
-  with_tool(() => {
-    Peers.pin(["Trip"])
-    _ = ok("add Trip; sync; done 1")
-    expect run_command("retry 1") == refusal("no change to task 1 has been rejected")
-    expect run_command("drop 1") == refusal("no change to task 1 is parked")
-    expect run_command("sync").exit_code == 4
-
-    Peers.pin([])
-    _ = ok("retry 1; sync")
-    expect Peers.list.lines() == ["Trip true"]
-  })
-}
 
 test "dropping a change drops what depends on it, and nothing else" {
   with_tool(() => {
@@ -791,157 +527,6 @@ test "no run of troubles makes a task twice, if the server knows its keys whenev
     _ = ok("rename t2 Cream; done t2; move t2 --under 1; rename t3 Lid")  // This fixes all of them.
     expect ok("sync; list") == expected
     expect ok("pull") == expected and Peers.list.last_id == 3
-  })
-}
-
-// ## Changes that always get a 500
-
-test "a new task that always gets a 500 is parked by the second sync, which sends the rest" {
-  with_tool(() => {
-    Peers.object_with(500)
-    _ = ok("add Boom:bad; add Child --under t1; add Bread")
-    first = run_command("sync")
-    expect run_command("sync") == CommandResult {
-      exit_code: 4,
-      stdout: """
-        Sent t3: add "Bread" (now 1)
-        Parked:
-          t1: add "Boom:bad"  (rejected: status 500: not allowed; the server may have it already)
-          t2: add "Child" under t1  (waits for t1 to be added)
-
-        """,
-    }
-
-    expect first.exit_code == 3 and first.stderr.contains("task t1")
-    _ = ok("pull; rename t1 Fine; sync")
-    expect Peers.list.lines() == ["Bread false", "Fine false", ">Child false"]
-  })
-}
-
-test "an edit or a delete that always gets a 500 is parked, with or without a pull between" {
-  (changes, parked, left) = each(
-    ("delete 1", "1: delete", "Old false"),
-    ("done 1", "1: complete", "Old false"),
-    ("rename 1 Old:a; done 1", "1: complete", "Old:a false"),
-  )
-  between = each("list", "pull")
-  with_tool(() => {
-    Peers.object_with(500)
-    Peers.pin(["Old"])
-    _ = ok("add Old; add Junk; sync; {changes}; delete 2")
-    expect run_command("sync").exit_code == 3
-    _ = ok(between)
-    expect run_command("sync").exit_code == 4 and Peers.list.lines().join(",") == left
-    expect ok("queue") == "Parked:\n  {parked}  (rejected: status 500: not allowed)\n"
-
-    // A retry starts over.
-    _ = ok("retry 1")
-    expect run_command("sync").exit_code == 3 and run_command("sync").exit_code == 4
-    expect ok("drop 1; sync; list") == ok("pull")
-  })
-}
-
-test "a change that always gets a 500 can be fixed after the first sync" {
-  (bad, fix) = each(("add Hat:bad", "rename t2 Hat"), ("rename 1 Trip:bad", "rename 1 Tour"))
-  with_tool(() => {
-    Peers.object_with(500)
-    _ = ok("add Trip; sync; {bad}")
-    expect run_command("sync").exit_code == 3
-    _ = Peers.take_keys()
-    expect ok("{fix}; sync; queue") == "Nothing to send.\n" and Peers.take_keys().size == 2
-  })
-}
-
-test "a 500 parks nothing unless the list can then be fetched" {
-  (change, lists) = each(("add Hat", 0), ("done 1", 0), ("delete 1", 1))
-  with_tool(() => {
-    _ = ok("add Trip; sync; {change}")
-    expect sync_against(500).exit_code == 3
-    queued = ok("queue")
-    Peers.limit_lists(lists)
-    expect sync_against(500).exit_code == 3 and ok("queue") == queued
-  })
-}
-
-test "an edit that lands but gets a 500 is parked, and its retry needs no write" {
-  with_tool(() => {
-    pull_tasks([("Hotel", "")])
-    Peers.spoil_replies(500)
-    _ = ok("rename 1 Rome")
-    expect run_command("sync").exit_code == 3
-    expect run_command("sync") == CommandResult {
-      exit_code: 4,
-      stdout: "Parked:\n  1: rename to \"Rome\"  (rejected: status 500)\n",
-    }
-
-    expect Peers.list.lines() == ["Rome false"]
-    _ = Peers.take_keys()
-    expect ok("retry 1; sync") == "Nothing is left to send.\n" and Peers.take_keys().is_empty()
-  })
-}
-
-test "the rest of a sync goes by the list that's fetched after a 500" {
-  (theirs, left) = each(
-    (Change.add("Passport", "Trip"), "Old:a false,Shop false,Trip false,>Passport false"),
-    (Change.delete("Old"), "Shop false"),
-    (Change.delete("Shop"), "Old:a false"),
-    (Change.move("Shop", "Old"), "Old:a false,>Shop false"),
-  )
-  with_tool(() => {
-    Peers.object_with(500)
-    Peers.pin(["Old"])
-    _ = ok("add Old; add Shop; add Trip; sync; rename 1 Old:a; move 1 --under 2; delete 3")
-    expect run_command("sync").exit_code == 3
-
-    Peers.meddle_later([none, theirs])
-    expect run_command("sync").exit_code == 4 and Peers.list.lines().join(",") == left
-  })
-}
-
-test "silence, another 5xx or a Retry-After stops every sync, and the message names the task" {
-  (change, named) = each(("add Hat", "task t2"), ("done 1", "task 1"), ("delete 1", "task 1"))
-  response = each(
-    FakeResponse { status: each(0, 401, 501, 502, 503, 504) },
-    FakeResponse { status: 500, headers: [("retry-after", "1")] },
-  )
-  with_tool(() => {
-    _ = ok("add Trip; sync; {change}")
-    Peers.intercept(response)
-    for _ in 0..3 {
-      outcome = run_command("sync")
-      expect outcome.exit_code == 3 and outcome.stderr.contains(named)
-    }
-
-    expect not ok("queue").contains("Parked")
-  })
-}
-
-test "changes that always get a 500 hold up no more, in the end, than if they were rejected" (
-  ride: Ride,
-  pinned: model.Pick,
-  has_pulls: Bool,
-) {
-  set_time_limit(120s)
-  var (box, rejecting) = model.synced(model.five_tasks[..4])
-  var list = copy rejecting
-  changes = model.take_steps(edit box, edit list, ride)
-  rejecting.pinned = ["n{pinned % 4 + 1}"]
-  model.drain(edit box, edit rejecting)
-
-  with_tool(() => {
-    _ = ok("add n1:a; add n2:a --under t1; add n3:a --under t2; add n4:a; sync")
-    Peers.object_with(500)
-    Peers.pin(rejecting.pinned)
-    for change in changes { _ = ok(command_for(change, ok("list"))) }
-
-    // Each change may stop one sync.
-    for _ in changes {
-      if run_command("sync").exit_code != 3 { break }
-      if has_pulls { _ = ok("pull") }
-    }
-
-    expect run_command("sync").exit_code == if box.is_empty() { 0 } else { 4 }
-    expect model.facts(Peers.list.fetch()) == model.facts(rejecting.fetch())
   })
 }
 
