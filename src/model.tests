@@ -255,10 +255,22 @@ pub fn reshaping_steps(size: Int) -> List<Step> {
   steps
 }
 
-// Sends all that can be sent. No call may change what the user is shown.
+// Sends all that can be sent. A strict server rejects those it objects to.
 pub fn drain(edit box: Outbox, edit server: Model, is_strict: Bool = true) {
+  drain_watched(edit box, edit server, is_strict, (_, _, _) => {})
+}
+
+// Does the same, and shows `watch` each call before it's answered. No call may change what the user
+// is shown.
+pub fn drain_watched(
+  edit box: Outbox,
+  edit server: Model,
+  is_strict: Bool,
+  watch: fn(Outbox, Model, Call),
+) {
   shown = facts(box.shown())
   draining.drain(edit box, (edit current, call) => {
+    watch(current, server, call)
     is_rejected = is_strict and server.objects_to(call)
     if is_rejected { current.reject(call, "no") } else { deliver(edit current, edit server, call) }
     expect current.is_sound() and facts(current.shown()) == shown

@@ -1,4 +1,3 @@
-import ./draining
 import ./holdups { Parked }
 import ./model { Item, Model, Pick, Step }
 
@@ -92,14 +91,27 @@ test "changes that are made while a call is unanswered land after it" (
   expect box.is_empty() and model.facts(server.fetch()) == model.facts(list.fetch())
 }
 
-// Drops each call of a plan in turn, as if it had got no answer.
-fn check_giving_up(take box: Outbox, take server: Model, steps: [Step], meanwhile: [Step]) {
-  var list = copy server
-  _ = model.take_steps(edit box, edit list, steps)
+// Leaves each call of the plan unanswered in turn, once those before it have landed.
+fn with_each_call_unanswered(
+  take box: Outbox,
+  take server: Model,
+  check: fn(take Outbox, Model, Call),
+) {
   for planned in make(box).calls {
     call = box.with_real_ids(planned)
-    var interrupted = copy box, later = copy list
+    var interrupted = copy box
     interrupted.set_unanswered(task.Attempt { call, key: "key" })
+    check(interrupted, server, call)
+    model.deliver(edit box, edit server, planned)
+  }
+}
+
+// Drops each call of a plan in turn, as if it had got no answer.
+fn check_giving_up(take box: Outbox, server: Model, steps: [Step], meanwhile: [Step]) {
+  var list = copy server
+  _ = model.take_steps(edit box, edit list, steps)
+  with_each_call_unanswered(box, server, (take interrupted, _, call) => {
+    var later = copy list
     for step in meanwhile {
       change = later.aim(step) else continue
       expect model.queue(edit interrupted, change) == later.apply(change)
@@ -114,9 +126,7 @@ fn check_giving_up(take box: Outbox, take server: Model, steps: [Step], meanwhil
     for id, new in before.added {
       expect interrupted.added.has(id) or dropped.has(:create(id, new))
     }
-
-    model.deliver(edit box, edit server, planned)
-  }
+  })
 }
 
 test "an unanswered call that's dropped isn't made again, and each task that goes is reported" (
@@ -413,34 +423,72 @@ data Round {
   retried: Pick? = none,
 }
 
-// A task is only deleted by us if the user saw it go, or retried a delete that held it.
-fn check_deletes(take box: Outbox, take server: Model, rounds: [Round]) {
-  var agreed = Set<Id>()
+// The moments in a round at which a check can look.
+type Stage =
+  | starting
+  | stepped  // after each of our steps
+  | changed  // after all of ours and theirs
+  | fetched
+  | sending(Call)  // a call that the server is about to accept
+  | synced         // after the sync, or straight after the fetch of a pull
+  | retrying(Id)
+  | finished
+
+// Plays the rounds, and shows `watch` the outbox and the server at each stage.
+fn play(edit box: Outbox, edit server: Model, rounds: [Round], watch: fn(Stage, Outbox, Model)) {
   for at, round in rounds {
-    was_shown = box.shown()
-    queue_steps(edit box, round.ours, author: "{at}")
-    shown = box.shown()
-    agreed.extend(was_shown.keys())
-    agreed.retain(id => not shown.has(id))
+    watch(:starting, box, server)
+    for number, step in round.ours {
+      queue_steps(edit box, [step], author: "{at}-{number}")
+      watch(:stepped, box, server)
+    }
 
     meddle(edit server, round.theirs)
     server.pinned = if round.pinned is some(pick) { ["n{pick}"] } else { [] }
-    fetched = server.fetch()
-    box.refresh(fetched)
-    if not round.is_pull { model.drain(edit box, edit server) }
-    left = server.fetch()
-    expect fetched.all((id, _) => left.has(id) or agreed.has(id))
+    watch(:changed, box, server)
 
+    box.refresh(server.fetch())
+    watch(:fetched, box, server)
+    if not round.is_pull {
+      model.drain_watched(edit box, edit server, is_strict: true, (current, now, call) => {
+        if not now.objects_to(call) { watch(:sending(call), current, now) }
+      })
+    }
+
+    watch(:synced, box, server)
     if round.dropped is some(pick) and holdups.parked(make(box)).get(pick) is some(held) {
       _ = box.drop(held.change.task())
     }
 
-    if round.retried is some(pick) and box.rejections.keys().get(pick) is some((id, :deletion)) {
-      draft = box.draft()
-      agreed.extend(draft.keys().filter(other => tree.is_inside(draft, :under(other), id)))
+    if round.retried is some(pick) and box.rejections.keys().get(pick) is some((id, _)) {
+      watch(:retrying(id), box, server)
       box.retry(id)
     }
+
+    watch(:finished, box, server)
   }
+}
+
+// A task is only deleted by us if the user saw it go, or retried a delete that held it.
+fn check_deletes(take box: Outbox, take server: Model, rounds: [Round]) {
+  var agreed = Set<Id>(), fetched: Tree = Map()
+  play(edit box, edit server, rounds, (stage, current, list) => match stage {
+    :starting => agreed.extend(current.shown().keys())
+    :changed => {
+      shown = current.shown()
+      agreed.retain(id => not shown.has(id))
+    }
+    :fetched => fetched = list.fetch()
+    :synced => {
+      left = list.fetch()
+      expect fetched.all((id, _) => left.has(id) or agreed.has(id))
+    }
+    :retrying(id) if current.is_rejected(id, :deletion) => {
+      draft = current.draft()
+      agreed.extend(draft.keys().filter(other => tree.is_inside(draft, :under(other), id)))
+    }
+    else => {}
+  })
 }
 
 test "no sync deletes a task that the user didn't" (rounds: [Round; 4]) {
@@ -489,71 +537,58 @@ test "no sync deletes a task that's added after a step and two deletes, whatever
   }
 }
 
-// Queues the steps. For each task that a delete takes, `along` gets those above it that went too.
-fn queue_noting_deletes(
-  edit box: Outbox,
-  steps: [Step],
-  author: Str,
-  edit along: Map<Id, Set<Id>>,
-) {
-  for at, step in steps {
-    was_shown = box.shown()
-    queue_steps(edit box, [step], author: "{author}-{at}")
-    shown = box.shown()
-    taken = Set.of(was_shown.keys().filter(id => not shown.has(id)))
-    for id in taken {
-      along[id] = tree.ancestors(was_shown, [id]).intersection(taken)
-    }
+// Which tasks were only deleted along with others.
+data Followers {
+  shown: Tree = Map(),
+  // for each task that a delete took, those above it that went too
+  along: Map<Id, Set<Id>> = Map(),
+  bereft: Set<Id> = Set(),  // the tasks that have lost such a subtask in this sync
+}
+
+fn Followers.note_step(edit self, box: Outbox) {
+  was_shown = replace(edit @shown, box.shown())
+  taken = Set.of(was_shown.keys().filter(id => not @shown.has(id)))
+  for id in taken {
+    @along[id] = tree.ancestors(was_shown, [id]).intersection(taken)
   }
 }
 
-// Syncs, and expects to leave no task's delete parked that a deleted subtask was only going with.
-fn drain_sparing_subtasks(edit box: Outbox, edit server: Model, along: Map<Id, Set<Id>>) {
-  var bereft = Set<Id>()
-  draining.drain(edit box, (edit current, call) => {
-    if server.objects_to(call) {
-      current.reject(call, "no")
-      return false
-    }
+fn Followers.note_delete(edit self, box: Outbox, id: Id) {
+  holders = @along.get(id) else return
+  shown = box.shown()
+  for holder in tree.ancestors(box.draft(), [id]).intersection(holders) {
+    // If the server has it inside another that's to go, that one's delete stands for its own.
+    has_own_call =
+      box.known.has(holder) and tree.ancestors(box.known, [holder]).all(other => shown.has(other))
+    if has_own_call or box.is_rejected(holder, :deletion) { @bereft.add(holder) }
+  }
+}
 
-    if call is :delete(id) and along.get(id) is some(holders) {
-      shown = current.shown()
-      for holder in tree.ancestors(current.draft(), [id]).intersection(holders) {
-        // If the server has it inside another that's to go, that one's delete stands for its own.
-        has_own_call = current.known.has(holder)
-          and tree.ancestors(current.known, [holder]).all(other => shown.has(other))
-        if has_own_call or current.is_rejected(holder, :deletion) { bereft.add(holder) }
-      }
-    }
+// A retry agrees to lose a task and its subtasks, whatever becomes of those above it.
+fn Followers.note_retry(edit self, box: Outbox, id: Id) {
+  above = tree.ancestors(box.draft(), [id])
+  for other in tree.families(box.draft(), Set.of([id]))[id] {
+    if edit @along.get(other) is some(holders) { holders.remove_all(above) }
+  }
+}
 
-    model.deliver(edit current, edit server, call)
-    true
+// No sync leaves a task's delete parked, having deleted a subtask that was only going with it.
+fn check_subtasks(take box: Outbox, take server: Model, rounds: [Round]) {
+  var followers = Followers {}
+  last_sync = Round { pinned: rounds.last()?.pinned }
+  play(edit box, edit server, rounds + [last_sync], (stage, current, _) => match stage {
+    :starting => followers.shown = current.shown()
+    :stepped => followers.note_step(current)
+    :sending(:delete(id)) => followers.note_delete(current, id)
+    :synced => {
+      bereft = replace(edit followers.bereft, Set())
+      parked = holdups.parked(make(current))
+      expect not parked.any(held => held.change is :delete(id) and bereft.has(id))
+    }
+    :retrying(id) if current.is_rejected(id, :deletion) => followers.note_retry(current, id)
+    else => {}
   })
 
-  expect not holdups.parked(make(box)).any(held => held.change is :delete(id) and bereft.has(id))
-}
-
-fn check_subtasks(take box: Outbox, take server: Model, rounds: [Round]) {
-  var along = Map<Id, Set<Id>>()
-  for at, round in rounds {
-    queue_noting_deletes(edit box, round.ours, "{at}", edit along)
-    meddle(edit server, round.theirs)
-    server.pinned = if round.pinned is some(pick) { ["n{pick}"] } else { [] }
-    box.refresh(server.fetch())
-    if not round.is_pull { drain_sparing_subtasks(edit box, edit server, along) }
-
-    // A retry agrees to lose a task and its subtasks, whatever becomes of those above it.
-    if round.retried is some(pick) and box.rejections.keys().get(pick) is some((id, :deletion)) {
-      above = tree.ancestors(box.draft(), [id])
-      for other in tree.families(box.draft(), Set.of([id]))[id] {
-        if edit along.get(other) is some(holders) { holders.remove_all(above) }
-      }
-
-      box.retry(id)
-    }
-  }
-
-  drain_sparing_subtasks(edit box, edit server, along)
   check_retrying(box, server)
 }
 
@@ -658,20 +693,9 @@ fn check_each_drop(box: Outbox) {
 }
 
 fn check_drops(take box: Outbox, take server: Model, rounds: [Round]) {
-  for at, round in rounds {
-    queue_steps(edit box, round.ours, author: "{at}")
-    meddle(edit server, round.theirs)
-    server.pinned = if round.pinned is some(pick) { ["n{pick}"] } else { [] }
-    box.refresh(server.fetch())
-    check_each_drop(box)
-
-    if not round.is_pull { model.drain(edit box, edit server) }
-    if round.retried is some(pick) and box.rejections.keys().get(pick) is some((id, _)) {
-      box.retry(id)
-    }
-
-    check_each_drop(box)
-  }
+  play(edit box, edit server, rounds, (stage, current, _) => {
+    if stage is :fetched | :finished { check_each_drop(current) }
+  })
 }
 
 test "what a drop names is neither sent nor parked afterwards, and the rest is as it was" (
@@ -846,18 +870,7 @@ test "a restore gives the list and the calls that leaving out the delete would" 
 fn sync_of(take box: Outbox, take server: Model) -> (List<Call>, List<Parked>) {
   var calls = List<Call>()
   box.refresh(server.fetch())
-  draining.drain(edit box, (edit current, call) => {
-    calls.push(call)
-    is_rejected = server.objects_to(call)
-    if is_rejected {
-      current.reject(call, "no")
-    } else {
-      model.deliver(edit current, edit server, call)
-    }
-
-    not is_rejected
-  })
-
+  model.drain_watched(edit box, edit server, is_strict: true, (_, _, call) => calls.push(call))
   (calls, holdups.parked(make(box)))
 }
 
@@ -892,24 +905,9 @@ fn check_each_restore(box: Outbox, server: Model) {
 }
 
 fn check_restores(take box: Outbox, take server: Model, rounds: [Round]) {
-  for at, round in rounds {
-    queue_steps(edit box, round.ours, author: "{at}")
-    meddle(edit server, round.theirs)
-    server.pinned = if round.pinned is some(pick) { ["n{pick}"] } else { [] }
-    check_each_restore(box, server)
-
-    box.refresh(server.fetch())
-    if not round.is_pull { model.drain(edit box, edit server) }
-    if round.dropped is some(pick) and holdups.parked(make(box)).get(pick) is some(held) {
-      _ = box.drop(held.change.task())
-    }
-
-    if round.retried is some(pick) and box.rejections.keys().get(pick) is some((id, _)) {
-      box.retry(id)
-    }
-
-    check_each_restore(box, server)
-  }
+  play(edit box, edit server, rounds, (stage, current, list) => {
+    if stage is :changed | :finished { check_each_restore(current, list) }
+  })
 }
 
 test "a restore takes nothing out of the list, and leaves no trace of a delete just made" (
@@ -946,21 +944,13 @@ fn settled(take box: Outbox, take server: Model) -> Outbox {
   box
 }
 
-// Leaves each call of a plan unanswered in turn. Then deletes each task that the server may have,
-// pulls and restores it, and compares that with only pulling.
-fn check_restores_around_calls(
-  take box: Outbox,
-  take server: Model,
-  steps: [Step],
-  meanwhile: [Step],
-) {
+// While each call is unanswered, deletes each task that the server may have, pulls and restores it,
+// and compares that with only pulling.
+fn check_restores_around_calls(take box: Outbox, server: Model, steps: [Step], meanwhile: [Step]) {
   queue_steps(edit box, steps, author: "0")
-  for planned in make(box).calls {
-    call = box.with_real_ids(planned)
-    var interrupted = copy box
-    interrupted.set_unanswered(task.Attempt { call, key: "key" })
+  with_each_call_unanswered(box, server, (take interrupted, server_then, call) => {
     queue_steps(edit interrupted, meanwhile, author: "1")
-    expected = settled(interrupted, server)
+    expected = settled(interrupted, server_then)
     for id in interrupted.shown()
         .keys()
         .filter(shown => shown is :real(_) or shown == call.task()) {
@@ -968,13 +958,11 @@ fn check_restores_around_calls(
       tried.delete(id)
       expect tried.is_sound()
 
-      var restored = settled(tried, server)
+      var restored = settled(tried, server_then)
       _ = restored.restore(id)
       expect restored.shown() == expected.shown() and make(restored).calls == make(expected).calls
     }
-
-    model.deliver(edit box, edit server, planned)
-  }
+  })
 }
 
 test "a restored task has all that was queued for it, whichever call was unanswered" (
