@@ -115,6 +115,10 @@ pub fn Model.id_of(self, name: Str) -> task.Number {
   @items.first_where(item => name_in(item.title) == name)?.id else 0
 }
 
+pub fn Model.item_named(self, name: Str) -> Item? {
+  @items.first_where(item => name_in(item.title) == name)
+}
+
 // Returns false if the change is refused.
 pub fn Model.apply(edit self, change: Change) -> Bool {
   match change {

@@ -1,5 +1,9 @@
 import ./holdups { Parked }
 import ./model { Item, Model, Pick, Step }
+import ./rounds {
+  Clearout, Round, after_two_moves_and_a_delete, check_dropping, check_retrying, each_obstacle,
+  meddle, play, queue_steps, seven_tasks, with_each_call_unanswered,
+}
 
 // Queues the steps, sends the plan, and compares the server with one that got every change.
 fn check_plan(take box: Outbox, take server: Model, steps: [Step]) {
@@ -91,21 +95,6 @@ test "changes that are made while a call is unanswered land after it" (
   expect box.is_empty() and model.facts(server.fetch()) == model.facts(list.fetch())
 }
 
-// Leaves each call of the plan unanswered in turn, once those before it have landed.
-fn with_each_call_unanswered(
-  take box: Outbox,
-  take server: Model,
-  check: fn(take Outbox, Model, Call),
-) {
-  for planned in make(box).calls {
-    call = box.with_real_ids(planned)
-    var interrupted = copy box
-    interrupted.set_unanswered(task.Attempt { call, key: "key" })
-    check(interrupted, server, call)
-    model.deliver(edit box, edit server, planned)
-  }
-}
-
 // Drops each call of a plan in turn, as if it had got no answer.
 fn check_giving_up(take box: Outbox, server: Model, steps: [Step], meanwhile: [Step]) {
   var list = copy server
@@ -150,10 +139,6 @@ test "a dropped unanswered call isn't made again after any three steps that resh
 
 // ## Rejections
 
-fn item_named(list: Model, name: Str) -> Item? {
-  list.items.first_where(item => model.name_in(item.title) == name)
-}
-
 fn name_of(list: Model, id: Int) -> Text {
   model.name_in(list.items.first_where(item => item.id == id)?.title else panic("no such id"))
 }
@@ -162,7 +147,7 @@ fn name_of(list: Model, id: Int) -> Text {
 fn expect_landed(wanted: Item, list: Model, server: Model) {
   parent = wanted.parent.map(id => server.id_of(name_of(list, id)))
   has_parent = parent.map(id => server.has(id)) else true
-  held = item_named(server, model.name_in(wanted.title)) else {
+  held = server.item_named(model.name_in(wanted.title)) else {
     expect model.is_bad(wanted.title) or not has_parent
     return
   }
@@ -213,26 +198,6 @@ fn check_rejections(take box: Outbox, take server: Model, steps: [Step]) {
   check_dropping(box, server)
 }
 
-// Nothing that was parked has been lost.
-fn check_retrying(take box: Outbox, take server: Model) {
-  for id in Set.of(box.rejections.keys().map(key => key.0)) { box.retry(id) }
-  model.drain(edit box, edit server, is_strict: false)
-  expect box.is_empty() and model.lines(box.shown()) == server.lines()
-}
-
-// Dropping the rejected changes clears all that waits, and takes no saved task out of the list.
-fn check_dropping(take box: Outbox, take server: Model) {
-  while holdups.parked(make(box)).first() is some(held) {
-    expect held.holdup is :rejected(_)
-    saved = box.shown().keys().filter(id => id is :real(_))
-    _ = box.drop(held.change.task())
-    expect box.is_sound() and Set.of(box.shown().keys()).has_all(Set.of(saved))
-    model.drain(edit box, edit server)
-  }
-
-  expect box.is_empty() and model.lines(box.shown()) == server.lines()
-}
-
 test "a rejection holds up only what depends on it" (pinned: List<Pick>, steps: List<Step>) {
   var (box, server) = model.synced(model.five_tasks)
   server.pinned = pinned.first_items(2).map(pick => "n{pick}")
@@ -264,12 +229,6 @@ test "a delete doesn't wait for a task that's only under it in the list" {
 }
 
 // ## Other people's changes
-
-fn meddle(edit server: Model, steps: [Step]) {
-  for step in steps {
-    _ = server.apply(server.aim(step, author: "other") else continue)
-  }
-}
 
 test "on a server that has moved on, the plan still does what every change would" (
   theirs: List<Step>,
@@ -405,70 +364,6 @@ test "no work is lost to pulls after any two steps of other people's, beside two
   }
 }
 
-// Aims each step at the list that's shown. The names of new tasks begin with `author`.
-fn queue_steps(edit box: Outbox, steps: [Step], author: Str) {
-  for at, step in steps {
-    titles = Model { items: box.shown().map((_, shown) => Item { id: 0, title: shown.title }) }
-    _ = model.queue(edit box, titles.aim(step, author: "{author}-{at}-") else continue)
-  }
-}
-
-// What happens before a sync or a pull, and which parked changes are dropped and retried after it.
-data Round {
-  ours: List<Step> = [],
-  theirs: List<Step> = [],
-  pinned: Pick? = none,
-  is_pull: Bool = false,
-  dropped: Pick? = none,
-  retried: Pick? = none,
-}
-
-// The moments in a round at which a check can look.
-type Stage =
-  | starting
-  | stepped  // after each of our steps
-  | changed  // after all of ours and theirs
-  | fetched
-  | sending(Call)  // a call that the server is about to accept
-  | synced         // after the sync, or straight after the fetch of a pull
-  | retrying(Id)
-  | finished
-
-// Plays the rounds, and shows `watch` the outbox and the server at each stage.
-fn play(edit box: Outbox, edit server: Model, rounds: [Round], watch: fn(Stage, Outbox, Model)) {
-  for at, round in rounds {
-    watch(:starting, box, server)
-    for number, step in round.ours {
-      queue_steps(edit box, [step], author: "{at}-{number}")
-      watch(:stepped, box, server)
-    }
-
-    meddle(edit server, round.theirs)
-    server.pinned = if round.pinned is some(pick) { ["n{pick}"] } else { [] }
-    watch(:changed, box, server)
-
-    box.refresh(server.fetch())
-    watch(:fetched, box, server)
-    if not round.is_pull {
-      model.drain_watched(edit box, edit server, is_strict: true, (current, now, call) => {
-        if not now.objects_to(call) { watch(:sending(call), current, now) }
-      })
-    }
-
-    watch(:synced, box, server)
-    if round.dropped is some(pick) and holdups.parked(make(box)).get(pick) is some(held) {
-      _ = box.drop(held.change.task())
-    }
-
-    if round.retried is some(pick) and box.rejections.keys().get(pick) is some((id, _)) {
-      watch(:retrying(id), box, server)
-      box.retry(id)
-    }
-
-    watch(:finished, box, server)
-  }
-}
-
 // A task is only deleted by us if the user saw it go, or retried a delete that held it.
 fn check_deletes(take box: Outbox, take server: Model, rounds: [Round]) {
   var agreed = Set<Id>(), fetched: Tree = Map()
@@ -592,20 +487,6 @@ fn check_subtasks(take box: Outbox, take server: Model, rounds: [Round]) {
   check_retrying(box, server)
 }
 
-// Generated steps seldom nest one move in another, so this puts some ahead of a round's own.
-data Clearout { moves: [(Pick, Pick); 4], deleted: Pick, rest: Round }
-
-fn Clearout.round(self) -> Round {
-  moves = @moves.map(((pick, parent)) => Step.move(pick, parent))
-  Round {
-    ..@rest,
-    ours: moves + @rest.ours.first_items(2) + [Step.delete(@deleted)],
-    theirs: @rest.theirs.first_items(2),
-  }
-}
-
-const seven_tasks: List<Step> = model.five_tasks + [Step.add(:a, none), :add(:a, none)]
-
 test "no subtask gets a delete of its own while the one that it goes with is parked" (
   locked: Pick,
   clearouts: [Clearout; 2],
@@ -613,40 +494,6 @@ test "no subtask gets a delete of its own while the one that it goes with is par
   var (box, server) = model.synced(seven_tasks)
   server.locked = ["n{locked}"]
   check_subtasks(box, server, clearouts.map(clearout => clearout.round()))
-}
-
-// What can park the delete of one of four tasks.
-type Obstacle = locked(Pick) | pinned(Pick) | theirs(Step)
-
-fn each_obstacle() -> Obstacle {
-  pick = Pick(each(0..4))
-  each(
-    Obstacle.locked(pick + 1),
-    :pinned(pick + 1),
-    :theirs(:rename(pick, :b)),
-    :theirs(:move(pick, 4)),
-  )
-}
-
-// Calls `check` for every two moves and a delete among four tasks. A fifth is left alone.
-fn after_two_moves_and_a_delete(obstacle: Obstacle, check: fn(Outbox, Model, Round)) {
-  top = Step.add(:a, none)
-  var (box, server) = model.synced([top, :add(:a, 0), top, top, top])
-  if obstacle is :locked(number) { server.locked = ["n{number}"] }
-  round = Round {
-    theirs: if obstacle is :theirs(step) { [step] } else { [] },
-    pinned: if obstacle is :pinned(number) { number } else { none },
-  }
-
-  steps = model.reshaping_steps(4)
-  moves = steps.filter(step => step is :move(_, _))
-  for first in moves {
-    for second in moves {
-      for last in steps.filter(step => step is :delete(_)) {
-        check(box, server, Round { ..round, ours: [first, second, last] })
-      }
-    }
-  }
 }
 
 test "no subtask goes ahead of a parked delete after any two moves, whatever parks it" {
@@ -858,7 +705,7 @@ test "a restore gives the list and the calls that leaving out the delete would" 
     expect undeleted.apply(change)
   }
 
-  if item_named(undeleted, name) is none { return }  // A later delete would have taken it.
+  if undeleted.item_named(name) is none { return }  // A later delete would have taken it.
 
   expect box.restore(id) == id and model.lines(box.shown()) == undeleted.lines()
   expect make(box).calls.size == model.fewest_calls(server, undeleted)
