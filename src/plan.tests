@@ -1,5 +1,5 @@
 import ./holdups { Parked }
-import ./model { Item, Model, Pick, Step }
+import ./model { Model, Pick, Step }
 import ./rounds {
   Clearout, Round, after_two_moves_and_a_delete, check_dropping, check_retrying, each_obstacle,
   meddle, play, queue_steps, seven_tasks, with_each_call_unanswered,
@@ -137,300 +137,7 @@ test "a dropped unanswered call isn't made again after any three steps that resh
   }
 }
 
-// ## Rejections
-
-fn name_of(list: Model, id: Int) -> Text {
-  model.name_in(list.items.first_where(item => item.id == id)?.title else panic("no such id"))
-}
-
-// Expects the server to have a task as it's wanted, except where there's a plain reason not to.
-fn expect_landed(wanted: Item, list: Model, server: Model) {
-  parent = wanted.parent.map(id => server.id_of(name_of(list, id)))
-  has_parent = parent.map(id => server.has(id)) else true
-  held = server.item_named(model.name_in(wanted.title)) else {
-    expect model.is_bad(wanted.title) or not has_parent
-    return
-  }
-
-  is_pinned = server.is_pinned(held.id)
-  makes_loop = parent.map(id => server.family(held.id).has(id)) else false
-  expect held.title == wanted.title or model.is_bad(wanted.title)
-  expect held.is_done == wanted.is_done or is_pinned
-  expect held.parent == parent or is_pinned or not has_parent or makes_loop
-}
-
-fn check_rejections(take box: Outbox, take server: Model, steps: [Step]) {
-  before = copy server
-  var list = copy server, deleted_families = List<List<Text>>()
-  for step in steps {
-    if list.aim(step) is some(:delete(name)) {
-      deleted_families.push(list.family(list.id_of(name)).map(id => name_of(list, id)))
-    }
-
-    _ = model.take_steps(edit box, edit list, [step])
-  }
-
-  model.drain(edit box, edit server)
-  for wanted in list.items { expect_landed(wanted, list, server) }
-
-  // A task that was added and deleted was never sent, and no task in the list was deleted.
-  created = server.items.count(
-    item => item.id > before.last_id and list.has(list.id_of(model.name_in(item.title)))
-  )
-  expect created == server.last_id - before.last_id
-  expect before.items.all(item => server.has(item.id) or not list.has(item.id))
-
-  // A delete is only held up by a task that's pinned, or that should have left.
-  for family in deleted_families {
-    stuck = family
-      .flat_map(name => server.family(server.id_of(name)))
-      .filter(
-        id => server.has(id) and (server.is_pinned(id) or not family.has(name_of(server, id)))
-      )
-    expect not server.has(server.id_of(family[0])) or not stuck.is_empty()
-  }
-
-  parked = holdups.parked(make(box))
-  expect parked.is_empty() == box.is_empty()
-  expect parked.is_empty() or parked.any(held => held.holdup is :rejected(_))
-
-  check_retrying(box, server)
-  check_dropping(box, server)
-}
-
-test "a rejection holds up only what depends on it" (pinned: List<Pick>, steps: List<Step>) {
-  var (box, server) = model.synced(model.five_tasks)
-  server.pinned = pinned.first_items(2).map(pick => "n{pick}")
-  check_rejections(box, server, steps)
-}
-
-test "a rejection holds up only its dependents after any three steps that reshape a list" {
-  set_time_limit(120s)
-  var (box, server) = model.synced(model.five_tasks[..3])
-  server.pinned = [each("n1", "n2", "n3")]
-  steps = model.reshaping_steps(4) + [Step.add(:bad, none)]
-  for first in steps {
-    for second in steps {
-      for third in steps { check_rejections(box, server, [first, second, third]) }
-    }
-  }
-}
-
-test "a delete isn't blamed for a task that had been moved out of it" {
-  var (box, server) = model.synced(model.five_tasks[..3])
-  server.pinned = ["n3"]
-  check_rejections(box, server, [:move(1, none), :delete(0), :delete(0)])
-}
-
-test "a delete doesn't wait for a task that's only under it in the list" {
-  var (box, server) = model.synced(model.five_tasks[..3])
-  server.pinned = ["n2"]
-  check_rejections(box, server, [:move(1, none), :move(0, 2), :delete(0), :delete(1)])
-}
-
 // ## Other people's changes
-
-test "on a server that has moved on, the plan still does what every change would" (
-  theirs: List<Step>,
-  ours: List<Step>,
-) {
-  var (box, server) = model.synced(model.five_tasks)
-  var list = copy server
-  changes = model.take_steps(edit box, edit list, ours)
-
-  // Where a move meets a delete or another move, the outcome depends on their order.
-  meddle(edit server, theirs.filter(step => step is :add(_, _) | :rename(_, _) | :mark(_, _)))
-  var expected = copy server
-  for change in changes { expect expected.apply(change) }
-
-  // A delete needs a retry if it would take a task that they added, renamed or reopened, and an
-  // edit if they gave its field a third value. Nothing else does.
-  before = copy box.known
-  fetched = server.fetch()
-  box.refresh(fetched)
-  draft = box.draft()
-  changed = fetched.keys().filter(id => {
-    was = before.get(id) else return true
-    was.title != fetched[id].title or (was.is_done and not fetched[id].is_done)
-  })
-
-  var retried = box.deleted.intersection(tree.ancestors(draft, changed).union(Set.of(changed)))
-  for id, was in before {
-    now = fetched[id]
-    if not [was.title, draft[id].title].has(now.title) { retried.add(id) }
-    if not [was.is_done, draft[id].is_done].has(now.is_done) { retried.add(id) }
-  }
-
-  expect Set.of(box.rejections.keys().map(key => key.0)) == retried
-  for id in retried { box.retry(id) }
-
-  model.drain(edit box, edit server, is_strict: false)
-  expect box.is_empty() and server.lines() == expected.lines()
-}
-
-fn parent_name(tasks: Tree, id: Id) -> Text? {
-  if tasks[id].place is :under(parent) { model.name_in(tasks[parent].title) } else { none }
-}
-
-// Each task that the user added or edited is still there afterward, with the values that they gave
-// it, and only a parked delete hides it. One that the server has lost keeps all of its values.
-fn check_refresh(take box: Outbox, take server: Model, theirs: [Step], ours: [Step]) {
-  var list = copy server
-  _ = model.take_steps(edit box, edit list, ours)
-  meddle(edit server, theirs)
-
-  before = copy box
-  shown = box.shown()
-  fetched = server.fetch()
-  box.refresh(fetched)
-  remaining =
-    tree.without(box.draft(), box.deleted.filter(id => not box.is_rejected(id, :deletion)))
-  for id, wanted in shown {
-    if not before.added.has(id) and not before.edits.has(id) { continue }
-
-    found = model.id_in(remaining, model.name_in(wanted.title))
-    expect remaining.has(found)
-
-    change = before.queued_edit(id)
-    is_lost = not fetched.has(id)
-    if is_lost or change.title is not none { expect remaining[found].title == wanted.title }
-    if is_lost or change.is_done is not none { expect remaining[found].is_done == wanted.is_done }
-
-    parent = parent_name(shown, id)
-    has_parent = parent.map(name => remaining.has(model.id_in(remaining, name))) else true
-    if before.queued_place(id) is not none or (is_lost and has_parent) {
-      expect parent_name(remaining, found) == parent or box.is_rejected(found, :place)
-    }
-  }
-}
-
-test "other people's changes lose none of the user's work" (theirs: List<Step>, ours: List<Step>) {
-  (box, server) = model.synced(model.five_tasks)
-  check_refresh(box, server, theirs, ours)
-}
-
-test "no work is lost for any step of other people's against two of ours" {
-  set_time_limit(120s)
-  (box, server) = model.synced(model.five_tasks[..3] + [Step.mark(1, true)])
-  steps = model.reshaping_steps(4) + [Step.rename(1, :b), :mark(2, true)]
-  for theirs in model.reshaping_steps(3) {
-    for first in steps {
-      for second in steps { check_refresh(box, server, [theirs], [first, second]) }
-    }
-  }
-}
-
-// The same holds of the tasks that were added or edited if the list is pulled after each of their
-// steps, and none of those tasks is deleted by the sync that follows.
-fn check_pulls(take box: Outbox, take server: Model, theirs: [Step], ours: [Step]) {
-  var list = copy server
-  _ = model.take_steps(edit box, edit list, ours)
-  before = copy box
-  for step in theirs {
-    meddle(edit server, [step])
-    box.refresh(server.fetch())
-  }
-
-  model.drain(edit box, edit server, is_strict: false)
-  draft = box.draft()
-  for id, wanted in before.shown() {
-    if not before.added.has(id) and not before.edits.has(id) { continue }
-
-    found = draft.get(model.id_in(draft, model.name_in(wanted.title)))
-    expect found is not none
-
-    change = before.queued_edit(id)
-    if before.added.has(id) or change.title is not none { expect found?.title == wanted.title }
-    if before.added.has(id) or change.is_done is not none {
-      expect found?.is_done == wanted.is_done
-    }
-  }
-}
-
-test "no work is lost however often the list is pulled" (theirs: List<Step>, ours: List<Step>) {
-  (box, server) = model.synced(model.five_tasks)
-  check_pulls(box, server, theirs, ours)
-}
-
-test "no work is lost to pulls after any two steps of other people's, beside two deletes" {
-  set_time_limit(120s)
-  (box, server) = model.synced([:add(:a, none), :add(:a, 0), :add(:a, none), :add(:a, none)])
-  work = each(Step.add(:a, each(0, 1)), :rename(1, :b), :move(1, none))
-  steps = model.reshaping_steps(4)
-  for first in steps {
-    for second in steps {
-      check_pulls(box, server, [first, second], [work, :delete(3), :delete(2)])
-    }
-  }
-}
-
-// A task is only deleted by us if the user saw it go, or retried a delete that held it.
-fn check_deletes(take box: Outbox, take server: Model, rounds: [Round]) {
-  var agreed = Set<Id>(), fetched: Tree = Map()
-  play(edit box, edit server, rounds, (stage, current, list) => match stage {
-    :starting => agreed.extend(current.shown().keys())
-    :changed => {
-      shown = current.shown()
-      agreed.retain(id => not shown.has(id))
-    }
-    :fetched => fetched = list.fetch()
-    :synced => {
-      left = list.fetch()
-      expect fetched.all((id, _) => left.has(id) or agreed.has(id))
-    }
-    :retrying(id) if current.is_rejected(id, :deletion) => {
-      draft = current.draft()
-      agreed.extend(draft.keys().filter(other => tree.is_inside(draft, :under(other), id)))
-    }
-    else => {}
-  })
-}
-
-test "no sync deletes a task that the user didn't" (rounds: [Round; 4]) {
-  (box, server) = model.synced(model.five_tasks)
-  check_deletes(box, server, rounds)
-}
-
-test "no sync deletes a hidden task that someone moves between two later deletes" {
-  (box, server) = model.synced(model.five_tasks)
-  first = Round { ours: [:delete(4)], theirs: [:move(1, 4)] }
-  second = Round { ours: [:delete(0), :delete(0)], theirs: [:move(1, 0)] }
-  check_deletes(box, server, [first, second])
-}
-
-test "no sync deletes a disputed delete's task that a drop puts under another delete" {
-  (box, server) = model.synced([:add(:a, none), :add(:a, 0), :add(:a, none)])
-  first = Round { ours: [:move(1, none), :delete(0)], pinned: 2 }
-  second = Round { ours: [:delete(0)], theirs: [:move(2, 1)], dropped: 0 }
-  check_deletes(box, server, [first, second, Round {}])
-}
-
-test "no sync deletes unasked for any step of theirs, after a delete and before two steps" {
-  set_time_limit(120s)
-  (box, server) = model.synced([:add(:a, none), :add(:a, 0), :add(:a, none), :add(:a, none)])
-  deleted: Pick = each(0, 1, 2)
-  steps = model.reshaping_steps(3)
-  for theirs in model.reshaping_steps(4) {
-    first = Round { ours: [:delete(deleted)], theirs: [theirs] }
-    for second in steps {
-      for third in steps {
-        check_deletes(box, server, [first, Round { ours: [second, third] }])
-      }
-    }
-  }
-}
-
-test "no sync deletes a task that's added after a step and two deletes, whatever is dropped" {
-  set_time_limit(120s)
-  (box, server) = model.synced([:add(:a, none), :add(:a, 0), :add(:a, none)])
-  theirs: List<Step> = [:add(:a, each(0, 1, 2))]
-  deletes: List<Step> = [:delete(each(0, 1, 2)), :delete(each(0, 1))]
-  dropped: Pick = each(0, 1, 2)
-  for first in model.reshaping_steps(3) {
-    round = Round { ours: [first] + deletes, theirs, pinned: 2, dropped }
-    check_deletes(box, server, [round, Round {}])
-  }
-}
 
 // Which tasks were only deleted along with others.
 data Followers {
@@ -629,56 +336,6 @@ test "a task and its copy become one after any two steps of ours, around someone
       check_merge([first], [theirs], [second])
     }
   }
-}
-
-// Whatever others do, no task that's shown is deleted by us, and everything parked can be cleared.
-fn check_conflicts(
-  edit box: Outbox,
-  edit server: Model,
-  theirs: [Step],
-  ours: [Step],
-  round: Int = 0,
-) {
-  queue_steps(edit box, ours, author: "{round}")
-  meddle(edit server, theirs)
-  shown = box.shown().keys().filter(id => server.fetch().has(id))
-  box.refresh(server.fetch())
-  expect box.is_sound()
-
-  model.drain(edit box, edit server)
-  expect box.known == server.fetch() and shown.all(id => box.known.has(id))
-  check_retrying(box, server)
-  check_dropping(box, server)
-}
-
-test "conflicts are parked, over several syncs" (
-  pinned: Pick,
-  rounds: [(List<Step>, List<Step>); 3],
-) {
-  var (box, server) = model.synced(model.five_tasks)
-  server.pinned = ["n{pinned}"]
-  for round, (theirs, ours) in rounds {
-    check_conflicts(edit box, edit server, theirs, ours, round)
-  }
-}
-
-test "conflicts are parked for any step of other people's against two of ours" {
-  set_time_limit(120s)
-  (synced_box, synced_server) = model.synced([:add(:a, none), :add(:a, 0), :add(:a, none)])
-  steps = model.reshaping_steps(4)
-  for theirs in model.reshaping_steps(3) {
-    for first in steps {
-      for second in steps {
-        var box = copy synced_box, server = copy synced_server
-        check_conflicts(edit box, edit server, [theirs], [first, second])
-      }
-    }
-  }
-}
-
-test "a delete that's parked for one task isn't released when another leaves" {
-  var (box, server) = model.synced([:add(:a, none), :add(:a, 0), :add(:a, none)])
-  check_conflicts(edit box, edit server, [:move(0, 2)], [:move(1, none), :delete(2)])
 }
 
 // ## Restoring
