@@ -1,3 +1,4 @@
+// Which calls a plan makes, on generated queues.
 import ./holdups
 import ./model { Model, Pick, Step }
 import ./rounds {
@@ -62,7 +63,7 @@ test "a parent and its child can change places" {
   expect calls_for([:move(4, none), :move(3, 4)]) is [:update(:real(5), _), :update(:real(4), _)]
 }
 
-// ## Other people's changes
+// ## The subtasks of a parked delete
 
 // Which tasks were only deleted along with others.
 data Followers {
