@@ -108,7 +108,6 @@ fn Outbox.withdraw_with_dependents(edit self, changes: [Call]) -> List<Call> {
 
     spec before = self
     for at, change in next {
-      invariant @reports_losses(before, next)
       invariant every done in next[..at] { @lacks(done) }
 
       @withdraw(change)

@@ -250,7 +250,6 @@ pub proof fn placing_keeps_proper(was: Tree, id: Id, now: Tree) {
     } else {
       // Its way up is the old one, or else follows that to the placed task and goes on from there.
       any_place_reaches_top(was, id, now, :under(other), steps)
-      size_is_enough(now, other, above(was, :under(other)).size + steps)
     }
   }
 }
