@@ -8,7 +8,7 @@ part proofs/plan
 import ./outbox { Outbox }
 import ./serving
 import ./task { Call, Edit, Id, Place }
-import ./tree { Tree }
+import ./tree { Row, Tree }
 
 // `outcome` is the outbox once the server has accepted every call, with no ids swapped. So what's
 // still queued in it is what's parked.
@@ -289,16 +289,17 @@ fn Plan.add_deletes(
   prove every id: Id { candidates.has(id) == is_target(box, spared, id) }
   if candidates.is_empty() { return }
 
-  nesting = nesting_below(candidates, draft)
-  targets = candidates.difference(put_off(nesting, draft, box, spared))
+  rows = tree.outline(draft)
+  targets = candidates.difference(put_off(candidates, rows, box, spared))
   prove not targets.is_empty()
 
   // The deletes that the user asked for go first. Each of the rest follows those of the tasks above
   // it, so it isn't sent if one of them is rejected.
   survivors = tree.without(box.known, targets)
   topmost = topmost_of(targets, box.known, survivors)
+  nesting = nesting_of(targets, rows)
   spec unsorted = topmost
-  ordered = topmost.sorted_by(id => if box.deleted.has(id) { 0 } else { nesting.get(id) else 0 })
+  ordered = topmost.sorted_by(id => if box.deleted.has(id) { 0 } else { nesting[id] })
   prove every id: Id { ordered.has(id) == unsorted.has(id) }
   calls = ordered.map(id => Call.delete(id))
   prove every id: Id { calls.has(:delete(id)) == ordered.has(id) }
@@ -312,37 +313,49 @@ fn Plan.add_deletes(
   proof serving.one_more_step(start.known, old @calls, was.known, calls, @outcome.known)
 }
 
-// Returns each task that's under one of the candidates in the draft, with how many of them it's
-// under. Parents come before their children.
-fn nesting_below(candidates: Set<Id>, draft: Tree) -> Map<Id, Int> {
-  claim candidates.is_empty() or any id in candidates { not result.has(id) }
+// Returns the candidates under a parked delete that's itself under a candidate, in the draft that
+// `rows` outlines. Once the outer delete has landed, the next round finds them staying or gone.
+fn put_off(candidates: Set<Id>, rows: [Row], box: Outbox, spared: Set<Id>) -> Set<Id> {
+  // Some delete always goes ahead.
+  claim if rows.all_distinct(row => row.id) and not candidates.is_empty() {
+    any id in candidates { not result.has(id) }
+  }
 
-  var nesting = Map<Id, Int>()
-  rows = tree.outline(draft)
+  var later = Set<Id>()
+  var outer: Row? = none, parked: Row? = none  // the outermost of each that this row is under
   for at, row in rows {
-    invariant nesting.is_empty()
-      or any done in rows[..at] { candidates.has(done.id) and not nesting.has(done.id) }
+    invariant if rows.all_distinct(listed => listed.id) {
+      (outer is none and later.is_empty())
+        or any done in rows[..at] { candidates.has(done.id) and not later.has(done.id) }
+    }
 
-    :under(parent) = draft[row.id].place else continue
-    count = (nesting.get(parent) else 0) + if candidates.has(parent) { 1 } else { 0 }
-    if count > 0 { nesting[row.id] = count }
+    if outer is some(last) and row.depth <= last.depth { outer = none }
+    if parked is some(last) and row.depth <= last.depth { parked = none }
+
+    if outer is none {
+      if candidates.has(row.id) { outer = row }
+    } else if parked is none {
+      if spared.has(row.id) or box.is_rejected(row.id, :deletion) { parked = row }
+    } else if candidates.has(row.id) {
+      later.add(row.id)
+    }
+  }
+
+  later
+}
+
+// Returns how many of the other targets each one is under, in the draft that `rows` outlines.
+fn nesting_of(targets: Set<Id>, rows: [Row]) -> Map<Id, Int> {
+  var nesting = Map<Id, Int>(), holders = List<Row>()
+  for row in rows {
+    while holders.last() is some(last) and row.depth <= last.depth { _ = holders.pop() }
+    if targets.has(row.id) {
+      nesting[row.id] = holders.size
+      holders.push(row)
+    }
   }
 
   nesting
-}
-
-// Returns the nested tasks whose own delete would be parked, and all that's under them. They get no
-// call in this round. The next finds them staying, unless they've gone with the deletes above.
-fn put_off(nesting: Map<Id, Int>, draft: Tree, box: Outbox, spared: Set<Id>) -> Set<Id> {
-  claim every id in result { nesting.has(id) }
-
-  var waiting = Set<Id>()
-  for id, _ in nesting {
-    is_parked = spared.has(id) or box.is_rejected(id, :deletion)
-    if is_parked or (draft[id].place is :under(parent) and waiting.has(parent)) { waiting.add(id) }
-  }
-
-  waiting
 }
 
 fn topmost_of(targets: Set<Id>, known: Tree, survivors: Tree) -> List<Id> {

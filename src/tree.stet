@@ -44,8 +44,8 @@ pub spec fn has_parent_row(rows: [Row], place: Place) -> Bool {
   if place is :under(parent) { has_row(rows, parent) } else { true }
 }
 
-// Lists parents before their children, and siblings in the order in which they were created. It
-// leaves out the tasks in `except` and all that's under them.
+// Lists each task just ahead of all that's under it, and siblings from oldest to newest. It leaves
+// out the tasks in `except` and all that's under them.
 pub fn outline(tree: Tree, except: Set<Id> = Set()) -> List<Row> {
   claim never panics
   claim terminates
