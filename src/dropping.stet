@@ -98,6 +98,7 @@ fn Outbox.withdraw_with_dependents(edit self, changes: [Call]) -> List<Call> {
       next.has(change) or (@lacks(change) and dropped.has(change))
     }
 
+    // All that has left the queue so far is in `dropped`.
     invariant @reports_losses(old self, dropped)
     invariant if (old self).has_each_task_once() {
       @loses_only_dependents(old self, changes)
